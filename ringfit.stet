@@ -1,0 +1,1 @@
+// Chooses how to turn the measured rings of a wind tower.

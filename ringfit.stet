@@ -1,1 +1,3 @@
 // Chooses how to turn the measured rings of a wind tower.
+
+import ./tower

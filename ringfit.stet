@@ -1,3 +1,4 @@
 // Chooses how to turn the measured rings of a wind tower.
 
+import ./seams
 import ./tower

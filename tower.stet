@@ -73,8 +73,14 @@ pub type Problem =
   | bad_radius(Int)
   // A seam's angle has to be at least 0 and under 360 degrees.
   | bad_seam(Int)
-  // An uncertainty is negative.
+  // An uncertainty is negative, or is over 1% of the ring's radius.
   | bad_uncertainty(Int)
+  // A rim's center is further than 1% of its radius from the axis that it was measured from.
+  | off_center(Int)
+  // A rim slopes by more than 1 in 100.
+  | out_of_square(Int)
+  // The top rim isn't above the bottom rim.
+  | upside_down(Int)
 
 // Refuses a tower whose parts don't fit together, or that has a number outside its range.
 pub fn Tower.validate(self) fails Problem {

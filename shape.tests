@@ -1,0 +1,76 @@
+import ./samples { bulge, perfect_ring, warp }
+
+fn shape_of(ring: Ring) -> Shape { fit(ring, 5, directions(ring.bottom.size)) }
+
+fn is_near(vector: Vector, x: F64, y: F64) -> Bool { (vector.x - x).hypot(vector.y - y) < 1.0 }
+
+test "a perfect ring is only uncertain by the rounding" {
+  shape = shape_of(perfect_ring(each(3, 7, 360)))
+  expect shape.height() == 3_000_000.0
+  expect shape.top.edge.radii.all(radius => radius == samples.radius)
+  expect shape.top.edge.waves.all(wave => wave == 0)
+  expect shape.top.edge.radius_error == 1 and shape.top.edge.wave_error == 1
+}
+
+test "a rim's center and slope are found, and its oval and saddle are left" {
+  var ring = perfect_ring(8)
+  bulge(edit ring.top, 1, 3000, 90)
+  bulge(edit ring.top, 2, 500, 0)
+  warp(edit ring.top, 1, 1000, 180)
+  warp(edit ring.top, 2, 200, 45)
+
+  top = shape_of(ring).top
+  expect is_near(top.center, 0.0, 3000.0) and is_near(top.rise, -1000.0, 0.0)
+  expect top.edge.radii.map(radius => radius - samples.radius) == [500, 0, -500, 0, 500, 0, -500, 0]
+  expect top.edge.waves == [0, 200, 0, -200, 0, 200, 0, -200]
+}
+
+test "no pattern of errors moves an edge further than its stated error" {
+  marks = each(3, 4, 5, 8)
+  var ring = perfect_ring(marks)
+  ring.uncertainty = Uncertainty { radius: 100, height: 300 }
+
+  // The fit is linear, so its worst case has every reading at one end of its range.
+  for signs in 0..(1 << marks) {
+    for mark in 0..marks {
+      sign: i32 = if ((signs >> mark) & 1) == 1 { 1 } else { -1 }
+      ring.bottom[mark] = Reading { radius: samples.radius + 100 * sign, height: 300 * sign }
+    }
+
+    edge = shape_of(ring).bottom.edge
+    expect edge.radii.all(radius => (radius - samples.radius).abs() <= edge.radius_error)
+    expect edge.waves.all(a => edge.waves.all(b => a - b <= 2 * edge.wave_error))
+  }
+}
+
+test "a true circle that's measured from well off its center is round to within the stated error" {
+  var ring = perfect_ring(24)
+  for mark, toward in directions(24) {
+    ring.top[mark].radius = i32(nearest((2e6 * toward.x + 19_000.0).hypot(2e6 * toward.y)))
+  }
+
+  edge = shape_of(ring).top.edge
+  expect edge.radii.any(radius => radius > samples.radius + 80)
+  expect edge.radii.all(radius => (radius - samples.radius).abs() <= edge.radius_error)
+}
+
+test "a ring that's more than slightly wrong is refused" {
+  var shifted = perfect_ring(4), sloped = perfect_ring(4), vague = perfect_ring(4)
+  bulge(edit shifted.bottom, 1, 19_999, 0)
+  warp(edit sloped.top, 1, 19_999, 90)
+  vague.uncertainty.height = 20_000
+  for ring in [shifted, sloped, vague] { expect shape_of(ring) succeeds }
+
+  bulge(edit shifted.bottom, 1, 2, 0)
+  warp(edit sloped.top, 1, 2, 90)
+  vague.uncertainty.height += 1
+  expect shape_of(shifted) fails :off_center(5)
+  expect shape_of(sloped) fails :out_of_square(5)
+  expect shape_of(vague) fails :bad_uncertainty(5)
+}
+
+test "a ring with its rims swapped, or no heights filled in, is refused" {
+  ring = perfect_ring(4)
+  expect shape_of(Ring { ..ring, bottom: ring.top, top: ring.bottom }) fails :upside_down(5)
+  expect shape_of(Ring { ..ring, top: ring.bottom }) fails :upside_down(5)
+}

@@ -1,0 +1,147 @@
+// Predicts the step and the gap where one ring sits on another.
+
+import ./estimate { Estimate }
+import ./shape { Edge }
+import ./tower { JointTolerance }
+
+// Every mark here is one of the lower ring's.
+pub data Joint {
+  // The mark to line up with the upper ring's mark 0.
+  offset: Int,
+  // The most that either edge stands out sideways from the other.
+  step: Estimate,
+  // Where the step is largest.
+  step_mark: Int,
+  // The widest opening between the edges, when they just touch.
+  gap: Estimate,
+  // Where the gap is widest.
+  gap_mark: Int,
+  // Where the edges touch.
+  contact_mark: Int,
+}
+
+pub fn Joint.failure_count(self) -> Int { Int(not @step.passes()) + Int(not @gap.passes()) }
+
+pub fn Joint.cost(self) -> F64 { @step.cost() + @gap.cost() }
+
+// How much larger the upper edge's value is than the lower edge's, at one of the lower ring's
+// marks.
+pub spec fn difference(lower: [Int], upper: [Int], offset: Int, mark: Int) -> Int {
+  facing = if mark >= offset { mark - offset } else { mark - offset + upper.size }
+  (upper.get(facing) else 0) - (lower.get(mark) else 0)
+}
+
+// The joint's numbers are those of these edges, at its offset.
+pub spec fn Joint.describes(self, lower: Edge, upper: Edge, tolerance: JointTolerance) -> Bool {
+  marks = lower.radii.size
+  0 <= @offset < marks
+    and 0 <= @step_mark < marks
+    and 0 <= @gap_mark < marks
+    and 0 <= @contact_mark < marks
+    and @step.predicted == difference(lower.radii, upper.radii, @offset, @step_mark).abs()
+    and (every mark in 0..marks {
+      difference(lower.radii, upper.radii, @offset, mark).abs() <= @step.predicted
+    })
+    and @gap.predicted
+      == difference(lower.waves, upper.waves, @offset, @gap_mark)
+        - difference(lower.waves, upper.waves, @offset, @contact_mark)
+    and (every mark in 0..marks {
+      difference(lower.waves, upper.waves, @offset, @contact_mark)
+        <= difference(lower.waves, upper.waves, @offset, mark)
+        <= difference(lower.waves, upper.waves, @offset, @gap_mark)
+    })
+    and @step.uncertainty == lower.radius_error + upper.radius_error
+    and @gap.uncertainty == 2 * (lower.wave_error + upper.wave_error)
+    and @step.tolerance == tolerance.step
+    and @gap.tolerance == tolerance.gap
+}
+
+// The joint that results from turning the upper ring `offset` steps further than the lower one.
+pub fn meet(lower: Edge, upper: Edge, offset: Int, tolerance: JointTolerance) -> Joint {
+  proved require lower.has_marks(lower.radii.size) and upper.has_marks(lower.radii.size)
+  proved require 0 <= offset < lower.radii.size
+  claim result.offset == offset and result.describes(lower, upper, tolerance)
+
+  sideways = spread(lower.radii, upper.radii, offset)
+  upward = spread(lower.waves, upper.waves, offset)
+  Joint {
+    offset,
+    step: Estimate {
+      predicted: max(sideways.most, -sideways.least),
+      uncertainty: lower.radius_error + upper.radius_error,
+      tolerance: tolerance.step,
+    },
+    step_mark: if sideways.most >= -sideways.least { sideways.most_at } else { sideways.least_at },
+    gap: Estimate {
+      predicted: upward.most - upward.least,
+      // Both edges may be wrong where they touch, and again where they're furthest apart.
+      uncertainty: 2 * (lower.wave_error + upper.wave_error),
+      tolerance: tolerance.gap,
+    },
+    gap_mark: upward.most_at,
+    contact_mark: upward.least_at,
+  }
+}
+
+// The extremes of a difference between two edges, and the first marks that have them.
+data Spread { least: Int, least_at: Int, most: Int, most_at: Int }
+
+fn spread(lower: [Int], upper: [Int], offset: Int) -> Spread {
+  require lower.size == upper.size, 0 <= offset < lower.size
+  claim result.covers(lower, upper, offset, lower.size)
+
+  start = upper[if offset == 0 { 0 } else { upper.size - offset }] - lower[0]
+  var found = Spread { least: start, least_at: 0, most: start, most_at: 0 }
+  for mark, below in lower {
+    invariant found.covers(lower, upper, offset, mark)
+
+    here = upper[if mark >= offset { mark - offset } else { mark - offset + upper.size }] - below
+    if here < found.least { (found.least, found.least_at) = (here, mark) }
+    if here > found.most { (found.most, found.most_at) = (here, mark) }
+  }
+
+  found
+}
+
+spec fn Spread.covers(self, lower: [Int], upper: [Int], offset: Int, marks_seen: Int) -> Bool {
+  0 <= @least_at < lower.size
+    and 0 <= @most_at < lower.size
+    and @least == difference(lower, upper, offset, @least_at)
+    and @most == difference(lower, upper, offset, @most_at)
+    and every mark in 0..marks_seen { @least <= difference(lower, upper, offset, mark) <= @most }
+}
+
+// `real` is one of the things that the measured values could really be.
+spec fn could_be(measured: [Int], error: Int, real: [Int]) -> Bool {
+  real.size == measured.size
+    and every mark in 0..real.size { (real[mark] - measured[mark]).abs() <= error }
+}
+
+// The harm that mustn't happen: a joint passes on paper, and is out of tolerance in steel.
+pub proof fn a_passing_joint_really_fits(
+  joint: Joint,
+  tolerance: JointTolerance,
+  lower: Edge,
+  upper: Edge,
+  real_lower: Edge,
+  real_upper: Edge,
+  here: Int,
+  there: Int,
+) {
+  require lower.has_marks(lower.radii.size), upper.has_marks(lower.radii.size)
+  require joint.describes(lower, upper, tolerance)
+  require could_be(lower.radii, lower.radius_error, real_lower.radii)
+  require could_be(upper.radii, upper.radius_error, real_upper.radii)
+  require could_be(lower.waves, lower.wave_error, real_lower.waves)
+  require could_be(upper.waves, upper.wave_error, real_upper.waves)
+  require 0 <= here < lower.radii.size, 0 <= there < lower.radii.size
+  claim if joint.step.passes() {
+    difference(real_lower.radii, real_upper.radii, joint.offset, here).abs() <= tolerance.step
+  }
+
+  claim if joint.gap.passes() {
+    difference(real_lower.waves, real_upper.waves, joint.offset, here)
+        - difference(real_lower.waves, real_upper.waves, joint.offset, there)
+      <= tolerance.gap
+  }
+}

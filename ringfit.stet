@@ -1,6 +1,7 @@
 // Chooses how to turn the measured rings of a wind tower.
 
 import ./joint
+import ./lean
 import ./seams
 import ./shape
 import ./tower

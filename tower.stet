@@ -81,6 +81,8 @@ pub type Problem =
   | out_of_square(Int)
   // The top rim isn't above the bottom rim.
   | upside_down(Int)
+  // The stack's height, with its uncertainty, is more than a length can hold, which is 2,147 m.
+  | too_tall
 
 // Refuses a tower whose parts don't fit together, or that has a number outside its range.
 pub fn Tower.validate(self) fails Problem {

@@ -1,0 +1,120 @@
+// Predicts how far the top of a stack is to one side of its base.
+//
+// A rim that's out of square tips everything above it, so it moves the top by its slope times the
+// height that's left. The angles are small, so each ring's share of the lean can be worked out
+// alone, and the shares added up. Turning a ring just turns its share.
+//
+// Turning the whole stack doesn't change how much it leans, so turns here are counted from the
+// bottom ring's.
+
+import math { tau }
+import ./estimate { Estimate }
+import ./shape { Rim, Shape, Vector, harmonic_gain, nearest, round_up }
+import ./tower { Problem, Uncertainty }
+
+// A sideways move, in whole micrometers so that sums are the same in any order.
+pub data Shift { x: Int = 0, y: Int = 0 }
+
+pub fn Shift.plus(self, other: Shift) -> Shift { Shift { x: @x + other.x, y: @y + other.y } }
+
+// Its length, rounded up.
+pub fn Shift.length(self) -> Int {
+  claim is_length_of(result, @x, @y)
+
+  square = i128(@x) * @x + i128(@y) * @y
+  guess = (F64(@x) * F64(@x) + F64(@y) * F64(@y)).sqrt()
+  var length = guess.to_int(low: 0) else panic("a shift's length fits an Int")
+  while i128(length) * length < square { length += 1 }
+  while length > 0 and i128(length - 1) * (length - 1) >= square { length -= 1 }
+  length
+}
+
+pub spec fn is_length_of(length: Int, x: Int, y: Int) -> Bool {
+  length >= 0
+    and length * length >= x * x + y * y
+    and (length == 0 or (length - 1) * (length - 1) < x * x + y * y)
+}
+
+// The mark that it points closest to.
+pub fn Shift.mark(self, marks: Int) -> Int {
+  nearest(F64(@y).atan2(F64(@x)) / tau * F64(marks)).floor_mod(marks)
+}
+
+pub data Lean {
+  // How far each ring moves the top of the stack, for each turn of that ring.
+  shares: List<List<Shift>>,
+  // This is the same however the rings are turned.
+  uncertainty: Int,
+  tolerance: Int,
+}
+
+// A height in the stack, and the most by which it may be wrong.
+data Height { size: F64, error: F64 }
+
+pub fn of_stack(shapes: [Shape], circle: [Vector], tolerance: Int) -> Lean fails Problem {
+  claim if succeeds { result.tolerance == tolerance }
+
+  var shares = List<List<Shift>>(), uncertainty = 0
+  var above_top = Height { size: 0.0, error: 0.0 }
+  for shape in reverse shapes {
+    above_bottom = Height {
+      size: above_top.size + shape.height(),
+      error: above_top.error + 2.0 * F64(shape.uncertainty.height),
+    }
+
+    if above_bottom.size + above_bottom.error > F64(i32.max_value()) { fail :too_tall }
+
+    // A ring tips toward the side where its bottom rim is high, and tips the rings above it away
+    // from the side where its top rim is.
+    bottom = rim_share(shape.bottom, above_bottom)
+    top = rim_share(shape.top, above_top)
+    share = Vector { x: bottom.x - top.x, y: bottom.y - top.y }
+    shares.push(circle.map(direction => turned(share, direction)))
+
+    // The 1 covers rounding the share to whole micrometers.
+    uncertainty += 1 + round_up(
+      rim_error(shape.bottom, shape.uncertainty, above_bottom)
+        + rim_error(shape.top, shape.uncertainty, above_top)
+    )
+    above_top = above_bottom
+  }
+
+  shares.reverse()
+  Lean { shares, uncertainty, tolerance }
+}
+
+// How far the top of the stack would move if this rim were set level, and centered on the axis.
+fn rim_share(rim: Rim, above: Height) -> Vector {
+  lever = above.size / rim.radius
+  Vector { x: rim.rise.x * lever - rim.center.x, y: rim.rise.y * lever - rim.center.y }
+}
+
+// The most by which `rim_share` may be wrong. The rise, the height, the radius and the center can
+// each be.
+fn rim_error(rim: Rim, uncertainty: Uncertainty, above: Height) -> F64 {
+  rise = rim.rise.length()
+  largest_rise = rise + harmonic_gain * F64(uncertainty.height)
+  largest_lever = (above.size + above.error) / (rim.radius - F64(uncertainty.radius))
+  center_error = harmonic_gain * F64(uncertainty.radius)
+  largest_rise * largest_lever - rise * above.size / rim.radius + center_error
+}
+
+fn turned(share: Vector, direction: Vector) -> Shift {
+  Shift {
+    x: nearest(share.x * direction.x - share.y * direction.y),
+    y: nearest(share.x * direction.y + share.y * direction.x),
+  }
+}
+
+// Where the top of the stack is, with each ring turned as given.
+pub fn Lean.top(self, turns: [Int]) -> Shift {
+  require turns.size == @shares.size
+
+  var top = Shift {}
+  for ring, turn in turns { top = top.plus(@shares[ring][turn]) }
+  top
+}
+
+pub fn Lean.estimate(self, distance: Int) -> Estimate {
+  Estimate { predicted: distance, uncertainty: @uncertainty, tolerance: @tolerance }
+}

@@ -1,0 +1,77 @@
+import ./samples { bulge, perfect_ring, warp }
+import ./shape
+import ./tower { Ring }
+
+fn lean_of(rings: [Ring]) -> Lean {
+  circle = shape.directions(rings[0].top.size)
+  of_stack(rings.map(ring => shape.fit(ring, 0, circle)), circle, 10_000)
+}
+
+// Its top is 1 mm high at mark 0, which is a slope of 1 in 2,000.
+fn wedge() -> Ring {
+  var ring = perfect_ring(4)
+  warp(edit ring.top, 1, 1000, 0)
+  ring
+}
+
+test "a sloping top rim tips the rings above it away from its high side" {
+  lean = lean_of([wedge(), perfect_ring(4), perfect_ring(4)])
+  expect lean.top([0, 0, 0]) == Shift { x: -3000 }
+  expect lean.top([1, 0, 0]) == Shift { y: -3000 }
+  expect lean_of([perfect_ring(4), wedge()]).top([0, 0]) == Shift {}
+}
+
+test "a sloping bottom rim tips its own ring too" {
+  var ring = perfect_ring(4)
+  warp(edit ring.bottom, 1, 1000, 90)
+  expect lean_of([ring, perfect_ring(4)]).top([0, 0]) == Shift { y: 3000 }
+}
+
+test "two wedges add up or partly cancel, as they're turned" {
+  lean = lean_of([wedge(), wedge(), perfect_ring(4)])
+  expect lean.top([0, 0, 0]) == Shift { x: -4500 } and lean.top([0, 2, 0]) == Shift { x: -1500 }
+}
+
+test "a top rim that's off center carries the rings above it sideways" {
+  var ring = perfect_ring(4)
+  bulge(edit ring.top, 1, 700, 180)
+  expect lean_of([ring, perfect_ring(4)]).top([0, 0]) == Shift { x: -700 }
+}
+
+test "a straight ring has no lean, even if it was measured from a tilted, shifted axis" {
+  var ring = perfect_ring(4)
+  bulge(edit ring.bottom, 1, 500, 0)
+  bulge(edit ring.top, 1, 500 + 3000, 0)
+  warp(edit ring.bottom, 1, -2000, 0)
+  warp(edit ring.top, 1, -2000, 0)
+  expect lean_of([ring, perfect_ring(4)]).top([0, 0]) == Shift {}
+}
+
+test "the worst errors that the readings could have use nearly all of the lean's uncertainty" {
+  var ring = perfect_ring(4)
+  ring.uncertainty = Uncertainty { radius: 100, height: 50 }
+  uncertainty = lean_of([ring, ring, ring]).uncertainty
+
+  // Every error pushes the top toward 45 degrees.
+  for mark in 0..4 {
+    sign: i32 = if mark < 2 { 1 } else { -1 }
+    ring.bottom[mark].height += 50 * sign
+    ring.top[mark].height -= 50 * sign
+    ring.bottom[mark].radius -= 100 * sign
+    ring.top[mark].radius += 100 * sign
+  }
+
+  worst = lean_of([ring, ring, ring]).top([0, 0, 0]).length()
+  expect uncertainty - 10 <= worst <= uncertainty
+}
+
+test "a stack that's too tall to add up is refused" {
+  expect lean_of(List.filled(715, perfect_ring(3))) succeeds
+  expect lean_of(List.filled(716, perfect_ring(3))) fails :too_tall
+}
+
+test "a shift's length is rounded up, and its mark is the nearest" {
+  expect Shift { x: -3, y: 4 }.length() == 5 and Shift { x: 1, y: 1 }.length() == 2
+  expect Shift { x: 1 << 60, y: 1 }.length() == (1 << 60) + 1
+  expect Shift { x: 10, y: -1 }.mark(8) == 0 and Shift { x: 10, y: -9 }.mark(8) == 7
+}

@@ -83,6 +83,8 @@ pub type Problem =
   | upside_down(Int)
   // The stack's height, with its uncertainty, is more than a length can hold, which is 2,147 m.
   | too_tall
+  // No turn keeps the seams at this joint far enough apart.
+  | seams_clash(Int)
 
 // Refuses a tower whose parts don't fit together, or that has a number outside its range.
 pub fn Tower.validate(self) fails Problem {

@@ -1,0 +1,72 @@
+// Lists the ways in which each joint may be made.
+//
+// A joint only depends on the difference between its two rings' turns, so each can be chosen
+// without harming another. That's why no joint is ever given up to help the lean.
+
+import ./joint { Joint, meet }
+import ./seams
+import ./shape { Shape }
+import ./tower { Problem, Tower }
+
+// There's a shape for each of the tower's rings.
+pub spec fn are_shapes_of(shapes: [Shape], tower: Tower) -> Bool {
+  shapes.size == tower.rings.size
+    and tower.drawing.joints.size == tower.rings.size - 1
+    and tower.marks > 0
+    and every shape in shapes {
+      shape.bottom.edge.has_marks(tower.marks) and shape.top.edge.has_marks(tower.marks)
+    }
+}
+
+// The seams at joint `at` are far enough apart at this offset.
+pub spec fn is_allowed(tower: Tower, at: Int, offset: Int) -> Bool {
+  0 <= at < tower.rings.size - 1
+    and seams.are_apart(
+      tower.rings[at].seams,
+      0,
+      tower.rings[at + 1].seams,
+      offset,
+      tower.marks,
+      tower.drawing.seam_separation,
+    )
+}
+
+// It's a true prediction for joint `at`, and keeps the seams apart.
+pub spec fn is_sound(joint: Joint, tower: Tower, shapes: [Shape], at: Int) -> Bool {
+  0 <= at < min(shapes.size - 1, tower.drawing.joints.size)
+    and is_allowed(tower, at, joint.offset)
+    and joint.describes(shapes[at].top.edge, shapes[at + 1].bottom.edge, tower.drawing.joints[at])
+}
+
+// The ways to make joint `at` that keep its seams apart, and fail as few tolerances as any that do.
+// They're in order of cost, cheapest first.
+pub fn for_joint(tower: Tower, shapes: [Shape], at: Int) -> List<Joint> fails Problem {
+  proved require are_shapes_of(shapes, tower) and 0 <= at < shapes.size - 1
+  claim fails == every offset in 0..tower.marks { not is_allowed(tower, at, offset) }
+  claim if succeeds {
+    every joint in result { is_sound(joint, tower, shapes, at) }
+  }
+
+  var joints = List<Joint>()
+  for offset in 0..Int(tower.marks) {
+    invariant every joint in joints { is_sound(joint, tower, shapes, at) }
+    invariant joints.is_empty() == every tried in 0..offset { not is_allowed(tower, at, tried) }
+
+    if seams.allow(
+      tower.rings[at].seams,
+      tower.rings[at + 1].seams,
+      offset,
+      tower.marks,
+      tower.drawing.seam_separation,
+    ) {
+      joints.push(
+        meet(shapes[at].top.edge, shapes[at + 1].bottom.edge, offset, tower.drawing.joints[at])
+      )
+    }
+  }
+
+  fewest = joints.map(joint => joint.failure_count()).min() else fail :seams_clash(at)
+  joints.retain(joint => joint.failure_count() == fewest)
+  joints.sort_by(joint => joint.cost())
+  joints
+}

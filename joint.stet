@@ -24,6 +24,12 @@ pub fn Joint.failure_count(self) -> Int { Int(not @step.passes()) + Int(not @gap
 
 pub fn Joint.cost(self) -> F64 { @step.cost() + @gap.cost() }
 
+// The upper ring's turn, given the lower ring's.
+pub fn Joint.turn_above(self, turn_below: Int, marks: Int) -> Int {
+  turn = turn_below + @offset
+  if turn < marks { turn } else { turn - marks }
+}
+
 // How much larger the upper edge's value is than the lower edge's, at one of the lower ring's
 // marks.
 pub spec fn difference(lower: [Int], upper: [Int], offset: Int, mark: Int) -> Int {

@@ -1,8 +1,102 @@
-// Chooses how to turn the measured rings of a wind tower.
+// Chooses how to turn the measured rings of a wind tower, so that their errors cancel and their
+// weld seams stay apart. tower.stet has the input and its units.
 
 import ./choices
-import ./joint
+import ./joint { Joint }
 import ./lean
+import ./report { Plan }
 import ./seams
-import ./shape
-import ./tower
+import ./shape { Shape }
+import ./tower { Problem, Tower }
+
+// Chooses a turn for each ring, and predicts the stack that results. A stack that's out of
+// tolerance still gets a plan, so look at its verdict.
+export fn plan(tower: Tower) -> Plan fails Problem {
+  // Every ring turns by whole steps, and the joints are the ones that those turns make.
+  claim if succeeds {
+    result.turns.size == tower.rings.size
+      and result.joints.size == tower.rings.size - 1
+      and (every turn in result.turns { 0 <= turn < tower.marks })
+      and every at, joint in result.joints {
+        joint.offset == (result.turns[at + 1] - result.turns[at]).floor_mod(tower.marks)
+      }
+  }
+
+  // The ring with the door never turns.
+  claim if succeeds and tower.door is some(door) { result.turns[door] == 0 }
+
+  // Neighboring seams stay apart, whatever the verdict.
+  claim if succeeds {
+    every at in 0..tower.rings.size - 1 {
+      seams.are_apart(
+        tower.rings[at].seams,
+        result.turns[at],
+        tower.rings[at + 1].seams,
+        result.turns[at + 1],
+        tower.marks,
+        tower.drawing.seam_separation,
+      )
+    }
+  }
+
+  // It passes exactly when everything is within the drawing's tolerance, with its uncertainty.
+  claim if succeeds {
+    (result.verdict is :passes)
+      == (result.lean.predicted + result.lean.uncertainty <= tower.drawing.lean
+        and every at, joint in result.joints {
+          joint.step.predicted + joint.step.uncertainty <= tower.drawing.joints[at].step
+            and joint.gap.predicted + joint.gap.uncertainty <= tower.drawing.joints[at].gap
+        })
+  }
+
+  // The failures are just what's out of tolerance.
+  claim if succeeds {
+    report.are_failures_of(result.failures, result.joints, result.lean)
+  }
+
+  tower.validate()
+  circle = shape.directions(tower.marks)
+  shapes = fit_rings(tower, circle)
+  stack_lean = lean.of_stack(shapes, circle, tower.drawing.lean)
+
+  var joints = List<Joint>()
+  for at in 0..shapes.size - 1 {
+    invariant joints.size == at
+    invariant every done, joint in joints { choices.is_sound(joint, tower, shapes, done) }
+
+    joints.push(choices.for_joint(tower, shapes, at)[0])
+  }
+
+  // With no door, the bottom ring stays as it is.
+  made = report.of_joints(joints, stack_lean, tower.marks, tower.door else 0)
+  prove every at in 0..joints.size {
+    seams.are_apart(
+      tower.rings[at].seams,
+      made.turns[at],
+      tower.rings[at + 1].seams,
+      made.turns[at + 1],
+      tower.marks,
+      tower.drawing.seam_separation,
+    )
+  } by {
+    seams.only_the_offset_matters(
+      tower.rings[at].seams,
+      made.turns[at],
+      tower.rings[at + 1].seams,
+      made.turns[at + 1],
+      tower.marks,
+      tower.drawing.seam_separation,
+    )
+  }
+
+  made
+}
+
+fn fit_rings(tower: Tower, circle: [shape.Vector]) -> List<Shape> fails Problem {
+  proved require tower.is_valid() and circle.size == tower.marks
+  claim if succeeds { choices.are_shapes_of(result, tower) }
+
+  var shapes = List<Shape>()
+  for number, ring in tower.rings { shapes.push(shape.fit(ring, number, circle)) }
+  shapes
+}

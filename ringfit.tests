@@ -1,0 +1,61 @@
+import ./estimate { Estimate }
+import ./samples { bulge, perfect_ring, perfect_tower, tower_of, warp }
+import ./tower { Ring, Uncertainty }
+
+// Its long axis is at `peak` degrees, and it has a seam at 0.
+fn oval(peak: Int) -> Ring {
+  var ring = Ring { ..perfect_ring(12), seams: [0] }
+  bulge(edit ring.bottom, 2, 3000, peak)
+  bulge(edit ring.top, 2, 3000, peak)
+  ring
+}
+
+test "ovals are lined up, the way round that keeps their seams apart" {
+  made = plan(tower_of([oval(0), oval(0), oval(0)]))
+  expect made.verdict == :passes and made.failures.is_empty()
+  expect made.turns == [0, 6, 0]
+}
+
+test "the door's ring stays put, and the others turn around it" {
+  var tower = tower_of([oval(0), oval(30), oval(60)])
+  tower.drawing.seam_separation = 60_000
+  expect plan(tower).turns == [0, 5, 10]
+  tower.door = 1
+  expect plan(tower).turns == [7, 0, 5]
+  tower.door = 2
+  expect plan(tower).turns == [2, 7, 0]
+}
+
+test "a single ring has no joints, but can still lean" {
+  var ring = perfect_ring(12)
+  warp(edit ring.bottom, 1, 8000, 90)
+  made = plan(tower_of([ring]))
+  expect made.turns == [0] and made.joints.is_empty()
+  expect made.lean.predicted == 12_000 and made.lean_mark == 3 and made.failures == [:lean]
+}
+
+test "each failure is named, from the bottom up" {
+  var tower = perfect_tower(4, 12)
+  warp(edit tower.rings[0].top, 3, 1500, 0)
+  bulge(edit tower.rings[3].bottom, 2, 2500, 0)
+  made = plan(tower)
+  expect made.verdict == :cannot_pass and made.failures == [:gap(0), :step(2)]
+  expect made.joints[2].step == Estimate { predicted: 2500, uncertainty: 2, tolerance: 2000 }
+}
+
+test "perfect rings fail if they were measured too roughly to tell" {
+  var tower = perfect_tower(2, 12)
+  tower.rings[0].uncertainty = Uncertainty { radius: 900, height: 0 }
+  expect plan(tower).failures == [:step(0)]
+  tower.rings[0].uncertainty = Uncertainty { radius: 0, height: 1700 }
+  expect plan(tower).failures == [:gap(0), :lean]
+}
+
+test "a refusal names the ring or the joint" {
+  var tower = tower_of([perfect_ring(12), oval(0), oval(5)])
+  tower.rings[2].seams = [1]
+  tower.drawing.seam_separation = 180_000
+  expect plan(tower) fails :seams_clash(1)
+  warp(edit tower.rings[2].top, 1, 30_000, 0)
+  expect plan(tower) fails :out_of_square(2)
+}

@@ -31,7 +31,13 @@ pub data Plan {
 }
 
 // The plan that makes these joints without turning the ring `held`.
-pub fn of_joints(joints: [Joint], lean: Lean, marks: Int, held: Int) -> Plan {
+pub fn of_joints(
+  joints: [Joint],
+  lean: Lean,
+  marks: Int,
+  held: Int,
+  is_lean_hopeless: Bool,
+) -> Plan {
   proved require 0 <= held <= joints.size and marks > 0
   proved require every joint in joints { 0 <= joint.offset < marks }
   claim result.joints == joints and result.lean.tolerance == lean.tolerance
@@ -50,6 +56,8 @@ pub fn of_joints(joints: [Joint], lean: Lean, marks: Int, held: Int) -> Plan {
     :cannot_pass
   } else if estimate.passes() {
     :passes
+  } else if is_lean_hopeless {
+    :cannot_pass
   } else {
     :no_pass_found
   }

@@ -6,12 +6,19 @@ import ./joint { Joint }
 import ./lean
 import ./report { Plan }
 import ./seams
+import ./search
 import ./shape { Shape }
 import ./tower { Problem, Tower }
 
+// A good `search_width` to begin with.
+export const default_search_width = 2000
+
 // Chooses a turn for each ring, and predicts the stack that results. A stack that's out of
 // tolerance still gets a plan, so look at its verdict.
-export fn plan(tower: Tower) -> Plan fails Problem {
+//
+// `search_width` is how many partial stacks to keep at each joint. Time and memory grow with it,
+// and a wider search may settle a verdict of `no_pass_found`.
+export fn plan(tower: Tower, search_width: Int = default_search_width) -> Plan fails Problem {
   // Every ring turns by whole steps, and the joints are the ones that those turns make.
   claim if succeeds {
     result.turns.size == tower.rings.size
@@ -54,21 +61,18 @@ export fn plan(tower: Tower) -> Plan fails Problem {
     report.are_failures_of(result.failures, result.joints, result.lean)
   }
 
+  if search_width < 1 { fail :bad_search_width }
   tower.validate()
   circle = shape.directions(tower.marks)
   shapes = fit_rings(tower, circle)
   stack_lean = lean.of_stack(shapes, circle, tower.drawing.lean)
 
-  var joints = List<Joint>()
-  for at in 0..shapes.size - 1 {
-    invariant joints.size == at
-    invariant every done, joint in joints { choices.is_sound(joint, tower, shapes, done) }
-
-    joints.push(choices.for_joint(tower, shapes, at)[0])
-  }
+  options = options_for_joints(tower, shapes)
+  found = search.find(options, stack_lean, tower.marks, search_width)
+  joints = List.filled_by(options.size, at => options[at][found.picks[at]])
 
   // With no door, the bottom ring stays as it is.
-  made = report.of_joints(joints, stack_lean, tower.marks, tower.door else 0)
+  made = report.of_joints(joints, stack_lean, tower.marks, tower.door else 0, found.is_hopeless)
   prove every at in 0..joints.size {
     seams.are_apart(
       tower.rings[at].seams,
@@ -99,4 +103,17 @@ fn fit_rings(tower: Tower, circle: [shape.Vector]) -> List<Shape> fails Problem 
   var shapes = List<Shape>()
   for number, ring in tower.rings { shapes.push(shape.fit(ring, number, circle)) }
   shapes
+}
+
+fn options_for_joints(tower: Tower, shapes: [Shape]) -> List<List<Joint>> fails Problem {
+  proved require choices.are_shapes_of(shapes, tower)
+  claim if succeeds {
+    result.size == shapes.size - 1 and every at, joints in result {
+      every joint in joints { choices.is_sound(joint, tower, shapes, at) }
+    }
+  }
+
+  var options = List<List<Joint>>()
+  for at in 0..shapes.size - 1 { options.push(choices.for_joint(tower, shapes, at)) }
+  options
 }

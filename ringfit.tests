@@ -1,3 +1,4 @@
+import random
 import ./estimate { Estimate }
 import ./samples { bulge, perfect_ring, perfect_tower, tower_of, warp }
 import ./tower { Ring, Uncertainty }
@@ -32,6 +33,7 @@ test "a single ring has no joints, but can still lean" {
   made = plan(tower_of([ring]))
   expect made.turns == [0] and made.joints.is_empty()
   expect made.lean.predicted == 12_000 and made.lean_mark == 3 and made.failures == [:lean]
+  expect made.verdict == :cannot_pass
 }
 
 test "each failure is named, from the bottom up" {
@@ -58,4 +60,40 @@ test "a refusal names the ring or the joint" {
   expect plan(tower) fails :seams_clash(1)
   warp(edit tower.rings[2].top, 1, 30_000, 0)
   expect plan(tower) fails :out_of_square(2)
+}
+
+test "a search needs some width" {
+  expect plan(perfect_tower(2, 12), each(0, -1)) fails :bad_search_width
+}
+
+test "two rings that are out of square are turned against each other" {
+  var tower = perfect_tower(3, 12)
+  warp(edit tower.rings[0].top, 1, 4000, 0)
+  warp(edit tower.rings[1].top, 1, 8000, 60)
+  made = plan(tower)
+  expect made.verdict == :passes and made.turns[1] == 4 and made.lean.predicted <= 2
+}
+
+test "no joint is given up to mend the lean" {
+  // The two wedges only cancel where the ovals cross.
+  var tower = tower_of([oval(0), oval(0), oval(0)])
+  warp(edit tower.rings[0].top, 1, 4000, 0)
+  warp(edit tower.rings[1].top, 1, 8000, 90)
+  made = plan(tower)
+  expect made.verdict == :cannot_pass and made.failures == [:lean]
+}
+
+test "a search that's too narrow to find a pass doesn't say that there's none" {
+  var rng = random.new(1), missed = 0
+  for _ in 0..10 {
+    var tower = samples.rolled_tower(edit rng, 10, 24)
+    tower.drawing.lean = 500
+    narrow = plan(tower, 1).verdict
+    if plan(tower, 500).verdict == :passes {
+      expect narrow != :cannot_pass
+      missed += Int(narrow == :no_pass_found)
+    }
+  }
+
+  expect missed > 0
 }

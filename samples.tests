@@ -1,6 +1,7 @@
 // Rings and towers for the tests to share.
 
 import math { tau }
+import random { Rng }
 import ./tower { Drawing, JointTolerance, Reading, Ring, Tower, Uncertainty }
 
 pub const radius = 2_000_000
@@ -45,4 +46,30 @@ pub fn tower_of(rings: [Ring]) -> Tower {
 
 pub fn perfect_tower(ring_count: Size, marks: Size) -> Tower {
   tower_of(List.filled(ring_count, perfect_ring(marks)))
+}
+
+// A ring as it might leave the rolls: oval, out of square, a little wavy, and with one seam.
+pub fn rolled_ring(edit rng: Rng, marks: Size) -> Ring {
+  var ring = Ring { ..perfect_ring(marks), seams: [i32(rng.below(360_000))] }
+  (oval, long_axis) = (2000 + rng.below(1000), rng.below(360))
+  spoil(edit ring.bottom, edit rng, oval, long_axis)
+  spoil(edit ring.top, edit rng, oval, long_axis)
+  ring
+}
+
+fn spoil(edit rim: [Reading], edit rng: Rng, oval: Int, long_axis: Int) {
+  bulge(edit rim, 1, rng.below(1000), rng.below(360))
+  bulge(edit rim, 2, oval, long_axis)
+  warp(edit rim, 1, rng.below(2000), rng.below(360))
+  warp(edit rim, 3, rng.below(400), rng.below(360))
+  for edit reading in rim {
+    reading.radius += i32(rng.below(100))
+    reading.height += i32(rng.below(50))
+  }
+}
+
+pub fn rolled_tower(edit rng: Rng, ring_count: Size, marks: Size) -> Tower {
+  var rings = List<Ring>()
+  for _ in 0..ring_count { rings.push(rolled_ring(edit rng, marks)) }
+  tower_of(rings)
 }

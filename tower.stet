@@ -85,6 +85,8 @@ pub type Problem =
   | too_tall
   // No turn keeps the seams at this joint far enough apart.
   | seams_clash(Int)
+  // It has to be at least 1.
+  | bad_search_width
 
 // Refuses a tower whose parts don't fit together, or that has a number outside its range.
 pub fn Tower.validate(self) fails Problem {

@@ -1,0 +1,213 @@
+// Picks one choice for each joint, so that the rings' shares of the lean cancel.
+//
+// That's a kind of subset sum, so no quick method is exact. This is a beam search. A sweep goes up
+// the tower, where the shares get smaller, trying every choice at each joint on top of the most
+// promising partial stacks. It rates a partial stack by finishing it with the joints of the best
+// stack so far, and so each one that it tries is also a candidate for the answer.
+//
+// On a fine marking circle, near copies of one stack would crowd all the others out of the beam. So
+// the first sweeps only try choices that are far apart, and later ones fill in between.
+
+import ./joint { Joint }
+import ./lean { Lean, Shift }
+
+// How many times finer each early sweep is than the one before.
+const refinement = 3
+
+// Each sweep of all the choices starts from a better stack, but few gain anything after these.
+const max_full_sweeps = 4
+
+// Lower is better. No saving in cost makes up for a lean that's further over its tolerance.
+data Score { excess: Int, cost: F64 }
+
+fn Score.beats(self, other: Score) -> Bool {
+  @excess < other.excess or (@excess == other.excess and @cost < other.cost)
+}
+
+pub data Found {
+  // For each joint, a position in its choices.
+  picks: List<Int>,
+  // No picks at all bring the lean within tolerance.
+  is_hopeless: Bool,
+}
+
+// `width` is how many partial stacks to keep at each joint. Each joint's cheapest choice has to be
+// its first.
+pub fn find(choices: [List<Joint>], lean: Lean, marks: Int, width: Int) -> Found {
+  require lean.shares.size == choices.size + 1, width > 0
+
+  search = Search { choices, lean, marks, width }
+  var best = search.cheapest_joints(), is_hopeless = false
+  var spacing = marks / refinement
+  while spacing > 1 {
+    _ = search.sweep(spacing, edit best)
+    spacing /= refinement
+  }
+
+  for _ in 0..max_full_sweeps {
+    before = best.score
+    unexplored = search.sweep(1, edit best)
+    if best.score.excess > 0 and unexplored.excess > 0 { is_hopeless = true }
+    if not best.score.beats(before) or not unexplored.beats(best.score) { break }
+  }
+
+  Found { picks: best.picks, is_hopeless }
+}
+
+type Search { choices: [List<Joint>], lean: read Lean, marks: Int, width: Int }
+
+data Stack { picks: List<Int>, score: Score }
+
+// The lowest rings of a stack.
+data Partial {
+  // The turn of the highest of them.
+  turn: Int,
+  // The sum of their shares of the lean.
+  shift: Shift,
+  // The sum of their joints' costs.
+  cost: F64,
+}
+
+// How a partial stack was made: from which one in the beam below, and by which choice.
+data Link { parent: Int, pick: Int }
+
+data Candidate {
+  partial: Partial,
+  link: Link,
+  // What it scores when it's finished like the best stack.
+  score: Score,
+  // No way of finishing it beats this.
+  bound: Score,
+}
+
+// What's known of the rings above some ring.
+data Rest {
+  // Their shares of the lean with the best stack's joints, for each turn of that ring.
+  shifts: List<Shift>,
+  // The cost of those joints.
+  cost: F64,
+  // The furthest that they could move the top, with any joints.
+  reach: Int,
+  // The least that any joints could cost.
+  least_cost: F64,
+}
+
+fn Search.score(self, distance: Int, joints_cost: F64) -> Score {
+  estimate = @lean.estimate(distance)
+  Score { excess: estimate.excess(), cost: joints_cost + estimate.cost() }
+}
+
+fn Search.cheapest_joints(self) -> Stack {
+  picks = List.filled(@choices.size, 0)
+  rest = @rests(picks)[0]
+  Stack { picks, score: @score(@lean.shares[0][0].plus(rest.shifts[0]).length(), rest.cost) }
+}
+
+// For each ring, what's above it if these picks are made.
+fn Search.rests(self, picks: [Int]) -> List<Rest> {
+  nothing = Rest { shifts: List.filled(@marks, Shift {}), cost: 0.0, reach: 0, least_cost: 0.0 }
+  var rests = List.filled(picks.size + 1, nothing)
+  for at, pick in reverse picks {
+    joint = @choices[at][pick]
+    shares = @lean.shares[at + 1]
+    above = rests[at + 1]
+    longest = shares.map(share => share.length()).max() else panic("a circle has marks")
+    rests[at] = Rest {
+      shifts: List.filled_by(@marks, turn => {
+        next = joint.turn_above(turn, @marks)
+        shares[next].plus(above.shifts[next])
+      }),
+      cost: above.cost + joint.cost(),
+      reach: above.reach + longest,
+      least_cost: above.least_cost + @choices[at][0].cost(),
+    }
+  }
+
+  rests
+}
+
+// Goes up the tower once, and replaces `best` with any better stack that it finds. It tries
+// choices that are `spacing` marks apart, and returns a score that can't be beaten by any stack of
+// those which it had no room to explore.
+fn Search.sweep(self, spacing: Int, edit best: Stack) -> Score {
+  guide = best.picks
+  rests = @rests(guide)
+  var partials: List<Partial> = [Partial { turn: 0, shift: @lean.shares[0][0], cost: 0.0 }]
+  var links = List<List<Link>>()
+  var beam = Beam { width: @width }
+
+  for at, joints in @choices {
+    costs = joints.map(joint => joint.cost())
+    picks = @spaced_out(joints, spacing)
+    shares = @lean.shares[at + 1]
+    rest = rests[at + 1]
+    for parent, below in partials {
+      for pick in picks {
+        cost = below.cost + costs[pick]
+
+        // The choices after this one cost even more.
+        if not @score(0, cost + rest.least_cost).beats(best.score) { break }
+
+        turn = joints[pick].turn_above(below.turn, @marks)
+        shift = below.shift.plus(shares[turn])
+        bound = @score(max(shift.length() - rest.reach, 0), cost + rest.least_cost)
+        if not bound.beats(best.score) { continue }
+
+        link = Link { parent, pick }
+        score = @score(shift.plus(rest.shifts[turn]).length(), cost + rest.cost)
+        if score.beats(best.score) {
+          best = Stack { picks: picks_up_to(link, links) + guide[at + 1..], score }
+        }
+
+        beam.offer(Candidate { partial: Partial { turn, shift, cost }, link, score, bound })
+      }
+    }
+
+    partials = beam.kept.unordered().map(candidate => candidate.partial)
+    links.push(beam.kept.unordered().map(candidate => candidate.link))
+    beam.kept.clear()
+  }
+
+  beam.dropped
+}
+
+// The positions of the cheapest choices whose offsets are at least `spacing` apart, in order.
+fn Search.spaced_out(self, joints: [Joint], spacing: Int) -> List<Int> {
+  var picks = List<Int>(), is_covered = List.filled(@marks, false)
+  for pick, joint in joints {
+    if is_covered[joint.offset] { continue }
+    picks.push(pick)
+    for near in 1 - spacing..spacing { is_covered[(joint.offset + near).floor_mod(@marks)] = true }
+  }
+
+  picks
+}
+
+// Follows a link down to the bottom joint.
+fn picks_up_to(last: Link, links: [List<Link>]) -> List<Int> {
+  var picks: List<Int> = [last.pick], parent = last.parent
+  for level in reverse links {
+    picks.push(level[parent].pick)
+    parent = level[parent].parent
+  }
+
+  picks.reversed()
+}
+
+// The candidates with the best scores.
+type Beam {
+  width: Int,
+  kept: Heap<Candidate> = Heap(),
+  // The best bound of any that there was no room for.
+  dropped: Score = Score { excess: Int.max_value(), cost: 0.0 },
+}
+
+fn Beam.offer(edit self, candidate: Candidate) {
+  if @kept.size < @width { return @kept.push(candidate, is_worse) }
+
+  is_kept = @kept.peek() is some(worst) and is_worse(worst, candidate)
+  loser = if is_kept { @kept.replace_first(candidate, is_worse) } else { candidate }
+  if loser.bound.beats(@dropped) { @dropped = loser.bound }
+}
+
+fn is_worse(a: Candidate, b: Candidate) -> Bool { b.score.beats(a.score) }

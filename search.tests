@@ -1,0 +1,76 @@
+import random { Rng }
+import ./choices
+import ./lean
+import ./samples
+import ./shape
+
+// What a search is given.
+data Job { options: List<List<Joint>>, stack_lean: Lean, marks: Int }
+
+fn job(edit rng: Rng, ring_count: Size, marks: Size, step_tolerance: i32) -> Job {
+  var tower = samples.rolled_tower(edit rng, ring_count, marks)
+  for edit tolerance in tower.drawing.joints { tolerance.step = step_tolerance }
+  circle = shape.directions(marks)
+  shapes = tower.rings.map(ring => shape.fit(ring, 0, circle))
+  options = List.filled_by(ring_count - 1, at => choices.for_joint(tower, shapes, at))
+  Job { options, stack_lean: lean.of_stack(shapes, circle, 1 + rng.below(8000)), marks }
+}
+
+fn Job.solve(self, width: Int) -> Found { find(@options, @stack_lean, @marks, width) }
+
+fn Job.top(self, picks: [Int]) -> Shift {
+  var turns: List<Int> = [0]
+  for at, pick in picks { turns.push((turns[at] + @options[at][pick].offset) % @marks) }
+  @stack_lean.top(turns)
+}
+
+// The lean's excess, and the whole cost.
+fn Job.rate(self, picks: [Int]) -> (Int, F64) {
+  estimate = @stack_lean.estimate(@top(picks).length())
+  var cost = estimate.cost()
+  for at, pick in picks { cost += @options[at][pick].cost() }
+  (estimate.excess(), cost)
+}
+
+fn Job.best_by_trying_all(self) -> (Int, F64) {
+  var all: List<List<Int>> = [[]]
+  for joints in @options {
+    all = all.flat_map(picks => List.filled_by(joints.size, pick => picks + [pick]))
+  }
+
+  @rate(all.min_by(picks => @rate(picks)) else panic("every joint has a choice"))
+}
+
+test "a search with room for everything finds the best stack" (seed: u32) {
+  var rng = random.new(seed)
+  small = job(edit rng, 1 + rng.below(5), 3 + rng.below(6), 4000)
+  found = small.solve(1000)
+  (excess, cost) = small.rate(found.picks)
+  (least_excess, least_cost) = small.best_by_trying_all()
+  expect excess == least_excess and cost <= least_cost * (1.0 + 1e-12)
+  expect found.is_hopeless == (least_excess > 0)
+}
+
+test "a narrow search only gives up hope when there's none" (seed: u32) {
+  var rng = random.new(seed)
+  small = job(edit rng, 5, 3 + rng.below(5), 4000)
+  least_excess = small.best_by_trying_all().0
+  for width in [1, 2, 5] {
+    found = small.solve(width)
+    expect not found.is_hopeless or least_excess > 0
+    expect small.rate(found.picks) <= small.rate([0; 4])
+  }
+}
+
+test "near copies don't crowd out the stacks that pass" {
+  // Each joint only fits in two narrow windows, half a turn apart.
+  var rng = random.new(each(0..20))
+  var tight = job(edit rng, 10, 180, 1300)
+
+  // The bottom ring is given just the share that cancels the others in one stack.
+  tight.stack_lean.shares[0][0] = Shift {}
+  top = tight.top(tight.options.map(joints => rng.below(joints.size)))
+  tight.stack_lean.shares[0][0] = Shift { x: -top.x, y: -top.y }
+  tight.stack_lean.tolerance = 1000
+  expect tight.rate(tight.solve(200).picks).0 == 0
+}

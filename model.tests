@@ -1,0 +1,221 @@
+// Checks plans against a plain model, which stacks the rings as solid bodies in three dimensions.
+// It makes no small-angle approximation, and calls nothing of the library's.
+
+import math { tau }
+import random { Rng }
+import ./ringfit { plan }
+import ./samples
+import ./tower { Reading, Ring, Tower, Uncertainty }
+
+data Point { x: F64, y: F64, z: F64 }
+
+Point is vector
+
+fn dot(a: Point, b: Point) -> F64 { a.x * b.x + a.y * b.y + a.z * b.z }
+
+fn cross(a: Point, b: Point) -> Point {
+  Point { x: a.y * b.z - a.z * b.y, y: a.z * b.x - a.x * b.z, z: a.x * b.y - a.y * b.x }
+}
+
+fn unit(a: Point) -> Point { a * (1.0 / dot(a, a).sqrt()) }
+
+data Frame { origin: Point, east: Point, north: Point, up: Point }
+
+fn frame(origin: Point, up: Point) -> Frame {
+  north = unit(cross(up, Point { x: 1.0, y: 0.0, z: 0.0 }))
+  Frame { origin, east: cross(north, up), north, up }
+}
+
+fn Frame.local(self, point: Point) -> Point {
+  away = point - @origin
+  Point { x: dot(away, @east), y: dot(away, @north), z: dot(away, @up) }
+}
+
+fn Frame.world(self, point: Point) -> Point {
+  @origin + @east * point.x + @north * point.y + @up * point.z
+}
+
+// The least-squares a, b and c for `value = a x + b y + c`, by Cramer's rule.
+fn regress(points: [Point], value: fn(Point) -> F64) -> Point {
+  zero = Point { x: 0.0, y: 0.0, z: 0.0 }
+  var xs = zero, ys = zero, ones = zero, values = zero
+  for point in points {
+    row = Point { ..point, z: 1.0 }
+    (xs, ys, ones) = (xs + row * point.x, ys + row * point.y, ones + row)
+    values = values + row * value(point)
+  }
+
+  Point {
+    x: dot(values, cross(ys, ones)),
+    y: dot(xs, cross(values, ones)),
+    z: dot(xs, cross(ys, values)),
+  } * (1.0 / dot(xs, cross(ys, ones)))
+}
+
+// At the center of the rim's best circle, and square to its best plane.
+fn seat(rim: [Point]) -> Frame {
+  plane = regress(rim, point => point.z)
+  center = regress(rim, point => point.x * point.x + point.y * point.y) * 0.5
+  origin = Point { ..center, z: plane.x * center.x + plane.y * center.y + plane.z }
+  frame(origin, unit(Point { x: -plane.x, y: -plane.y, z: 1.0 }))
+}
+
+// A rim's points once its ring is turned, in the order of the shop's marks.
+fn turned(rim: [Reading], turn: Int) -> List<Point> {
+  List.filled_by(rim.size, mark => {
+    reading = rim[(mark - turn).floor_mod(rim.size)]
+    (radius, angle) = (F64(reading.radius), tau * F64(mark) / F64(rim.size))
+    Point { x: radius * angle.cos(), y: radius * angle.sin(), z: F64(reading.height) }
+  })
+}
+
+data Built { steps: List<F64>, gaps: List<F64>, top: Point }
+
+fn Built.lean(self) -> F64 { @top.x.hypot(@top.y) }
+
+fn build(rings: [Ring], turns: [Int]) -> Built {
+  var base = frame(Point { x: 0.0, y: 0.0, z: 0.0 }, Point { x: 0.0, y: 0.0, z: 1.0 })
+  var steps = List<F64>(), gaps = List<F64>(), below = List<Point>()
+  for at, ring in rings {
+    bottom = turned(ring.bottom, turns[at])
+    own = seat(bottom)
+    if at > 0 {
+      var step = 0.0, widest = -F64.infinity(), closest = F64.infinity()
+      for mark, point in below {
+        (lower, upper) = (base.local(point), own.local(bottom[mark]))
+        step = max(step, (upper.x.hypot(upper.y) - lower.x.hypot(lower.y)).abs())
+        (widest, closest) = (max(widest, upper.z - lower.z), min(closest, upper.z - lower.z))
+      }
+
+      steps.push(step)
+      gaps.push(widest - closest)
+    }
+
+    below = turned(ring.top, turns[at]).map(point => base.world(own.local(point)))
+    base = seat(below)
+  }
+
+  Built { steps, gaps, top: base.origin }
+}
+
+// Whether it's within the drawing's tolerances by at least `margin`.
+fn Built.fits(self, tower: Tower, margin: F64) -> Bool {
+  for at, tolerance in tower.drawing.joints {
+    if @steps[at] + margin > F64(tolerance.step) { return false }
+    if @gaps[at] + margin > F64(tolerance.gap) { return false }
+  }
+
+  @lean() + margin <= F64(tower.drawing.lean)
+}
+
+fn are_seams_apart(tower: Tower, turns: [Int]) -> Bool {
+  step = 360_000.0 / F64(tower.marks)
+  for at in 1..turns.size {
+    for below in tower.rings[at - 1].seams {
+      for above in tower.rings[at].seams {
+        angle = (F64(above - below) + step * F64(turns[at] - turns[at - 1])) / 360_000.0
+        if (angle - angle.round()).abs() * 360_000.0 < F64(tower.drawing.seam_separation) {
+          return false
+        }
+      }
+    }
+  }
+
+  true
+}
+
+// What the library's small-angle geometry may differ by on these small stacks, in micrometers.
+const agreement = 40.0
+
+fn any_tower(edit rng: Rng, most_rings: Int, marks: Size) -> Tower {
+  var tower = samples.rolled_tower(edit rng, 1 + rng.below(most_rings), marks)
+  tower.door = rng.below(tower.rings.size)
+  tower.drawing.seam_separation = i32(rng.below(120_000))
+  tower.drawing.lean = i32(1 + rng.below(8000))
+  for edit joint in tower.drawing.joints { joint.step = i32(1000 + rng.below(4000)) }
+  tower
+}
+
+test "the predictions are those of solid rings, stacked as planned" (seed: u32) {
+  var rng = random.new(seed)
+  tower = any_tower(edit rng, 6, 5 + rng.below(40))
+  made = plan(tower, 20)
+  built = build(tower.rings, made.turns)
+
+  expect are_seams_apart(tower, made.turns)
+  for at, joint in made.joints {
+    expect (F64(joint.step.predicted) - built.steps[at]).abs() < 10.0
+    expect (F64(joint.gap.predicted) - built.gaps[at]).abs() < 10.0
+  }
+
+  expect (F64(made.lean.predicted) - built.lean()).abs() < agreement
+  if built.lean() > 2000.0 {
+    toward = built.top.y.atan2(built.top.x) / tau
+    miss = toward - F64(made.lean_mark) / F64(tower.marks)
+    expect (miss - miss.round()).abs() * F64(tower.marks) < 0.6
+  }
+}
+
+// The ring as it might really be, with every reading as wrong as it can be. The errors are all one
+// way on one half of a rim, and that half faces `toward`, which is what most harms the lean.
+fn as_it_might_be(ring: Ring, toward: Int, edit rng: Rng) -> Ring {
+  var real = ring
+  (error, marks) = (ring.uncertainty, ring.top.size)
+  is_noisy = rng.below(4) == 0
+  for mark in 0..marks {
+    is_facing = (tau * F64(mark - toward) / F64(marks)).cos() > 0.0
+    sign: i32 = if (if is_noisy { rng.below(2) == 0 } else { is_facing }) { 1 } else { -1 }
+    real.bottom[mark].height += sign * error.height
+    real.bottom[mark].radius -= sign * error.radius
+    real.top[mark].height -= sign * error.height
+    real.top[mark].radius += sign * error.radius
+  }
+
+  real
+}
+
+test "a stack that only just passes still fits when its measurements were wrong" (seed: u32) {
+  var rng = random.new(seed)
+  var tower = any_tower(edit rng, 6, 5 + rng.below(40))
+  for edit ring in tower.rings {
+    ring.uncertainty = Uncertainty {
+      radius: i32(20 + rng.below(200)),
+      height: i32(20 + rng.below(200)),
+    }
+  }
+
+  // Tighten the drawing until this plan has nothing to spare.
+  made = plan(tower, 20)
+  tower.drawing.lean = i32(made.lean.predicted + made.lean.uncertainty)
+  for at, joint in made.joints {
+    tower.drawing.joints[at].step = i32(joint.step.predicted + joint.step.uncertainty)
+    tower.drawing.joints[at].gap = i32(joint.gap.predicted + joint.gap.uncertainty)
+  }
+
+  var real = List<Ring>()
+  for at, ring in tower.rings {
+    real.push(as_it_might_be(ring, made.lean_mark - made.turns[at], edit rng))
+  }
+
+  expect build(real, made.turns).fits(tower, 0.0)
+}
+
+test "if any turning of a small stack clearly fits, the plan passes" (seed: u32) {
+  var rng = random.new(seed)
+  tower = any_tower(edit rng, 4, 5 + rng.below(2))
+  made = plan(tower)
+  expect made.verdict != :no_pass_found
+  if made.verdict == :passes {
+    expect build(tower.rings, made.turns).fits(tower, -agreement)
+    return
+  }
+
+  var all: List<List<Int>> = [[0]]
+  for _ in 1..tower.rings.size {
+    all = all.flat_map(turns => List.filled_by(tower.marks, turn => turns + [turn]))
+  }
+
+  expect not all.any(
+    turns => are_seams_apart(tower, turns) and build(tower.rings, turns).fits(tower, agreement)
+  )
+}

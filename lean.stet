@@ -10,7 +10,7 @@
 import math { tau }
 import ./estimate { Estimate }
 import ./shape { Rim, Shape, Vector, harmonic_gain, nearest, round_up }
-import ./tower { Problem, Uncertainty }
+import ./tower { Problem }
 
 // A sideways move, in whole micrometers so that sums are the same in any order.
 pub data Shift { x: Int = 0, y: Int = 0 }
@@ -59,7 +59,7 @@ pub fn of_stack(shapes: [Shape], circle: [Vector], tolerance: Int) -> Lean fails
   for shape in reverse shapes {
     above_bottom = Height {
       size: above_top.size + shape.height(),
-      error: above_top.error + 2.0 * F64(shape.uncertainty.height),
+      error: above_top.error + shape.bottom.height_error + shape.top.height_error,
     }
 
     if above_bottom.size + above_bottom.error > F64(i32.max_value()) { fail :too_tall }
@@ -72,10 +72,8 @@ pub fn of_stack(shapes: [Shape], circle: [Vector], tolerance: Int) -> Lean fails
     shares.push(circle.map(direction => turned(share, direction)))
 
     // The 1 covers rounding the share to whole micrometers.
-    uncertainty += 1 + round_up(
-      rim_error(shape.bottom, shape.uncertainty, above_bottom)
-        + rim_error(shape.top, shape.uncertainty, above_top)
-    )
+    uncertainty += 1
+      + round_up(rim_error(shape.bottom, above_bottom) + rim_error(shape.top, above_top))
     above_top = above_bottom
   }
 
@@ -91,11 +89,11 @@ fn rim_share(rim: Rim, above: Height) -> Vector {
 
 // The most by which `rim_share` may be wrong. The rise, the height, the radius and the center can
 // each be.
-fn rim_error(rim: Rim, uncertainty: Uncertainty, above: Height) -> F64 {
+fn rim_error(rim: Rim, above: Height) -> F64 {
   rise = rim.rise.length()
-  largest_rise = rise + harmonic_gain * F64(uncertainty.height)
-  largest_lever = (above.size + above.error) / (rim.radius - F64(uncertainty.radius))
-  center_error = harmonic_gain * F64(uncertainty.radius)
+  largest_rise = rise + harmonic_gain * rim.height_error
+  largest_lever = (above.size + above.error) / (rim.radius - rim.radius_error)
+  center_error = harmonic_gain * rim.radius_error
   largest_rise * largest_lever - rise * above.size / rim.radius + center_error
 }
 

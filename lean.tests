@@ -1,6 +1,6 @@
 import ./samples { bulge, perfect_ring, warp }
 import ./shape
-import ./tower { Ring }
+import ./tower { Ring, Uncertainty }
 
 fn lean_of(rings: [Ring]) -> Lean {
   circle = shape.directions(rings[0].top.size)

@@ -55,7 +55,18 @@ fn regress(points: [Point], value: fn(Point) -> F64) -> Point {
 // At the center of the rim's best circle, and square to its best plane.
 fn seat(rim: [Point]) -> Frame {
   plane = regress(rim, point => point.z)
-  center = regress(rim, point => point.x * point.x + point.y * point.y) * 0.5
+
+  // Each pass moves the center to even out the points' distances from it.
+  var center = Point { x: 0.0, y: 0.0, z: 0.0 }
+  for _ in 0..3 {
+    spokes = rim.map(point => Point { ..point - center, z: 0.0 })
+    move = regress(
+      spokes.map(spoke => Point { ..unit(spoke), z: spoke.x.hypot(spoke.y) }),
+      point => point.z,
+    )
+    center = center + Point { ..move, z: 0.0 }
+  }
+
   origin = Point { ..center, z: plane.x * center.x + plane.y * center.y + plane.z }
   frame(origin, unit(Point { x: -plane.x, y: -plane.y, z: 1.0 }))
 }
@@ -177,10 +188,14 @@ fn as_it_might_be(ring: Ring, toward: Int, edit rng: Rng) -> Ring {
 test "a stack that only just passes still fits when its measurements were wrong" (seed: u32) {
   var rng = random.new(seed)
   var tower = any_tower(edit rng, 6, 5 + rng.below(40))
+  roughness = each(1, 200)
+  oval = each(0, 40_000)
   for edit ring in tower.rings {
+    samples.bulge(edit ring.bottom, 2, oval, rng.below(360))
+    samples.bulge(edit ring.top, 2, oval, rng.below(360))
     ring.uncertainty = Uncertainty {
-      radius: i32(20 + rng.below(200)),
-      height: i32(20 + rng.below(200)),
+      radius: i32(rng.below(roughness)),
+      height: i32(rng.below(roughness)),
     }
   }
 
@@ -215,7 +230,10 @@ test "if any turning of a small stack clearly fits, the plan passes" (seed: u32)
     all = all.flat_map(turns => List.filled_by(tower.marks, turn => turns + [turn]))
   }
 
+  // Even exact readings leave a little uncertainty, which a pass has to have room for.
+  expect made.lean.uncertainty < 150
+  margin = agreement + F64(made.lean.uncertainty)
   expect not all.any(
-    turns => are_seams_apart(tower, turns) and build(tower.rings, turns).fits(tower, agreement)
+    turns => are_seams_apart(tower, turns) and build(tower.rings, turns).fits(tower, margin)
   )
 }

@@ -8,8 +8,10 @@ import math { tau }
 import ./tower { Problem, Reading, Ring, Uncertainty }
 
 // The geometry here is that of small errors, so it could pass a grossly wrong ring that it had
-// misjudged. A ring is refused if its errors are a larger part of its radius than this.
+// misjudged. As a part of a rim's radius, `slight` limits its center, its rise and its uncertainty,
+// and `gross` limits how far any one reading is from the mean.
 const slight = 0.01
+const gross = 0.05
 
 // If no reading is wrong by more than 1, a first harmonic is wrong by at most the square root of 2.
 // That follows from the Cauchy-Schwarz inequality, and a circle of four marks reaches it.
@@ -47,10 +49,13 @@ pub data Rim {
   center: Vector,
   // Points to where the rim's plane is highest, and is as long as it is above `level` there.
   rise: Vector,
+  // The most by which one radius or one height may mislead the fit.
+  radius_error: F64,
+  height_error: F64,
   edge: Edge,
 }
 
-pub data Shape { bottom: Rim, top: Rim, uncertainty: Uncertainty }
+pub data Shape { bottom: Rim, top: Rim }
 
 pub fn Shape.height(self) -> F64 { @top.level - @bottom.level }
 
@@ -74,7 +79,6 @@ pub fn fit(ring: Ring, number: Int, circle: [Vector]) -> Shape fails Problem {
   shape = Shape {
     bottom: fit_rim(ring.bottom, ring.uncertainty, number, circle),
     top: fit_rim(ring.top, ring.uncertainty, number, circle),
-    uncertainty: ring.uncertainty,
   }
 
   if shape.height() <= 0.0 { fail :upside_down(number) }
@@ -96,16 +100,25 @@ fn fit_rim(readings: [Reading], uncertainty: Uncertainty, number: Int, circle: [
   if rise.length() > limit { fail :out_of_square(number) }
   if F64(max(uncertainty.radius, uncertainty.height)) > limit { fail :bad_uncertainty(number) }
 
-  // A round rim looks this much oval from an axis that's to one side of its own, or tilted.
-  distortion = (center.length().powi(2) + rise.length().powi(2)) / (2.0 * radius)
+  out_of_round = furthest(radii, radius)
+  out_of_level = furthest(heights, level)
+  if max(out_of_round, out_of_level) > gross * radius { fail :misshapen(number) }
+
+  // The fit treats radii and heights as unrelated, which is only nearly true. A round rim looks a
+  // little oval from off its center or from a slant, and a flat rim that's oval and slopes looks a
+  // little wavy. Those effects are counted as uncertainty.
+  radius_error =
+    F64(uncertainty.radius) + (center.length() * out_of_round + out_of_level.powi(2)) / radius
+  height_error = F64(uncertainty.height) + out_of_level * out_of_round / radius
+
   edge = Edge {
     radii: without(radii, 0.0, center, circle),
     waves: without(heights, level, rise, circle),
-    radius_error: round_up(error_after_fit(uncertainty.radius) + distortion),
-    wave_error: round_up(error_after_fit(uncertainty.height)),
+    radius_error: error_after_fit(radius_error),
+    wave_error: error_after_fit(height_error),
   }
 
-  Rim { radius, level, center, rise, edge }
+  Rim { radius, level, center, rise, radius_error, height_error, edge }
 }
 
 fn mean_and_harmonic(values: [F64], circle: [Vector]) -> (F64, Vector) {
@@ -125,6 +138,13 @@ fn mean_and_harmonic(values: [F64], circle: [Vector]) -> (F64, Vector) {
   (mean, Vector { x: 2.0 * x / count, y: 2.0 * y / count })
 }
 
+// How far the values stray from their mean.
+fn furthest(values: [F64], mean: F64) -> F64 {
+  var distance = 0.0
+  for value in values { distance = max(distance, (value - mean).abs()) }
+  distance
+}
+
 // What's left of the values when a constant and a first harmonic are taken away.
 fn without(values: [F64], constant: F64, harmonic: Vector, circle: [Vector]) -> List<Int> {
   require values.size == circle.size
@@ -136,9 +156,7 @@ fn without(values: [F64], constant: F64, harmonic: Vector, circle: [Vector]) -> 
 }
 
 // A reading has its own error, and also that of the harmonic which was taken from it.
-fn error_after_fit(uncertainty: i32) -> F64 {
-  (1.0 + harmonic_gain) * F64(uncertainty) + rounding_error
-}
+fn error_after_fit(error: F64) -> Int { round_up((1.0 + harmonic_gain) * error + rounding_error) }
 
 pub fn nearest(length: F64) -> Int { length.round().to_int() else panic("a length fits an Int") }
 

@@ -74,3 +74,12 @@ test "a ring with its rims swapped, or no heights filled in, is refused" {
   expect shape_of(Ring { ..ring, bottom: ring.top, top: ring.bottom }) fails :upside_down(5)
   expect shape_of(Ring { ..ring, top: ring.bottom }) fails :upside_down(5)
 }
+
+test "one wild reading is refused, though it hardly moves the fit" {
+  var ring = perfect_ring(360)
+  ring.top[7] = each(
+    Reading { radius: 200_000, height: 3_000_000 },
+    Reading { radius: 2_000_000, height: 2_800_000 },
+  )
+  expect shape_of(ring) fails :misshapen(5)
+}

@@ -79,6 +79,8 @@ pub type Problem =
   | off_center(Int)
   // A rim slopes by more than 1 in 100.
   | out_of_square(Int)
+  // A reading differs from its rim's mean by more than 5% of the radius.
+  | misshapen(Int)
   // The top rim isn't above the bottom rim.
   | upside_down(Int)
   // The stack's height, with its uncertainty, is more than a length can hold, which is 2,147 m.

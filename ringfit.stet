@@ -1,5 +1,5 @@
 // Chooses how to turn the measured rings of a wind tower, so that their errors cancel and their
-// weld seams stay apart. tower.stet has the input and its units.
+// weld seams stay apart.
 
 import ./choices
 import ./joint { Joint }

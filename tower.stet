@@ -1,9 +1,5 @@
 // What the caller passes in, and the reasons why it may be refused.
 //
-// Lengths are in micrometers and angles in thousandths of a degree. Marks and angles run
-// counterclockwise as seen from above, starting at a ring's mark 0. Rings and joints are counted
-// from 0 at the bottom, so joint n is on top of ring n.
-//
 // The fields have plain integer types and not ranged ones, because a broken range would abort a C
 // program, where a bad measurement should only be refused.
 
@@ -42,6 +38,9 @@ pub data Drawing {
   seam_separation: i32,
 }
 
+// Lengths are in micrometers and angles in thousandths of a degree. Marks and angles run
+// counterclockwise as seen from above, starting at a ring's mark 0. Rings and joints are counted
+// from 0 at the bottom, so joint n is on top of ring n.
 pub data Tower {
   // How many equal steps the shop's marking circle has.
   marks: i32,
@@ -89,6 +88,30 @@ pub type Problem =
   | seams_clash(Int)
   // It has to be at least 1.
   | bad_search_width
+
+// Says what's wrong, for a person to read.
+export fn Problem.message(self) -> Text {
+  match self {
+    :too_few_marks => "the marking circle needs at least {min_marks} steps"
+    :no_rings => "there are no rings"
+    :bad_door => "the door is in a ring that isn't there"
+    :wrong_tolerance_count => "the drawing needs one tolerance for each joint"
+    :bad_lean_tolerance => "the lean's tolerance has to be above zero"
+    :bad_joint_tolerance(joint) => "joint {joint}: its tolerances have to be above zero"
+    :bad_seam_separation => "the seam separation has to be from 0 to 180 degrees"
+    :wrong_reading_count(ring) => "ring {ring}: each rim needs one reading for each mark"
+    :bad_radius(ring) => "ring {ring}: every radius has to be above zero"
+    :bad_seam(ring) => "ring {ring}: a seam has to be at 0 or more, and under 360 degrees"
+    :bad_uncertainty(ring) => "ring {ring}: an uncertainty has to be from 0 to 1% of the radius"
+    :off_center(ring) => "ring {ring}: a rim is off center by more than 1% of its radius"
+    :out_of_square(ring) => "ring {ring}: a rim slopes by more than 1 in 100"
+    :misshapen(ring) => "ring {ring}: a reading is out by more than 5% of the radius"
+    :upside_down(ring) => "ring {ring}: its top rim isn't above its bottom rim"
+    :too_tall => "the stack may be over 2,147 m tall"
+    :seams_clash(joint) => "joint {joint}: no turn keeps the seams far enough apart"
+    :bad_search_width => "the search's width has to be at least 1"
+  }
+}
 
 // Refuses a tower whose parts don't fit together, or that has a number outside its range.
 pub fn Tower.validate(self) fails Problem {

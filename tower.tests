@@ -37,3 +37,8 @@ test "a bad measurement is refused, with the number of its ring" {
   expect problem_after((edit t) => { t.rings[1].seams = [each(-1, 360_000)] }) == :bad_seam(1)
   expect problem_after((edit t) => { t.rings[2].uncertainty.height = -1 }) == :bad_uncertainty(2)
 }
+
+test "a message names the ring or the joint" {
+  expect Problem.bad_radius(4).message() == "ring 4: every radius has to be above zero"
+  expect Problem.seams_clash(2).message() == "joint 2: no turn keeps the seams far enough apart"
+}

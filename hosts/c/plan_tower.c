@@ -1,0 +1,178 @@
+// Reads a tower's measurements from standard input, laid out as in section.txt, and prints a sheet
+// for the shop. It exits with 0 if the stack passes, 1 if it doesn't, and 2 if there's no plan.
+#include <inttypes.h>
+#include <stdio.h>
+#include <stdlib.h>
+#include <string.h>
+
+#include "ringfit.h"
+
+enum { PASSES, DOES_NOT_PASS, NO_PLAN };
+
+static _Noreturn void bad_input(const char *wanted, const char *found) {
+  fprintf(stderr, "Expected %s, but found \"%s\".\n", wanted, found);
+  exit(NO_PLAN);
+}
+
+// The next word that isn't in a comment, or "" at the end. The next call overwrites it.
+static const char *read_word(void) {
+  static char word[64];
+  while (scanf("%63s", word) == 1) {
+    if (word[0] != '#') {
+      if (strlen(word) == sizeof word - 1) bad_input("a shorter word", word);
+      return word;
+    }
+    for (int c = getchar(); c != '\n' && c != EOF;) c = getchar();
+  }
+  return "";
+}
+
+static void read_label(const char *label) {
+  const char *word = read_word();
+  if (strcmp(word, label) != 0) bad_input(label, word);
+}
+
+static int32_t to_number(const char *word) {
+  char *end;
+  long long number = strtoll(word, &end, 10);
+  if (end == word || *end || number < INT32_MIN || number > INT32_MAX) bad_input("a whole number", word);
+  return (int32_t)number;
+}
+
+static int32_t read_number(void) { return to_number(read_word()); }
+
+static size_t read_count(const char *label) {
+  read_label(label);
+  const char *word = read_word();
+  if (to_number(word) < 0) bad_input("a count", word);
+  return (size_t)to_number(word);
+}
+
+static void *allocate(size_t count, size_t size) {
+  void *items = calloc(count + 1, size);
+  if (items) return items;
+  fputs("Out of memory.\n", stderr);
+  exit(NO_PLAN);
+}
+
+static ringfit_ReadingList read_rim(const char *label, size_t marks) {
+  ringfit_Reading *readings = allocate(marks, sizeof *readings);
+  read_label(label);
+  read_label("radii");
+  for (size_t mark = 0; mark < marks; mark++) readings[mark].radius = read_number();
+  read_label("heights");
+  for (size_t mark = 0; mark < marks; mark++) readings[mark].height = read_number();
+  return (ringfit_ReadingList){.data = readings, .size = marks};
+}
+
+static ringfit_Ring read_ring(size_t marks) {
+  ringfit_Ring ring = {0};
+  read_label("uncertainty");
+  ring.uncertainty.radius = read_number();
+  ring.uncertainty.height = read_number();
+  ring.seams.size = read_count("seams");
+  ring.seams.data = allocate(ring.seams.size, sizeof *ring.seams.data);
+  for (size_t seam = 0; seam < ring.seams.size; seam++) ring.seams.data[seam] = read_number();
+  ring.bottom = read_rim("bottom", marks);
+  ring.top = read_rim("top", marks);
+  return ring;
+}
+
+// What it allocates is kept until the program ends.
+static ringfit_Tower read_tower(void) {
+  ringfit_Tower tower = {0};
+  tower.marks = (int32_t)read_count("marks");
+  size_t ring_count = read_count("rings");
+
+  read_label("door");
+  const char *door = read_word();
+  if (strcmp(door, "none") != 0) tower.door = (ringfit_IntOrNone){.is_some = true, .value = to_number(door)};
+
+  read_label("lean");
+  tower.drawing.lean = read_number();
+  read_label("seam_separation");
+  tower.drawing.seam_separation = read_number();
+
+  ringfit_JointToleranceList *joints = &tower.drawing.joints;
+  joints->data = allocate(ring_count, sizeof *joints->data);
+  for (; joints->size + 1 < ring_count; joints->size++) {
+    read_label("joint");
+    joints->data[joints->size].step = read_number();
+    joints->data[joints->size].gap = read_number();
+  }
+
+  tower.rings.data = allocate(ring_count, sizeof *tower.rings.data);
+  while (tower.rings.size < ring_count) tower.rings.data[tower.rings.size++] = read_ring((size_t)tower.marks);
+
+  const char *extra = read_word();
+  if (*extra) bad_input("the end", extra);
+  return tower;
+}
+
+static void print_estimate(const char *name, ringfit_Estimate estimate) {
+  printf("%s %.3f +/- %.3f of %.3f mm", name, (double)estimate.predicted / 1000,
+         (double)estimate.uncertainty / 1000, (double)estimate.tolerance / 1000);
+}
+
+static void print_plan(const ringfit_Plan *plan) {
+  for (size_t ring = 0; ring < plan->turns.size; ring++) {
+    printf("Ring %zu: turn to mark %" PRId64 "\n", ring, plan->turns.data[ring]);
+  }
+
+  for (size_t at = 0; at < plan->joints.size; at++) {
+    const ringfit_Joint *joint = &plan->joints.data[at];
+    printf("Joint %zu: set ring %zu's mark 0 on ring %zu's mark %" PRId64 "\n", at, at + 1, at, joint->offset);
+    print_estimate("  step", joint->step);
+    printf(", at mark %" PRId64 "\n", joint->step_mark);
+    print_estimate("  gap ", joint->gap);
+    printf(", at mark %" PRId64 "\n", joint->gap_mark);
+  }
+
+  print_estimate("Lean", plan->lean);
+  printf(", toward mark %" PRId64 "\n", plan->lean_mark);
+
+  for (size_t at = 0; at < plan->failures.size; at++) {
+    ringfit_Failure failure = plan->failures.data[at];
+    switch (failure.kind) {
+      case ringfit_Failure_step: printf("Failed: the step at joint %" PRId64 "\n", failure.step); break;
+      case ringfit_Failure_gap: printf("Failed: the gap at joint %" PRId64 "\n", failure.gap); break;
+      case ringfit_Failure_lean: puts("Failed: the lean"); break;
+    }
+  }
+
+  switch (plan->verdict) {
+    case ringfit_Verdict_passes: puts("PASS"); break;
+    case ringfit_Verdict_cannot_pass: puts("FAIL: no turning of these rings passes"); break;
+    case ringfit_Verdict_no_pass_found: puts("FAIL: a wider search might find a turning that passes"); break;
+  }
+}
+
+int main(int argc, char **argv) {
+  if (argc > 2) {
+    fputs("Usage: plan_tower [SEARCH_WIDTH] < MEASUREMENTS\n", stderr);
+    return NO_PLAN;
+  }
+  int64_t search_width = argc == 2 ? to_number(argv[1]) : ringfit_default_search_width;
+  ringfit_Tower tower = read_tower();
+
+  // The `try` form returns even if memory runs out, where ringfit_plan would abort.
+  ringfit_Heap heap = {0};
+  ringfit_PlanOrProblem answer;
+  if (ringfit_try_plan(&heap, &tower, search_width, &answer) != ringfit_RETURNED) {
+    fprintf(stderr, "No plan: %s\n", ringfit_stopped());
+    return NO_PLAN;
+  }
+
+  int status = NO_PLAN;
+  if (answer.kind == ringfit_PlanOrProblem_ok) {
+    print_plan(&answer.ok);
+    status = answer.ok.verdict == ringfit_Verdict_passes ? PASSES : DOES_NOT_PASS;
+  } else {
+    ringfit_Text message = ringfit_Problem_message(&answer.failed);
+    fprintf(stderr, "No plan: %.*s.\n", (int)message.size, message.data);
+    ringfit_drop_Text(&message);
+  }
+
+  ringfit_free_heap(&heap);  // This frees the plan too.
+  return fflush(stdout) == 0 ? status : NO_PLAN;
+}

@@ -1,0 +1,37 @@
+#!/bin/sh
+# Builds the library for C, and tests it from there. It runs in the package's folder.
+set -eu
+
+stet build --lib c ringfit.stet -o dist/c
+
+compile() {
+  cc -O2 -Wall -Wextra -Werror -iquote dist/c "hosts/c/$1.c" \
+    dist/c/ringfit_rt.c dist/c/ringfit_try.c dist/c/libringfit.a -pthread -lm -o "dist/$1"
+}
+
+compile plan_tower
+dist/plan_tower < hosts/c/section.txt > dist/sheet.txt
+diff hosts/c/section.expected dist/sheet.txt
+
+# Makes an edit to the sample, and expects an exit code and a line of output.
+check() {
+  code=0
+  sed "$1" hosts/c/section.txt | dist/plan_tower > dist/sheet.txt 2>&1 || code=$?
+  if [ "$code" != "$2" ] || ! grep -qxF "$3" dist/sheet.txt; then
+    echo "After $1, expected exit code $2 and \"$3\", but got $code and:"
+    cat dist/sheet.txt
+    exit 1
+  fi
+}
+
+check 's/^door 0/door 2/' 0 'Ring 2: turn to mark 0'
+check 's/^door 0/door none/' 0 'Ring 0: turn to mark 0'
+check 's/^lean 6000/lean 3000/' 1 'Failed: the lean'
+check 's/^joint 3000 2000/joint 400 2000/' 1 'Failed: the step at joint 0'
+check 's/^joint 3000 2000/joint 3000 200/' 1 'Failed: the gap at joint 0'
+check 's/^door 0/door 4/' 2 "No plan: the door is in a ring that isn't there."
+check 's/^seam_separation 45000/seam_separation 100000/' 2 \
+  'No plan: joint 0: no turn keeps the seams far enough apart.'
+check 's/^lean 6000/lean 6.0/' 2 'Expected a whole number, but found "6.0".'
+check 's/^rings 4/rings 5/' 2 'Expected joint, but found "uncertainty".'
+check '$d' 2 'Expected heights, but found "".'

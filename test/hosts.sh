@@ -9,6 +9,9 @@ compile() {
     dist/c/ringfit_rt.c dist/c/ringfit_try.c dist/c/libringfit.a -pthread -lm -o "dist/$1"
 }
 
+compile test_ringfit
+dist/test_ringfit
+
 compile plan_tower
 dist/plan_tower < hosts/c/section.txt > dist/sheet.txt
 diff hosts/c/section.expected dist/sheet.txt

@@ -1,0 +1,186 @@
+// Tests the library through its C interface.
+#include <math.h>
+#include <pthread.h>
+#include <stdio.h>
+#include <stdlib.h>
+#include <string.h>
+
+#include "ringfit.h"
+
+#define EXPECT(condition)                                       \
+  do {                                                          \
+    if (!(condition)) {                                         \
+      printf("%s:%d: %s\n", __FILE__, __LINE__, #condition);    \
+      exit(1);                                                  \
+    }                                                           \
+  } while (0)
+
+static uint64_t random_state = 1;
+
+static int32_t random_below(uint32_t limit) {
+  random_state = random_state * 6364136223846793005u + 1442695040888963407u;
+  return (int32_t)((random_state >> 33) % limit);
+}
+
+static ringfit_ReadingList rolled_rim(size_t marks, int32_t level, double long_axis) {
+  ringfit_Reading *readings = calloc(marks, sizeof *readings);
+  double rise = random_below(2000), high_side = random_below(1000);
+  for (size_t mark = 0; mark < marks; mark++) {
+    double angle = 2 * M_PI * (double)mark / (double)marks;
+    readings[mark].radius = 2500000 + (int32_t)(2500 * cos(2 * (angle - long_axis))) + random_below(200);
+    readings[mark].height = level + (int32_t)(rise * cos(angle - high_side)) + random_below(200);
+  }
+  return (ringfit_ReadingList){.data = readings, .size = marks};
+}
+
+// Its rings are 2.5 m tall, and may lean by 1 mm for each meter.
+static ringfit_Tower rolled_tower(size_t ring_count, size_t marks) {
+  ringfit_Ring *rings = calloc(ring_count, sizeof *rings);
+  ringfit_JointTolerance *joints = calloc(ring_count, sizeof *joints);
+  for (size_t at = 0; at < ring_count; at++) {
+    double long_axis = random_below(1000);
+    int32_t *seam = malloc(sizeof *seam);
+    *seam = random_below(ringfit_full_circle);
+    rings[at] = (ringfit_Ring){
+      .bottom = rolled_rim(marks, 0, long_axis),
+      .top = rolled_rim(marks, 2500000, long_axis),
+      .seams = {.data = seam, .size = 1},
+      .uncertainty = {.radius = 100, .height = 20},
+    };
+    joints[at] = (ringfit_JointTolerance){.step = 3000, .gap = 2000};
+  }
+
+  return (ringfit_Tower){
+    .marks = (int32_t)marks,
+    .rings = {.data = rings, .size = ring_count},
+    .door = {.is_some = true, .value = 1},
+    .drawing = {
+      .joints = {.data = joints, .size = ring_count - 1},
+      .lean = 2500 * (int32_t)ring_count,
+      .seam_separation = 45000,
+    },
+  };
+}
+
+static void free_tower(ringfit_Tower *tower) {
+  for (size_t at = 0; at < tower->rings.size; at++) {
+    free(tower->rings.data[at].bottom.data);
+    free(tower->rings.data[at].top.data);
+    free(tower->rings.data[at].seams.data);
+  }
+  free(tower->rings.data);
+  free(tower->drawing.joints.data);
+}
+
+static bool is_within(ringfit_Estimate estimate, int32_t tolerance) {
+  return estimate.predicted + estimate.uncertainty <= tolerance;
+}
+
+static void test_a_whole_tower_passes(size_t ring_count, size_t marks) {
+  ringfit_Tower tower = rolled_tower(ring_count, marks);
+  ringfit_PlanOrProblem answer = ringfit_plan(&tower, ringfit_default_search_width);
+  EXPECT(answer.kind == ringfit_PlanOrProblem_ok);
+
+  ringfit_Plan *plan = &answer.ok;
+  EXPECT(plan->verdict == ringfit_Verdict_passes && plan->failures.size == 0);
+  EXPECT(plan->turns.size == ring_count && plan->turns.data[1] == 0);
+  EXPECT(is_within(plan->lean, tower.drawing.lean));
+  for (size_t at = 0; at + 1 < ring_count; at++) {
+    EXPECT(is_within(plan->joints.data[at].step, 3000) && is_within(plan->joints.data[at].gap, 2000));
+    double seams = (tower.rings.data[at + 1].seams.data[0] - tower.rings.data[at].seams.data[0]) / 1000.0;
+    double turns = 360.0 * (double)(plan->turns.data[at + 1] - plan->turns.data[at]) / (double)marks;
+    EXPECT(fabs(remainder(seams + turns, 360)) >= 45);
+  }
+
+  ringfit_drop_Plan(plan);
+  free_tower(&tower);
+}
+
+static void test_a_blank_tower_is_refused(void) {
+  ringfit_PlanOrProblem answer = ringfit_plan(&(ringfit_Tower){0}, 1);
+  EXPECT(answer.kind == ringfit_PlanOrProblem_failed && answer.failed.kind == ringfit_Problem_too_few_marks);
+}
+
+// Whatever numbers it's given, it returns a plan or a refusal, and leaks nothing.
+static void test_wild_numbers(void) {
+  const int32_t wild[] = {INT32_MIN, -1, 0, 1, 2, 24000, 180000, 2600000, INT32_MAX - 1, INT32_MAX};
+  int plans = 0, refusals = 0;
+  for (int run = 0; run < 20000; run++) {
+    ringfit_Tower tower = rolled_tower(3, 6);
+    for (int edits = 1 + random_below(3); edits > 0; edits--) {
+      ringfit_Ring *ring = &tower.rings.data[random_below(3)];
+      ringfit_Reading *rim = random_below(2) ? ring->top.data : ring->bottom.data;
+      ringfit_JointTolerance *joint = &tower.drawing.joints.data[random_below(2)];
+      int32_t *fields[] = {
+        &tower.marks, &tower.drawing.lean, &tower.drawing.seam_separation, &joint->step, &joint->gap,
+        ring->seams.data, &ring->uncertainty.radius, &ring->uncertainty.height, &rim->radius, &rim->height,
+      };
+      int32_t value = wild[random_below(sizeof wild / sizeof *wild)];
+      switch (random_below(4)) {
+        case 0: for (int mark = 0; mark < 6; mark++) rim[mark].radius = value; break;
+        case 1: for (int mark = 0; mark < 6; mark++) rim[mark].height = value; break;
+        default: *fields[random_below(sizeof fields / sizeof *fields)] = value;
+      }
+    }
+
+    ringfit_Heap heap = {0};
+    ringfit_PlanOrProblem answer;
+    EXPECT(ringfit_try_plan(&heap, &tower, run % 2 ? 1 : INT64_MAX, &answer) == ringfit_RETURNED);
+    if (answer.kind == ringfit_PlanOrProblem_ok) {
+      EXPECT(ringfit_try_drop_Plan(&heap, &answer.ok) == ringfit_RETURNED);
+      plans++;
+    } else {
+      refusals++;
+    }
+    EXPECT(heap.blocks_in_use == 0);
+    ringfit_free_heap(&heap);
+    free_tower(&tower);
+  }
+  EXPECT(plans > 1000 && refusals > 1000);
+}
+
+static void test_running_out_of_memory_returns(void) {
+  ringfit_Tower tower = rolled_tower(20, 360);
+  ringfit_Heap heap = {.limit = 100000};
+  ringfit_PlanOrProblem answer;
+  EXPECT(ringfit_try_plan(&heap, &tower, 2000, &answer) == ringfit_OUT_OF_MEMORY);
+  ringfit_free_heap(&heap);
+  free_tower(&tower);
+}
+
+typedef struct {
+  const ringfit_Tower *tower;
+  ringfit_PlanOrProblem answer;
+} Job;
+
+static void *run_job(void *context) {
+  Job *job = context;
+  job->answer = ringfit_plan(job->tower, 500);
+  return NULL;
+}
+
+static void test_threads_get_the_same_plan(void) {
+  enum { THREADS = 4, RINGS = 12 };
+  ringfit_Tower tower = rolled_tower(RINGS, 72);
+  Job jobs[THREADS];
+  pthread_t threads[THREADS];
+  for (int at = 0; at < THREADS; at++) {
+    jobs[at].tower = &tower;
+    EXPECT(pthread_create(&threads[at], NULL, run_job, &jobs[at]) == 0);
+  }
+  for (int at = 0; at < THREADS; at++) {
+    EXPECT(pthread_join(threads[at], NULL) == 0 && jobs[at].answer.kind == ringfit_PlanOrProblem_ok);
+    EXPECT(memcmp(jobs[at].answer.ok.turns.data, jobs[0].answer.ok.turns.data, RINGS * sizeof(int64_t)) == 0);
+  }
+  for (int at = 0; at < THREADS; at++) ringfit_drop_Plan(&jobs[at].answer.ok);
+  free_tower(&tower);
+}
+
+int main(void) {
+  test_a_whole_tower_passes(40, 360);
+  test_a_whole_tower_passes(60, 3600);
+  test_a_blank_tower_is_refused();
+  test_wild_numbers();
+  test_running_out_of_memory_returns();
+  test_threads_get_the_same_plan();
+}

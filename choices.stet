@@ -47,10 +47,24 @@ pub fn for_joint(tower: Tower, shapes: [Shape], at: Int) -> List<Joint> fails Pr
     every joint in result { is_sound(joint, tower, shapes, at) }
   }
 
+  // No other offset that keeps the seams apart would fail fewer tolerances.
+  claim if succeeds {
+    every joint in result {
+      every offset in 0..tower.marks {
+        if is_allowed(tower, at, offset) {
+          joint.failure_count() <= predict(tower, shapes, at, offset).failure_count()
+        }
+      }
+    }
+  }
+
   var joints = List<Joint>()
   for offset in 0..Int(tower.marks) {
     invariant every joint in joints { is_sound(joint, tower, shapes, at) }
     invariant joints.is_empty() == every tried in 0..offset { not is_allowed(tower, at, tried) }
+    invariant every tried in 0..offset {
+      if is_allowed(tower, at, tried) { joints.has(predict(tower, shapes, at, tried)) }
+    }
 
     if seams.allow(
       tower.rings[at].seams,
@@ -59,9 +73,7 @@ pub fn for_joint(tower: Tower, shapes: [Shape], at: Int) -> List<Joint> fails Pr
       tower.marks,
       tower.drawing.seam_separation,
     ) {
-      joints.push(
-        meet(shapes[at].top.edge, shapes[at + 1].bottom.edge, offset, tower.drawing.joints[at])
-      )
+      joints.push(predict(tower, shapes, at, offset))
     }
   }
 
@@ -69,4 +81,11 @@ pub fn for_joint(tower: Tower, shapes: [Shape], at: Int) -> List<Joint> fails Pr
   joints.retain(joint => joint.failure_count() == fewest)
   joints.sort_by(joint => joint.cost())
   joints
+}
+
+fn predict(tower: Tower, shapes: [Shape], at: Int, offset: Int) -> Joint {
+  proved require are_shapes_of(shapes, tower) and 0 <= at < shapes.size - 1
+  proved require 0 <= offset < tower.marks
+
+  meet(shapes[at].top.edge, shapes[at + 1].bottom.edge, offset, tower.drawing.joints[at])
 }

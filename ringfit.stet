@@ -56,9 +56,14 @@ export fn plan(tower: Tower, search_width: Int = default_search_width) -> Plan f
         })
   }
 
-  // The failures are just what's out of tolerance.
+  // The failures are just what's out of the drawing's tolerance.
   claim if succeeds {
     report.are_failures_of(result.failures, result.joints, result.lean)
+      and result.lean.tolerance == tower.drawing.lean
+      and every at, joint in result.joints {
+        joint.step.tolerance == tower.drawing.joints[at].step
+          and joint.gap.tolerance == tower.drawing.joints[at].gap
+      }
   }
 
   if search_width < 1 { fail :bad_search_width }

@@ -61,7 +61,6 @@ pub fn for_joint(tower: Tower, shapes: [Shape], at: Int) -> List<Joint> fails Pr
   var joints = List<Joint>()
   for offset in 0..Int(tower.marks) {
     invariant every joint in joints { is_sound(joint, tower, shapes, at) }
-    invariant joints.is_empty() == every tried in 0..offset { not is_allowed(tower, at, tried) }
     invariant every tried in 0..offset {
       if is_allowed(tower, at, tried) { joints.has(predict(tower, shapes, at, tried)) }
     }

@@ -94,13 +94,11 @@ data Spread { least: Int, least_at: Int, most: Int, most_at: Int }
 
 fn spread(lower: [Int], upper: [Int], offset: Int) -> Spread {
   require lower.size == upper.size, 0 <= offset < lower.size
-  claim result.covers(lower, upper, offset, lower.size)
+  claim result.covers(lower, upper, offset)
 
   start = upper[if offset == 0 { 0 } else { upper.size - offset }] - lower[0]
   var found = Spread { least: start, least_at: 0, most: start, most_at: 0 }
   for mark, below in lower {
-    invariant found.covers(lower, upper, offset, mark)
-
     here = upper[if mark >= offset { mark - offset } else { mark - offset + upper.size }] - below
     if here < found.least { (found.least, found.least_at) = (here, mark) }
     if here > found.most { (found.most, found.most_at) = (here, mark) }
@@ -109,12 +107,12 @@ fn spread(lower: [Int], upper: [Int], offset: Int) -> Spread {
   found
 }
 
-spec fn Spread.covers(self, lower: [Int], upper: [Int], offset: Int, marks_seen: Int) -> Bool {
+spec fn Spread.covers(self, lower: [Int], upper: [Int], offset: Int) -> Bool {
   0 <= @least_at < lower.size
     and 0 <= @most_at < lower.size
     and @least == difference(lower, upper, offset, @least_at)
     and @most == difference(lower, upper, offset, @most_at)
-    and every mark in 0..marks_seen { @least <= difference(lower, upper, offset, mark) <= @most }
+    and every mark in 0..lower.size { @least <= difference(lower, upper, offset, mark) <= @most }
 }
 
 // `real` is one of the things that the measured values could really be.

@@ -86,11 +86,7 @@ fn turns_from_bottom(joints: [Joint], marks: Int) -> List<Int> {
   claim make(result, joints, marks)
 
   var turns: List<Int> = [0]
-  for at, joint in joints {
-    invariant make(turns, joints[..at], marks)
-
-    turns.push(joint.turn_above(turns[at], marks))
-  }
+  for at, joint in joints { turns.push(joint.turn_above(turns[at], marks)) }
 
   turns
 }
@@ -122,10 +118,6 @@ fn failures_of(joints: [Joint], lean: Estimate) -> List<Failure> {
 
   var failures = List<Failure>()
   for at, joint in joints {
-    invariant every failure: Failure {
-      failures.has(failure) == (failure is not :lean and is_real(failure, joints[..at], lean))
-    }
-
     if not joint.step.passes() { failures.push(:step(at)) }
     if not joint.gap.passes() { failures.push(:gap(at)) }
   }

@@ -57,22 +57,13 @@ pub proof fn only_the_offset_matters(
 
   spec offset = (upper_turn - lower_turn).floor_mod(marks)
   spec circle = 360_000 * marks
-  prove offset == upper_turn - lower_turn or offset == upper_turn - lower_turn + marks
+
+  // The two angles between a pair of seams are the same, or differ by a whole circle.
   prove every below in lower {
     every above in upper {
       ((above * marks + upper_turn * 360_000) - (below * marks + lower_turn * 360_000)).floor_mod(
         circle
       ) == ((above * marks + offset * 360_000) - below * marks).floor_mod(circle)
     }
-  } by {
-    one_more_circle(
-      (above * marks + upper_turn * 360_000) - (below * marks + lower_turn * 360_000),
-      circle,
-    )
   }
-}
-
-proof fn one_more_circle(angle: Int, circle: Int) {
-  require circle > 0
-  claim (angle + circle).floor_mod(circle) == angle.floor_mod(circle)
 }

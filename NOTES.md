@@ -15,3 +15,13 @@
 6. We're never told that rings can't pass when some way of turning them would.
 
 ## Other rules
+- Among plans, the order of preference is: the fewest failures at joints; then the least lean over its tolerance; then the least sum of squares of the share of each tolerance that's used. So a joint is never given up to help the lean.
+- The gap is the widest opening when the two edges just touch. It doesn't include a root gap that the welder sets.
+- The lowest rim is taken to stand level.
+- A size that's exactly at its tolerance passes, and seams may be exactly the separation apart.
+- One ring at most has the door. With none, the bottom ring stays unturned.
+- If no turn keeps a joint's seams apart, there's no plan, and the refusal names the joint.
+- A ring is refused if it's too far out for small-angle geometry: a rim that's off center by over 1% of its radius, slopes by over 1 in 100, is uncertain by over 1% of its radius, or has a reading over 5% of its radius from the mean. So is a stack over 2,147 m, the most that a length can hold.
+- Even exact readings get a little uncertainty, for rounding and for what that geometry leaves out.
+- A tolerance of zero is refused, since it's most likely a field that wasn't filled in. An uncertainty or a seam separation of zero is accepted.
+- The same input and search width always give the same plan.

@@ -20,7 +20,14 @@ pub data Joint {
   contact_mark: Int,
 }
 
-pub fn Joint.failure_count(self) -> Int { Int(not @step.passes()) + Int(not @gap.passes()) }
+pub fn Joint.failure_count(self) -> Int {
+  spec step_is_over = @step.predicted + @step.uncertainty > @step.tolerance
+  spec gap_is_over = @gap.predicted + @gap.uncertainty > @gap.tolerance
+  claim result
+    == if step_is_over and gap_is_over { 2 } else if step_is_over or gap_is_over { 1 } else { 0 }
+
+  Int(not @step.passes()) + Int(not @gap.passes())
+}
 
 pub fn Joint.cost(self) -> F64 { @step.cost() + @gap.cost() }
 

@@ -1,4 +1,4 @@
-import ./samples { bulge, perfect_ring, warp }
+import ./samples { bulge, cone, perfect_ring, warp }
 import ./shape
 import ./tower { Ring, Uncertainty }
 
@@ -32,6 +32,25 @@ test "two wedges add up or partly cancel, as they're turned" {
   expect lean.top([0, 0, 0]) == Shift { x: -4500 } and lean.top([0, 2, 0]) == Shift { x: -1500 }
 }
 
+// Their rims' radii are 2.5, 2, 1.25 and 1 m, and they're 2, 4 and 1 m tall.
+fn tapering() -> List<Ring> {
+  [
+    cone(4, 2_500_000, 2_000_000, 2_000_000, level: 700_000),
+    cone(4, 2_000_000, 1_250_000, 4_000_000, level: -300_000),
+    cone(4, 1_250_000, 1_000_000, 1_000_000),
+  ]
+}
+
+test "in a tapering stack, a rim moves the top by its own slope times the height above it" {
+  // A rise of 1 mm moves the top by as many millimeters as that height is radii.
+  (at, by_bottom, by_top) = each((0, 2800, -2500), (1, 2500, -800), (2, 800, 0))
+  var sloped_bottom = tapering(), sloped_top = tapering()
+  warp(edit sloped_bottom[at].bottom, 1, 1000, 0)
+  warp(edit sloped_top[at].top, 1, 1000, 0)
+  expect lean_of(sloped_bottom).top([0, 0, 0]) == Shift { x: by_bottom }
+  expect lean_of(sloped_top).top([0, 0, 0]) == Shift { x: by_top }
+}
+
 test "a top rim that's off center carries the rings above it sideways" {
   var ring = perfect_ring(4)
   bulge(edit ring.top, 1, 700, 180)
@@ -48,20 +67,26 @@ test "a straight ring has no lean, even if it was measured from a tilted, shifte
 }
 
 test "the worst errors that the readings could have use nearly all of the lean's uncertainty" {
-  var ring = perfect_ring(4)
-  ring.uncertainty = Uncertainty { radius: 100, height: 50 }
-  uncertainty = lean_of([ring, ring, ring]).uncertainty
-
-  // Every error pushes the top toward 45 degrees.
-  for mark in 0..4 {
-    sign: i32 = if mark < 2 { 1 } else { -1 }
-    ring.bottom[mark].height += 50 * sign
-    ring.top[mark].height -= 50 * sign
-    ring.bottom[mark].radius -= 100 * sign
-    ring.top[mark].radius += 100 * sign
+  var rings = each(List.filled(3, perfect_ring(4)), tapering())
+  errors = each([(100, 50), (100, 50), (100, 50)], [(100, 20), (30, 70), (200, 40)])
+  for at, (radius, height) in errors {
+    rings[at].uncertainty = Uncertainty { radius: i32(radius), height: i32(height) }
   }
 
-  worst = lean_of([ring, ring, ring]).top([0, 0, 0]).length()
+  uncertainty = lean_of(rings).uncertainty
+
+  // Every error pushes the top toward 45 degrees.
+  for edit ring in rings {
+    for mark in 0..4 {
+      sign: i32 = if mark < 2 { 1 } else { -1 }
+      ring.bottom[mark].height += ring.uncertainty.height * sign
+      ring.top[mark].height -= ring.uncertainty.height * sign
+      ring.bottom[mark].radius -= ring.uncertainty.radius * sign
+      ring.top[mark].radius += ring.uncertainty.radius * sign
+    }
+  }
+
+  worst = lean_of(rings).top([0, 0, 0]).length()
   expect uncertainty - 10 <= worst <= uncertainty
 }
 

@@ -138,8 +138,14 @@ fn are_seams_apart(tower: Tower, turns: [Int]) -> Bool {
 // What the library's small-angle geometry may differ by on these small stacks, in micrometers.
 const agreement = 40.0
 
-fn any_tower(edit rng: Rng, most_rings: Int, marks: Size) -> Tower {
-  var tower = samples.rolled_tower(edit rng, 1 + rng.below(most_rings), marks)
+type Outline = straight | tapered
+
+fn any_tower(edit rng: Rng, outline: Outline, ring_count: Size, marks: Size) -> Tower {
+  var tower = match outline {
+    :straight => samples.rolled_tower(edit rng, ring_count, marks)
+    :tapered => samples.tapered_tower(edit rng, ring_count, marks)
+  }
+
   tower.door = rng.below(tower.rings.size)
   tower.drawing.seam_separation = i32(rng.below(120_000))
   tower.drawing.lean = i32(1 + rng.below(8000))
@@ -149,7 +155,7 @@ fn any_tower(edit rng: Rng, most_rings: Int, marks: Size) -> Tower {
 
 test "the predictions are those of solid rings, stacked as planned" (seed: u32) {
   var rng = random.new(seed)
-  tower = any_tower(edit rng, 6, 5 + rng.below(40))
+  tower = any_tower(edit rng, each(Outline.all), 1 + rng.below(6), 5 + rng.below(40))
   made = plan(tower, 20)
   built = build(tower.rings, made.turns)
 
@@ -187,7 +193,7 @@ fn as_it_might_be(ring: Ring, toward: Int, edit rng: Rng) -> Ring {
 
 test "a stack that only just passes still fits when its measurements were wrong" (seed: u32) {
   var rng = random.new(seed)
-  var tower = any_tower(edit rng, 6, 5 + rng.below(40))
+  var tower = any_tower(edit rng, each(Outline.all), 1 + rng.below(6), 5 + rng.below(40))
   roughness = each(1, 200)
   oval = each(0, 40_000)
   for edit ring in tower.rings {
@@ -217,7 +223,7 @@ test "a stack that only just passes still fits when its measurements were wrong"
 
 test "if any turning of a small stack clearly fits, the plan passes" (seed: u32) {
   var rng = random.new(seed)
-  tower = any_tower(edit rng, 4, 5 + rng.below(2))
+  tower = any_tower(edit rng, each(Outline.all), 1 + rng.below(4), 5 + rng.below(2))
   made = plan(tower)
   expect made.verdict != :no_pass_found
   if made.verdict == :passes {

@@ -7,15 +7,18 @@ import ./tower { Drawing, JointTolerance, Reading, Ring, Tower, Uncertainty }
 pub const radius = 2_000_000
 pub const ring_height = 3_000_000
 
-// A ring that's 4 m across and 3 m tall, with no seams, and is measured exactly.
-pub fn perfect_ring(marks: Size) -> Ring {
+// A flawless ring with no seams, which is measured exactly. Its bottom rim is at `level`.
+pub fn cone(marks: Size, bottom_radius: Int, top_radius: Int, height: Int, level: Int = 0) -> Ring {
   Ring {
-    bottom: List.filled(marks, Reading { radius, height: 0 }),
-    top: List.filled(marks, Reading { radius, height: ring_height }),
+    bottom: List.filled(marks, Reading { radius: i32(bottom_radius), height: i32(level) }),
+    top: List.filled(marks, Reading { radius: i32(top_radius), height: i32(level + height) }),
     seams: [],
     uncertainty: Uncertainty { radius: 0, height: 0 },
   }
 }
+
+// It's 4 m across and 3 m tall.
+pub fn perfect_ring(marks: Size) -> Ring { cone(marks, radius, radius, ring_height) }
 
 // A wave that has `lobes` peaks around the rim, with the first at the angle `peak`, in degrees.
 fn wave(mark: Int, marks: Int, lobes: Int, size: Int, peak: Int) -> i32 {
@@ -48,9 +51,9 @@ pub fn perfect_tower(ring_count: Size, marks: Size) -> Tower {
   tower_of(List.filled(ring_count, perfect_ring(marks)))
 }
 
-// A ring as it might leave the rolls: oval, out of square, a little wavy, and with one seam.
-pub fn rolled_ring(edit rng: Rng, marks: Size) -> Ring {
-  var ring = Ring { ..perfect_ring(marks), seams: [i32(rng.below(360_000))] }
+// The ring as it might leave the rolls: oval, out of square, a little wavy, and with one seam.
+fn rolled(drawn: Ring, edit rng: Rng) -> Ring {
+  var ring = Ring { ..drawn, seams: [i32(rng.below(360_000))] }
   (oval, long_axis) = (2000 + rng.below(1000), rng.below(360))
   spoil(edit ring.bottom, edit rng, oval, long_axis)
   spoil(edit ring.top, edit rng, oval, long_axis)
@@ -70,6 +73,26 @@ fn spoil(edit rim: [Reading], edit rng: Rng, oval: Int, long_axis: Int) {
 
 pub fn rolled_tower(edit rng: Rng, ring_count: Size, marks: Size) -> Tower {
   var rings = List<Ring>()
-  for _ in 0..ring_count { rings.push(rolled_ring(edit rng, marks)) }
+  for _ in 0..ring_count { rings.push(rolled(perfect_ring(marks), edit rng)) }
+  tower_of(rings)
+}
+
+// Flawless rings that narrow from 5 or 6 m across to about half that. No two have the same height
+// or taper, or were measured from the same level.
+pub fn cones(edit rng: Rng, ring_count: Size, marks: Size) -> List<Ring> {
+  var rings = List<Ring>(), bottom = 2_500_000 + rng.below(500_000)
+  for _ in 0..ring_count {
+    top = bottom - (1_000_000 + rng.below(500_000)) / ring_count
+    height = 1_500_000 + rng.below(2_500_000)
+    rings.push(cone(marks, bottom, top, height, level: rng.below(2_000_000) - 1_000_000))
+    bottom = top
+  }
+
+  rings
+}
+
+pub fn tapered_tower(edit rng: Rng, ring_count: Size, marks: Size) -> Tower {
+  var rings = cones(edit rng, ring_count, marks)
+  for edit ring in rings { ring = rolled(ring, edit rng) }
   tower_of(rings)
 }

@@ -3,6 +3,7 @@
 
 import math { tau }
 import random { Rng }
+import ./report { Plan }
 import ./ringfit { plan }
 import ./samples
 import ./tower { Reading, Ring, Tower, Uncertainty }
@@ -53,7 +54,11 @@ fn regress(points: [Point], value: fn(Point) -> F64) -> Point {
 }
 
 // At the center of the rim's best circle, and square to its best plane.
-fn seat(rim: [Point]) -> Frame {
+fn seat(points: [Point]) -> Frame {
+  // High in a leaning tower a rim can be meters from the axis, so it's fitted around its own mean.
+  var mean = Point { x: 0.0, y: 0.0, z: 0.0 }
+  for point in points { mean = mean + point * (1.0 / F64(points.size)) }
+  rim = points.map(point => point - mean)
   plane = regress(rim, point => point.z)
 
   // Each pass moves the center to even out the points' distances from it.
@@ -68,7 +73,7 @@ fn seat(rim: [Point]) -> Frame {
   }
 
   origin = Point { ..center, z: plane.x * center.x + plane.y * center.y + plane.z }
-  frame(origin, unit(Point { x: -plane.x, y: -plane.y, z: 1.0 }))
+  frame(mean + origin, unit(Point { x: -plane.x, y: -plane.y, z: 1.0 }))
 }
 
 // A rim's points once its ring is turned, in the order of the shop's marks.
@@ -119,15 +124,17 @@ fn Built.fits(self, tower: Tower, margin: F64) -> Bool {
   @lean() + margin <= F64(tower.drawing.lean)
 }
 
+// Seams may be exactly the separation apart, so this counts in units that need no rounding.
 fn are_seams_apart(tower: Tower, turns: [Int]) -> Bool {
-  step = 360_000.0 / F64(tower.marks)
+  marks = Int(tower.marks)
+  circle = 360_000 * marks
   for at in 1..turns.size {
     for below in tower.rings[at - 1].seams {
       for above in tower.rings[at].seams {
-        angle = (F64(above - below) + step * F64(turns[at] - turns[at - 1])) / 360_000.0
-        if (angle - angle.round()).abs() * 360_000.0 < F64(tower.drawing.seam_separation) {
-          return false
-        }
+        lower = (below * marks + 360_000 * turns[at - 1]) % circle
+        upper = (above * marks + 360_000 * turns[at]) % circle
+        apart = min((upper - lower).abs(), circle - (upper - lower).abs())
+        if apart < tower.drawing.seam_separation * marks { return false }
       }
     }
   }
@@ -153,10 +160,21 @@ fn any_tower(edit rng: Rng, outline: Outline, ring_count: Size, marks: Size) -> 
   tower
 }
 
-test "the predictions are those of solid rings, stacked as planned" (seed: u32) {
-  var rng = random.new(seed)
-  tower = any_tower(edit rng, each(Outline.all), 1 + rng.below(6), 5 + rng.below(40))
-  made = plan(tower, 20)
+// Moves the seams so that no ring may turn, and so nothing cancels the lean.
+fn pin(edit tower: Tower) {
+  tower.drawing.seam_separation = 180_000
+  for at in 0..tower.rings.size { tower.rings[at].seams = [i32(at % 2 * 180_000)] }
+}
+
+fn whole_tower(edit rng: Rng, is_pinned: Bool) -> Tower {
+  var tower = any_tower(edit rng, :tapered, 30 + rng.below(11), 5 + rng.below(40))
+  if is_pinned { pin(edit tower) }
+  tower
+}
+
+// `margin` is how far the predicted lean may be from the model's.
+fn expect_true_predictions(tower: Tower, search_width: Int, margin: F64) {
+  made = plan(tower, search_width)
   built = build(tower.rings, made.turns)
 
   expect are_seams_apart(tower, made.turns)
@@ -165,20 +183,35 @@ test "the predictions are those of solid rings, stacked as planned" (seed: u32) 
     expect (F64(joint.gap.predicted) - built.gaps[at]).abs() < 10.0
   }
 
-  expect (F64(made.lean.predicted) - built.lean()).abs() < agreement
-  if built.lean() > 2000.0 {
+  expect (F64(made.lean.predicted) - built.lean()).abs() < margin
+  if built.lean() > 50.0 * margin {
     toward = built.top.y.atan2(built.top.x) / tau
     miss = toward - F64(made.lean_mark) / F64(tower.marks)
     expect (miss - miss.round()).abs() * F64(tower.marks) < 0.6
   }
 }
 
+test "the predictions are those of solid rings, stacked as planned" (seed: u32) {
+  var rng = random.new(seed)
+  tower = any_tower(edit rng, each(Outline.all), 1 + rng.below(6), 5 + rng.below(40))
+  expect_true_predictions(tower, 20, agreement)
+}
+
+test "a whole tower's predictions are true, even if nothing cancels its lean" (seed: u32) {
+  var rng = random.new(seed)
+  expect_true_predictions(whole_tower(edit rng, is_pinned: each(false, true)), 2, 500.0)
+}
+
+test "a whole tower with two seams exactly the separation apart" {
+  var rng = random.new(4_188_016_416)
+  expect_true_predictions(whole_tower(edit rng, is_pinned: false), 2, 500.0)
+}
+
 // The ring as it might really be, with every reading as wrong as it can be. The errors are all one
 // way on one half of a rim, and that half faces `toward`, which is what most harms the lean.
-fn as_it_might_be(ring: Ring, toward: Int, edit rng: Rng) -> Ring {
+fn as_it_might_be(ring: Ring, toward: Int, is_noisy: Bool, edit rng: Rng) -> Ring {
   var real = ring
   (error, marks) = (ring.uncertainty, ring.top.size)
-  is_noisy = rng.below(4) == 0
   for mark in 0..marks {
     is_facing = (tau * F64(mark - toward) / F64(marks)).cos() > 0.0
     sign: i32 = if (if is_noisy { rng.below(2) == 0 } else { is_facing }) { 1 } else { -1 }
@@ -191,11 +224,27 @@ fn as_it_might_be(ring: Ring, toward: Int, edit rng: Rng) -> Ring {
   real
 }
 
-test "a stack that only just passes still fits when its measurements were wrong" (seed: u32) {
-  var rng = random.new(seed)
-  var tower = any_tower(edit rng, each(Outline.all), 1 + rng.below(6), 5 + rng.below(40))
-  roughness = each(1, 200)
-  oval = each(0, 40_000)
+// Tightens the drawing until this plan has nothing to spare.
+fn tighten(edit tower: Tower, made: Plan) {
+  tower.drawing.lean = i32(made.lean.predicted + made.lean.uncertainty)
+  for at, joint in made.joints {
+    tower.drawing.joints[at].step = i32(joint.step.predicted + joint.step.uncertainty)
+    tower.drawing.joints[at].gap = i32(joint.gap.predicted + joint.gap.uncertainty)
+  }
+}
+
+// Builds the plan from mismeasured rings. `noisy_percent` of them have their errors at random.
+fn build_at_worst(tower: Tower, made: Plan, noisy_percent: Int, edit rng: Rng) -> Built {
+  var real = List<Ring>()
+  for at, ring in tower.rings {
+    is_noisy = rng.below(100) < noisy_percent
+    real.push(as_it_might_be(ring, made.lean_mark - made.turns[at], is_noisy, edit rng))
+  }
+
+  build(real, made.turns)
+}
+
+fn roughen(edit tower: Tower, roughness: Int, oval: Int, edit rng: Rng) {
   for edit ring in tower.rings {
     samples.bulge(edit ring.bottom, 2, oval, rng.below(360))
     samples.bulge(edit ring.top, 2, oval, rng.below(360))
@@ -204,21 +253,34 @@ test "a stack that only just passes still fits when its measurements were wrong"
       height: i32(rng.below(roughness)),
     }
   }
+}
 
-  // Tighten the drawing until this plan has nothing to spare.
+test "a stack that only just passes still fits when its measurements were wrong" (seed: u32) {
+  var rng = random.new(seed)
+  var tower = any_tower(edit rng, each(Outline.all), 1 + rng.below(6), 5 + rng.below(40))
+  roughen(edit tower, roughness: each(1, 200), oval: each(0, 40_000), rng: edit rng)
   made = plan(tower, 20)
-  tower.drawing.lean = i32(made.lean.predicted + made.lean.uncertainty)
-  for at, joint in made.joints {
-    tower.drawing.joints[at].step = i32(joint.step.predicted + joint.step.uncertainty)
-    tower.drawing.joints[at].gap = i32(joint.gap.predicted + joint.gap.uncertainty)
-  }
+  tighten(edit tower, made)
+  expect build_at_worst(tower, made, 25, edit rng).fits(tower, 0.0)
+}
 
-  var real = List<Ring>()
-  for at, ring in tower.rings {
-    real.push(as_it_might_be(ring, made.lean_mark - made.turns[at], edit rng))
-  }
+test "a whole tower that only just passes still fits when its measurements were wrong" (seed: u32) {
+  var rng = random.new(seed)
+  var tower = whole_tower(edit rng, is_pinned: each(false, true))
+  roughen(edit tower, roughness: each(1, 200), oval: 40_000 * rng.below(2), rng: edit rng)
+  made = plan(tower, 2)
+  tighten(edit tower, made)
+  expect build_at_worst(tower, made, 25 * rng.below(2), edit rng).fits(tower, 0.0)
+}
 
-  expect build(real, made.turns).fits(tower, 0.0)
+// An uncertainty that was too large would pass the tests above, and fail good towers.
+test "wrong measurements can use most of a whole tower's uncertainty" (seed: u32) {
+  var rng = random.new(seed)
+  var tower = whole_tower(edit rng, is_pinned: true)
+  roughen(edit tower, roughness: 200, oval: 0, rng: edit rng)
+  made = plan(tower, 1)
+  move = build_at_worst(tower, made, 0, edit rng).top - build(tower.rings, made.turns).top
+  expect 0.8 * F64(made.lean.uncertainty) < move.x.hypot(move.y) <= F64(made.lean.uncertainty)
 }
 
 test "if any turning of a small stack clearly fits, the plan passes" (seed: u32) {

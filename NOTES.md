@@ -23,5 +23,6 @@
 - If no turn keeps a joint's seams apart, there's no plan, and the refusal names the joint.
 - A ring is refused if it's too far out for small-angle geometry: a rim that's off center by over 1% of its radius, slopes by over 1 in 100, is uncertain by over 1% of its radius, or has a reading over 5% of its radius from the mean. So is a stack over 2,147 m, the most that a length can hold.
 - Even exact readings get a little uncertainty, for rounding and for what that geometry leaves out.
+- The lean's uncertainty grows with how far the planned stack tips on its way up: by about a millimeter on a tower of 40 rings that are each 2 mm out of square. The search doesn't weigh that part, so a lean that fails by it alone is `no_pass_found`, never `cannot_pass`.
 - A tolerance of zero is refused, since it's most likely a field that wasn't filled in. An uncertainty or a seam separation of zero is accepted.
 - The same input and search width always give the same plan.

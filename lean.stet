@@ -8,6 +8,7 @@
 // bottom ring's.
 
 import math { tau }
+import ./bow { Wedge }
 import ./estimate { Estimate }
 import ./shape { Rim, Shape, Vector, harmonic_gain, nearest, round_up }
 import ./tower { Problem }
@@ -43,9 +44,12 @@ pub fn Shift.mark(self, marks: Int) -> Int {
 pub data Lean {
   // How far each ring moves the top of the stack, for each turn of that ring.
   shares: List<List<Shift>>,
-  // This is the same however the rings are turned.
+  // The part of the uncertainty that's the same however the rings are turned.
   uncertainty: Int,
   tolerance: Int,
+  // For the part that depends on how the stack bows.
+  wedges: List<Wedge>,
+  circle: List<Vector>,
 }
 
 // A height in the stack, and the most by which it may be wrong.
@@ -78,7 +82,7 @@ pub fn of_stack(shapes: [Shape], circle: [Vector], tolerance: Int) -> Lean fails
   }
 
   shares.reverse()
-  Lean { shares, uncertainty, tolerance }
+  Lean { shares, uncertainty, tolerance, wedges: shapes.map(bow.wedge), circle }
 }
 
 // How far the top of the stack would move if this rim were set level, and centered on the axis.
@@ -98,10 +102,8 @@ fn rim_error(rim: Rim, above: Height) -> F64 {
 }
 
 fn turned(share: Vector, direction: Vector) -> Shift {
-  Shift {
-    x: nearest(share.x * direction.x - share.y * direction.y),
-    y: nearest(share.x * direction.y + share.y * direction.x),
-  }
+  exact = share.turned(direction)
+  Shift { x: nearest(exact.x), y: nearest(exact.y) }
 }
 
 // Where the top of the stack is, with each ring turned as given.
@@ -113,6 +115,16 @@ pub fn Lean.top(self, turns: [Int]) -> Shift {
   top
 }
 
+// What the stack's bow adds to the uncertainty, with each ring turned as given.
+pub fn Lean.bow_error(self, turns: [Int]) -> Int {
+  claim result >= 0
+
+  // Rounding a share uses under 0.71 of the micrometer that each ring is allowed for it.
+  spare = 0.29 * F64(turns.size)
+  max(round_up(bow.error(@wedges, @circle, turns) - spare), 0)
+}
+
+// The lean, as if the stack had no bow. That's the best case, which is what the search goes by.
 pub fn Lean.estimate(self, distance: Int) -> Estimate {
   Estimate { predicted: distance, uncertainty: @uncertainty, tolerance: @tolerance }
 }

@@ -100,3 +100,10 @@ test "a shift's length is rounded up, and its mark is the nearest" {
   expect Shift { x: 1 << 60, y: 1 }.length() == (1 << 60) + 1
   expect Shift { x: 10, y: -1 }.mark(8) == 0 and Shift { x: 10, y: -9 }.mark(8) == 7
 }
+
+test "a stack that curls right round still gets an uncertainty" {
+  var ring = cone(4, 2_000_000, 2_000_000, 100_000)
+  warp(edit ring.bottom, 1, 19_000, 0)
+  warp(edit ring.top, 1, -19_000, 0)
+  expect lean_of(List.filled(20_000, ring)).bow_error(List.filled(20_000, 0)) > 2_000_000_000
+}

@@ -58,10 +58,11 @@ fn seat(points: [Point]) -> Frame {
   // High in a leaning tower a rim can be meters from the axis, so it's fitted around its own mean.
   var mean = Point { x: 0.0, y: 0.0, z: 0.0 }
   for point in points { mean = mean + point * (1.0 / F64(points.size)) }
-  rim = points.map(point => point - mean)
-  plane = regress(rim, point => point.z)
+  slope = regress(points.map(point => point - mean), point => point.z)
+  plane = frame(mean, unit(Point { x: -slope.x, y: -slope.y, z: 1.0 }))
 
-  // Each pass moves the center to even out the points' distances from it.
+  // Each pass moves the center within that plane, to even out the points' distances from it.
+  rim = points.map(point => plane.local(point))
   var center = Point { x: 0.0, y: 0.0, z: 0.0 }
   for _ in 0..3 {
     spokes = rim.map(point => Point { ..point - center, z: 0.0 })
@@ -72,8 +73,7 @@ fn seat(points: [Point]) -> Frame {
     center = center + Point { ..move, z: 0.0 }
   }
 
-  origin = Point { ..center, z: plane.x * center.x + plane.y * center.y + plane.z }
-  frame(mean + origin, unit(Point { x: -plane.x, y: -plane.y, z: 1.0 }))
+  Frame { ..plane, origin: plane.world(center) }
 }
 
 // A rim's points once its ring is turned, in the order of the shop's marks.
@@ -304,4 +304,56 @@ test "if any turning of a small stack clearly fits, the plan passes" (seed: u32)
   expect not all.any(
     turns => are_seams_apart(tower, turns) and build(tower.rings, turns).fits(tower, margin)
   )
+}
+
+// Round rings that are cut as wedges, each of which bends the stack toward its entry in `angles`.
+fn wedges(rings: [Ring], rise: Int, angles: [Int]) -> Tower {
+  var tower = samples.tower_of(rings)
+  for at, angle in angles {
+    samples.warp(edit tower.rings[at].bottom, 1, rise, angle)
+    samples.warp(edit tower.rings[at].top, 1, -rise, angle)
+  }
+
+  tower
+}
+
+test "a stack that bows out and back isn't passed on the strength of small-angle geometry" {
+  // It tips one way, and then curves back more steeply until its top is nearly over its base.
+  angles = List.filled_by(60, at => if at < 18 { 0 } else { 180 })
+  var tower = wedges(List.filled(60, samples.perfect_ring(24)), each(5000, 10_000, 15_000), angles)
+  pin(edit tower)
+  made = plan(tower)
+  tighten(edit tower, made)
+  expect build(tower.rings, made.turns).fits(tower, 0.0)
+}
+
+test "however wedges bend a tower, its lean is within the uncertainty of the prediction" (
+  seed: u32,
+) {
+  var rng = random.new(seed)
+  rings = samples.cones(edit rng, 30 + rng.below(31), 3 + rng.below(22))
+
+  // It bends in long arcs or in a spiral, with a few sudden changes of direction.
+  var angles: List<Int> = [rng.below(360)]
+  spiral = rng.below(2) * rng.below(30)
+  for at in 1..rings.size {
+    angles.push(if rng.below(15) == 0 { rng.below(360) } else { angles[at - 1] + spiral })
+  }
+
+  var tower = wedges(rings, rng.below(each(2000, 9000)), angles)
+  pin(edit tower)
+  made = plan(tower, 1)
+  miss = build(tower.rings, made.turns).lean() - F64(made.lean.predicted)
+  expect miss.abs() <= F64(made.lean.uncertainty)
+}
+
+test "wedges that are turned to cancel aren't charged for the bow that they might have made" {
+  var tower = wedges(List.filled(40, samples.perfect_ring(24)), 2000, [0; 40])
+  tower.drawing.lean = 2000
+  made = plan(tower, 20)
+  expect made.verdict == :passes and build(tower.rings, made.turns).fits(tower, 0.0)
+
+  // If they all bend it one way, the shares' sum is out by 2.5 mm.
+  pin(edit tower)
+  expect plan(tower).lean.uncertainty > 2500
 }

@@ -50,7 +50,8 @@ pub fn of_joints(
   from_bottom = turns_from_bottom(joints, marks)
   turns = from_bottom.map(turn => steps_between(from_bottom[held], turn, marks))
   top = lean.top(from_bottom)
-  estimate = lean.estimate(top.length())
+  var estimate = lean.estimate(top.length())
+  estimate.uncertainty += lean.bow_error(from_bottom)
 
   verdict: Verdict = if joints.any(joint => joint.failure_count() > 0) {
     :cannot_pass

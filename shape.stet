@@ -25,6 +25,11 @@ pub data Vector { x: F64, y: F64 }
 
 pub fn Vector.length(self) -> F64 { @x.hypot(@y) }
 
+// `direction` is where mark 0 is turned to, and is one unit long.
+pub fn Vector.turned(self, direction: Vector) -> Vector {
+  Vector { x: @x * direction.x - @y * direction.y, y: @x * direction.y + @y * direction.x }
+}
+
 // What a rim offers to a joint, at each mark.
 pub data Edge {
   // From the rim's own center.

@@ -55,7 +55,6 @@ fn regress(points: [Point], value: fn(Point) -> F64) -> Point {
 
 // At the center of the rim's best circle, and square to its best plane.
 fn seat(points: [Point]) -> Frame {
-  // High in a leaning tower a rim can be meters from the axis, so it's fitted around its own mean.
   var mean = Point { x: 0.0, y: 0.0, z: 0.0 }
   for point in points { mean = mean + point * (1.0 / F64(points.size)) }
   slope = regress(points.map(point => point - mean), point => point.z)
@@ -97,8 +96,8 @@ fn build(rings: [Ring], turns: [Int]) -> Built {
     own = seat(bottom)
     if at > 0 {
       var step = 0.0, widest = -F64.infinity(), closest = F64.infinity()
-      for mark, point in below {
-        (lower, upper) = (base.local(point), own.local(bottom[mark]))
+      for mark, lower in below {
+        upper = own.local(bottom[mark])
         step = max(step, (upper.x.hypot(upper.y) - lower.x.hypot(lower.y)).abs())
         (widest, closest) = (max(widest, upper.z - lower.z), min(closest, upper.z - lower.z))
       }
@@ -107,8 +106,12 @@ fn build(rings: [Ring], turns: [Int]) -> Built {
       gaps.push(widest - closest)
     }
 
-    below = turned(ring.top, turns[at]).map(point => base.world(own.local(point)))
-    base = seat(below)
+    // The top is fitted as the ring was measured, so that the stack's tilt can't affect the fit.
+    top = turned(ring.top, turns[at])
+    next = seat(top)
+    below = top.map(point => next.local(point))
+    center = base.world(own.local(next.origin))
+    base = frame(center, unit(base.world(own.local(next.origin + next.up * 1e6)) - center))
   }
 
   Built { steps, gaps, top: base.origin }
@@ -356,4 +359,52 @@ test "wedges that are turned to cancel aren't charged for the bow that they migh
   // If they all bend it one way, the shares' sum is out by 2.5 mm.
   pin(edit tower)
   expect plan(tower).lean.uncertainty > 2500
+}
+
+// Either nothing, or up to `most`.
+fn flaw(edit rng: Rng, most: Int) -> Int { rng.below(2) * rng.below(most + 1) }
+
+// Gives a rim some of the largest flaws that aren't refused.
+fn mangle(edit rim: [Reading], edit rng: Rng) {
+  percent = rim[0].radius / 100 - 10
+  samples.bulge(edit rim, 1, flaw(edit rng, percent), rng.below(360))
+  samples.warp(edit rim, 1, flaw(edit rng, percent), rng.below(360))
+  if rim.size < 4 { return }
+
+  // These have too many lobes to move the center or the plane.
+  samples.bulge(edit rim, 2 + rng.below(rim.size - 3), flaw(edit rng, 4 * percent), rng.below(360))
+  samples.warp(edit rim, 2 + rng.below(rim.size - 3), flaw(edit rng, 4 * percent), rng.below(360))
+}
+
+test "rings that are nearly bad enough to refuse are still within their uncertainty" (seed: u32) {
+  var rng = random.new(seed)
+  var tower = samples.tower_of(samples.cones(edit rng, 1 + rng.below(4), 3 + rng.below(14)))
+  for edit ring in tower.rings {
+    percent = ring.top[0].radius / 100
+    ring.uncertainty = Uncertainty {
+      radius: i32(flaw(edit rng, percent - 10)),
+      height: i32(flaw(edit rng, percent - 10)),
+    }
+
+    mangle(edit ring.bottom, edit rng)
+    mangle(edit ring.top, edit rng)
+  }
+
+  made = plan(tower, 1)
+  tighten(edit tower, made)
+  expect build_at_worst(tower, made, 50, edit rng).fits(tower, 0.0)
+}
+
+test "a doubtful radius on a sloping rim makes the gap doubtful too" {
+  // The heights are exact, and lie in a plane only if the rim is round. It may be 10 mm oval.
+  var tower = samples.perfect_tower(2, 8)
+  samples.warp(edit tower.rings[0].top, 1, 10_000, 0)
+  tower.rings[0].uncertainty.radius = 10_000
+  made = plan(tower)
+  tighten(edit tower, made)
+
+  var real = copy tower.rings
+  samples.bulge(edit real[0].top, 2, 10_000, 0)
+  built = build(real, made.turns)
+  expect built.gaps[0] > 20.0 and built.fits(tower, 0.0)
 }

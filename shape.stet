@@ -111,10 +111,14 @@ fn fit_rim(readings: [Reading], uncertainty: Uncertainty, number: Int, circle: [
 
   // The fit treats radii and heights as unrelated, which is only nearly true. A round rim looks a
   // little oval from off its center or from a slant, and a flat rim that's oval and slopes looks a
-  // little wavy. Those effects are counted as uncertainty.
+  // little wavy. Those effects are counted as uncertainty, at their size on the worst rim that the
+  // readings could have come from.
+  worst_center = center.length() + harmonic_gain * F64(uncertainty.radius)
+  worst_round = out_of_round + F64(uncertainty.radius)
+  worst_level = out_of_level + F64(uncertainty.height)
   radius_error =
-    F64(uncertainty.radius) + (center.length() * out_of_round + out_of_level.powi(2)) / radius
-  height_error = F64(uncertainty.height) + out_of_level * out_of_round / radius
+    F64(uncertainty.radius) + (worst_center * worst_round + worst_level.powi(2)) / radius
+  height_error = F64(uncertainty.height) + worst_level * worst_round / radius
 
   edge = Edge {
     radii: without(radii, 0.0, center, circle),

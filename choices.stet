@@ -3,7 +3,7 @@
 // A joint only depends on the difference between its two rings' turns, so each can be chosen
 // without harming another. That's why no joint is ever given up to help the lean.
 
-import ./joint { Joint, meet }
+import ./joint { Joint, meet, misfits }
 import ./seams
 import ./shape { Shape }
 import ./tower { Problem, Tower }
@@ -38,6 +38,19 @@ pub spec fn is_sound(joint: Joint, tower: Tower, shapes: [Shape], at: Int) -> Bo
     and joint.describes(shapes[at].top.edge, shapes[at + 1].bottom.edge, tower.drawing.joints[at])
 }
 
+// How many tolerances joint `at` would fail at this offset.
+pub spec fn failures_at(tower: Tower, shapes: [Shape], at: Int, offset: Int) -> Int {
+  if not 0 <= at < min(shapes.size - 1, tower.drawing.joints.size) { return 0 }
+  misfits(shapes[at].top.edge, shapes[at + 1].bottom.edge, offset, tower.drawing.joints[at])
+}
+
+// No offset that keeps the seams apart would fail fewer tolerances than this joint does.
+pub spec fn fails_least(joint: Joint, tower: Tower, shapes: [Shape], at: Int) -> Bool {
+  joint.overs() == failures_at(tower, shapes, at, joint.offset) and every offset in 0..tower.marks {
+    if is_allowed(tower, at, offset) { joint.overs() <= failures_at(tower, shapes, at, offset) }
+  }
+}
+
 // The ways to make joint `at` that keep its seams apart, and fail as few tolerances as any that do.
 // They're in order of cost, cheapest first.
 pub fn for_joint(tower: Tower, shapes: [Shape], at: Int) -> List<Joint> fails Problem {
@@ -47,22 +60,21 @@ pub fn for_joint(tower: Tower, shapes: [Shape], at: Int) -> List<Joint> fails Pr
     every joint in result { is_sound(joint, tower, shapes, at) }
   }
 
-  // No other offset that keeps the seams apart would fail fewer tolerances.
   claim if succeeds {
-    every joint in result {
-      every offset in 0..tower.marks {
-        if is_allowed(tower, at, offset) {
-          joint.failure_count() <= predict(tower, shapes, at, offset).failure_count()
-        }
-      }
-    }
+    every joint in result { fails_least(joint, tower, shapes, at) }
   }
 
   var joints = List<Joint>()
   for offset in 0..Int(tower.marks) {
     invariant every joint in joints { is_sound(joint, tower, shapes, at) }
+    invariant every joint in joints {
+      joint.overs() == failures_at(tower, shapes, at, joint.offset)
+    }
+
     invariant every tried in 0..offset {
-      if is_allowed(tower, at, tried) { joints.has(predict(tower, shapes, at, tried)) }
+      if is_allowed(tower, at, tried) {
+        any joint in joints { joint.offset == tried }
+      }
     }
 
     if seams.allow(

@@ -20,11 +20,15 @@ pub data Joint {
   contact_mark: Int,
 }
 
+// How many of its two tolerances it may be over.
+pub spec fn Joint.overs(self) -> Int {
+  step_is_over = @step.predicted + @step.uncertainty > @step.tolerance
+  gap_is_over = @gap.predicted + @gap.uncertainty > @gap.tolerance
+  if step_is_over and gap_is_over { 2 } else if step_is_over or gap_is_over { 1 } else { 0 }
+}
+
 pub fn Joint.failure_count(self) -> Int {
-  spec step_is_over = @step.predicted + @step.uncertainty > @step.tolerance
-  spec gap_is_over = @gap.predicted + @gap.uncertainty > @gap.tolerance
-  claim result
-    == if step_is_over and gap_is_over { 2 } else if step_is_over or gap_is_over { 1 } else { 0 }
+  claim result == @overs()
 
   Int(not @step.passes()) + Int(not @gap.passes())
 }
@@ -69,11 +73,41 @@ pub spec fn Joint.describes(self, lower: Edge, upper: Edge, tolerance: JointTole
     and @gap.tolerance == tolerance.gap
 }
 
+// At this offset, the step is within tolerance at every mark, with both edges' errors added.
+pub spec fn step_fits(lower: Edge, upper: Edge, offset: Int, tolerance: JointTolerance) -> Bool {
+  every mark in 0..lower.radii.size {
+    difference(lower.radii, upper.radii, offset, mark).abs()
+        + lower.radius_error
+        + upper.radius_error
+      <= tolerance.step
+  }
+}
+
+// So is the gap at every mark, at whichever mark the edges touch.
+pub spec fn gap_fits(lower: Edge, upper: Edge, offset: Int, tolerance: JointTolerance) -> Bool {
+  every here in 0..lower.radii.size {
+    every there in 0..lower.radii.size {
+      difference(lower.waves, upper.waves, offset, here)
+          - difference(lower.waves, upper.waves, offset, there)
+          + 2 * (lower.wave_error + upper.wave_error)
+        <= tolerance.gap
+    }
+  }
+}
+
+// How many of its two tolerances a joint of these edges would fail.
+pub spec fn misfits(lower: Edge, upper: Edge, offset: Int, tolerance: JointTolerance) -> Int {
+  opaque
+  (if step_fits(lower, upper, offset, tolerance) { 0 } else { 1 })
+    + (if gap_fits(lower, upper, offset, tolerance) { 0 } else { 1 })
+}
+
 // The joint that results from turning the upper ring `offset` steps further than the lower one.
 pub fn meet(lower: Edge, upper: Edge, offset: Int, tolerance: JointTolerance) -> Joint {
   proved require lower.has_marks(lower.radii.size) and upper.has_marks(lower.radii.size)
   proved require 0 <= offset < lower.radii.size
   claim result.offset == offset and result.describes(lower, upper, tolerance)
+  claim result.overs() == misfits(lower, upper, offset, tolerance)
 
   sideways = spread(lower.radii, upper.radii, offset)
   upward = spread(lower.waves, upper.waves, offset)

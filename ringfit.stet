@@ -3,11 +3,11 @@
 
 import ./choices
 import ./joint { Joint }
-import ./lean
 import ./report { Plan }
 import ./seams
 import ./search
 import ./shape { Shape }
+import ./survey
 import ./tower { Problem, Tower }
 
 // A good `search_width` to begin with.
@@ -66,18 +66,23 @@ export fn plan(tower: Tower, search_width: Int = default_search_width) -> Plan f
       }
   }
 
-  if search_width < 1 { fail :bad_search_width }
-  tower.validate()
-  circle = shape.directions(tower.marks)
-  shapes = fit_rings(tower, circle)
-  stack_lean = lean.of_stack(shapes, circle, tower.drawing.lean)
+  // Each joint's numbers are those of the two rims that meet there, and no offset that keeps its
+  // seams apart would fail fewer tolerances.
+  claim if succeeds {
+    survey.of_tower(tower) returns rings and every at, joint in result.joints {
+      choices.is_sound(joint, tower, rings.shapes, at)
+        and choices.fails_least(joint, tower, rings.shapes, at)
+    }
+  }
 
-  options = options_for_joints(tower, shapes)
-  found = search.find(options, stack_lean, tower.marks, search_width)
+  if search_width < 1 { fail :bad_search_width }
+  measured = survey.of_tower(tower)
+  options = options_for_joints(tower, measured.shapes)
+  found = search.find(options, measured.lean, tower.marks, search_width)
   joints = List.filled_by(options.size, at => options[at][found.picks[at]])
 
   // With no door, the bottom ring stays as it is.
-  made = report.of_joints(joints, stack_lean, tower.marks, tower.door else 0, found.is_hopeless)
+  made = report.of_joints(joints, measured.lean, tower.marks, tower.door else 0, found.is_hopeless)
   prove every at in 0..joints.size {
     seams.are_apart(
       tower.rings[at].seams,
@@ -101,20 +106,13 @@ export fn plan(tower: Tower, search_width: Int = default_search_width) -> Plan f
   made
 }
 
-fn fit_rings(tower: Tower, circle: [shape.Vector]) -> List<Shape> fails Problem {
-  proved require tower.is_valid() and circle.size == tower.marks
-  claim if succeeds { choices.are_shapes_of(result, tower) }
-
-  var shapes = List<Shape>()
-  for number, ring in tower.rings { shapes.push(shape.fit(ring, number, circle)) }
-  shapes
-}
-
 fn options_for_joints(tower: Tower, shapes: [Shape]) -> List<List<Joint>> fails Problem {
   proved require choices.are_shapes_of(shapes, tower)
   claim if succeeds {
     result.size == shapes.size - 1 and every at, joints in result {
-      every joint in joints { choices.is_sound(joint, tower, shapes, at) }
+      every joint in joints {
+        choices.is_sound(joint, tower, shapes, at) and choices.fails_least(joint, tower, shapes, at)
+      }
     }
   }
 

@@ -81,6 +81,11 @@ pub fn fit(ring: Ring, number: Int, circle: [Vector]) -> Shape fails Problem {
     result.bottom.edge.has_marks(circle.size) and result.top.edge.has_marks(circle.size)
   }
 
+  claim if succeeds {
+    identical(result.bottom, fit_rim(ring.bottom, ring.uncertainty, number, circle))
+      and identical(result.top, fit_rim(ring.top, ring.uncertainty, number, circle))
+  }
+
   shape = Shape {
     bottom: fit_rim(ring.bottom, ring.uncertainty, number, circle),
     top: fit_rim(ring.top, ring.uncertainty, number, circle),

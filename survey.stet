@@ -1,0 +1,46 @@
+// Checks a tower's measurements, and works out all that's known of its rings before they're turned.
+//
+// The floating-point geometry is behind this module, and is only tested. The claims here say that
+// each result comes from the right ring, and `plan`'s claims go on from there.
+
+import ./choices
+import ./lean { Lean }
+import ./shape { Shape, Vector }
+import ./tower { Problem, Tower }
+
+pub data Survey { shapes: List<Shape>, lean: Lean }
+
+pub fn of_tower(tower: Tower) -> Survey fails Problem {
+  claim if succeeds {
+    tower.is_valid() and choices.are_shapes_of(result.shapes, tower)
+  }
+
+  // Each shape is that of the ring in the same place, and the lean is that of those shapes.
+  claim if succeeds and shape.directions(tower.marks) returns circle {
+    are_fitted(result.shapes, tower, circle)
+      and identical(result.lean, lean.of_stack(result.shapes, circle, tower.drawing.lean))
+  }
+
+  claim if succeeds { result.lean.tolerance == tower.drawing.lean }
+
+  tower.validate()
+  circle = shape.directions(tower.marks)
+  shapes = fit_rings(tower, circle)
+  Survey { shapes, lean: lean.of_stack(shapes, circle, tower.drawing.lean) }
+}
+
+spec fn are_fitted(shapes: [Shape], tower: Tower, circle: [Vector]) -> Bool {
+  shapes.size == tower.rings.size and every at, ring in tower.rings {
+    shape.fit(ring, at, circle) returns fitted and identical(shapes[at], fitted)
+  }
+}
+
+fn fit_rings(tower: Tower, circle: [Vector]) -> List<Shape> fails Problem {
+  proved require tower.is_valid() and circle.size == tower.marks
+  claim if succeeds { choices.are_shapes_of(result, tower) }
+  claim if succeeds { are_fitted(result, tower, circle) }
+
+  var shapes = List<Shape>()
+  for number, ring in tower.rings { shapes.push(shape.fit(ring, number, circle)) }
+  shapes
+}

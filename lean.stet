@@ -57,6 +57,9 @@ data Height { size: F64, error: F64 }
 
 pub fn of_stack(shapes: [Shape], circle: [Vector], tolerance: Int) -> Lean fails Problem {
   claim if succeeds { result.tolerance == tolerance }
+  claim if succeeds {
+    result.shares.size == shapes.size and every ring in result.shares { ring.size == circle.size }
+  }
 
   var shares = List<List<Shift>>(), uncertainty = 0
   var above_top = Height { size: 0.0, error: 0.0 }
@@ -106,12 +109,51 @@ fn turned(share: Vector, direction: Vector) -> Shift {
   Shift { x: nearest(exact.x), y: nearest(exact.y) }
 }
 
+// A shift whose parts may be any size.
+pub spec data Point { x: Int, y: Int }
+
+pub spec fn Lean.share(self, ring: Int, turn: Int) -> Shift {
+  if 0 <= ring < @shares.size and 0 <= turn < @shares[ring].size {
+    @shares[ring][turn]
+  } else {
+    Shift {}
+  }
+}
+
+// The sum of the lowest `count` rings' shares, with each ring turned as given.
+pub spec fn Lean.sum(self, turns: [Int], count: Int) -> Point {
+  if not 0 < count <= turns.size { return Point { x: 0, y: 0 } }
+  below = @sum(turns, count - 1)
+  share = @share(count - 1, turns[count - 1])
+  Point { x: below.x + share.x, y: below.y + share.y }
+}
+
+// The same turns, counted from the bottom ring's.
+pub spec fn from_bottom(turns: [Int], marks: Int) -> [Int] {
+  turns.map(turn => if turn >= turns[0] { turn - turns[0] } else { turn - turns[0] + marks })
+}
+
+// The estimate is this stack's lean, with each ring turned as given.
+pub spec fn Lean.gives(self, turns: [Int], estimate: Estimate) -> Bool {
+  top = @sum(turns, turns.size)
+  turns.size == @shares.size
+    and is_length_of(estimate.predicted, top.x, top.y)
+    and estimate.uncertainty >= @uncertainty
+    and estimate.tolerance == @tolerance
+}
+
 // Where the top of the stack is, with each ring turned as given.
 pub fn Lean.top(self, turns: [Int]) -> Shift {
   require turns.size == @shares.size
+  claim result.x == @sum(turns, turns.size).x and result.y == @sum(turns, turns.size).y
 
   var top = Shift {}
-  for ring, turn in turns { top = top.plus(@shares[ring][turn]) }
+  for ring, turn in turns {
+    invariant top.x == @sum(turns, ring).x and top.y == @sum(turns, ring).y
+
+    top = top.plus(@shares[ring][turn])
+  }
+
   top
 }
 

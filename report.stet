@@ -3,7 +3,7 @@
 
 import ./estimate { Estimate }
 import ./joint { Joint }
-import ./lean { Lean }
+import ./lean { Lean, from_bottom }
 
 // `passes` isn't first, so that a C struct that was only zeroed doesn't say it.
 pub type Verdict =
@@ -42,16 +42,21 @@ pub fn of_joints(
   proved require every joint in joints { 0 <= joint.offset < marks }
   claim result.joints == joints and result.lean.tolerance == lean.tolerance
   claim make(result.turns, joints, marks) and result.turns[held] == 0
+  claim lean.gives(from_bottom(result.turns, marks), result.lean)
+  claim result.lean.uncertainty
+    == lean.uncertainty + lean.bow_error(from_bottom(result.turns, marks))
+  claim 0 <= result.lean_mark < marks
   claim are_failures_of(result.failures, joints, result.lean)
   claim (result.verdict is :passes)
     == (not is_over(result.lean)
       and every joint in joints { not is_over(joint.step) and not is_over(joint.gap) })
 
-  from_bottom = turns_from_bottom(joints, marks)
-  turns = from_bottom.map(turn => steps_between(from_bottom[held], turn, marks))
-  top = lean.top(from_bottom)
+  relative = turns_from_bottom(joints, marks)
+  turns = relative.map(turn => steps_between(relative[held], turn, marks))
+  prove from_bottom(turns, marks) == relative
+  top = lean.top(relative)
   var estimate = lean.estimate(top.length())
-  estimate.uncertainty += lean.bow_error(from_bottom)
+  estimate.uncertainty += lean.bow_error(relative)
 
   verdict: Verdict = if joints.any(joint => joint.failure_count() > 0) {
     :cannot_pass
@@ -84,7 +89,7 @@ pub spec fn make(turns: [Int], joints: [Joint], marks: Int) -> Bool {
 
 fn turns_from_bottom(joints: [Joint], marks: Int) -> List<Int> {
   proved require marks > 0 and every joint in joints { 0 <= joint.offset < marks }
-  claim make(result, joints, marks)
+  claim make(result, joints, marks) and result[0] == 0
 
   var turns: List<Int> = [0]
   for at, joint in joints { turns.push(joint.turn_above(turns[at], marks)) }

@@ -3,6 +3,7 @@
 
 import ./choices
 import ./joint { Joint }
+import ./lean
 import ./report { Plan }
 import ./seams
 import ./search
@@ -73,6 +74,16 @@ export fn plan(tower: Tower, search_width: Int = default_search_width) -> Plan f
       choices.is_sound(joint, tower, rings.shapes, at)
         and choices.fails_least(joint, tower, rings.shapes, at)
     }
+  }
+
+  // The lean is that of these rings, turned as the plan says.
+  claim if succeeds {
+    survey.of_tower(tower) returns rings
+      and rings.lean.gives(lean.from_bottom(result.turns, tower.marks), result.lean)
+      and result.lean.uncertainty
+        == rings.lean.uncertainty
+          + rings.lean.bow_error(lean.from_bottom(result.turns, tower.marks))
+      and 0 <= result.lean_mark < tower.marks
   }
 
   if search_width < 1 { fail :bad_search_width }

@@ -36,6 +36,11 @@ pub spec fn is_length_of(length: Int, x: Int, y: Int) -> Bool {
     and (length == 0 or (length - 1) * (length - 1) < x * x + y * y)
 }
 
+// The point is no further than `distance` from the origin.
+pub spec fn is_within(x: Int, y: Int, distance: Int) -> Bool {
+  distance >= 0 and x * x + y * y <= distance * distance
+}
+
 // The mark that it points closest to.
 pub fn Shift.mark(self, marks: Int) -> Int {
   nearest(F64(@y).atan2(F64(@x)) / tau * F64(marks)).floor_mod(marks)
@@ -131,6 +136,14 @@ pub spec fn Lean.sum(self, turns: [Int], count: Int) -> Point {
 // The same turns, counted from the bottom ring's.
 pub spec fn from_bottom(turns: [Int], marks: Int) -> [Int] {
   turns.map(turn => if turn >= turns[0] { turn - turns[0] } else { turn - turns[0] + marks })
+}
+
+// A top that's here is within tolerance, with the uncertainty that every turning has.
+pub spec fn Lean.allows(self, x: Int, y: Int) -> Bool { is_within(x, y, @tolerance - @uncertainty) }
+
+pub spec fn Lean.fits(self, turns: [Int]) -> Bool {
+  top = @sum(turns, turns.size)
+  @allows(top.x, top.y)
 }
 
 // The estimate is this stack's lean, with each ring turned as given.

@@ -8,8 +8,10 @@
 // On a fine marking circle, near copies of one stack would crowd all the others out of the beam. So
 // the first sweeps only try choices that are far apart, and later ones fill in between.
 
+part search_proofs
+
 import ./joint { Joint }
-import ./lean { Lean, Shift }
+import ./lean { Lean, Shift, is_length_of, is_within }
 
 // How many times finer each early sweep is than the one before.
 const refinement = 3
@@ -31,20 +33,56 @@ pub data Found {
   is_hopeless: Bool,
 }
 
+// With ring `at` at this turn, and the shares up to its own adding up to (x, y), some choices for
+// the joints above it bring the lean within tolerance.
+pub spec fn can_finish(
+  choices: [List<Joint>],
+  lean: Lean,
+  marks: Int,
+  at: Int,
+  turn: Int,
+  x: Int,
+  y: Int,
+) -> Bool {
+  decreases choices.size - at
+
+  if not 0 <= at < choices.size { return lean.allows(x, y) }
+  any joint in choices[at] {
+    next = next_turn(turn, joint.offset, marks)
+    share = lean.share(at + 1, next)
+    can_finish(choices, lean, marks, at + 1, next, x + share.x, y + share.y)
+  }
+}
+
+pub spec fn next_turn(turn: Int, offset: Int, marks: Int) -> Int {
+  if turn + offset < marks { turn + offset } else { turn + offset - marks }
+}
+
+// Some choice for each joint brings the lean within tolerance.
+pub spec fn can_pass(choices: [List<Joint>], lean: Lean, marks: Int) -> Bool {
+  can_finish(choices, lean, marks, 0, 0, lean.share(0, 0).x, lean.share(0, 0).y)
+}
+
 // `width` is how many partial stacks to keep at each joint. Each joint's cheapest choice has to be
 // its first.
 pub fn find(choices: [List<Joint>], lean: Lean, marks: Int, width: Int) -> Found {
   require lean.shares.size == choices.size + 1, width > 0
+  claim not (result.is_hopeless and can_pass(choices, lean, marks))
 
   search = Search { choices, lean, marks, width }
   var best = search.cheapest_joints(), is_hopeless = false
   var spacing = marks / refinement
   while spacing > 1 {
+    invariant if choices.is_empty() and can_pass(choices, lean, marks) { best.score.excess <= 0 }
+
     _ = search.sweep(spacing, edit best)
     spacing /= refinement
   }
 
   for _ in 0..max_full_sweeps {
+    invariant if choices.is_empty() and can_pass(choices, lean, marks) { best.score.excess <= 0 }
+    invariant not (is_hopeless and can_pass(choices, lean, marks))
+
     before = best.score
     unexplored = search.sweep(1, edit best)
     if best.score.excess > 0 and unexplored.excess > 0 { is_hopeless = true }
@@ -93,11 +131,15 @@ data Rest {
 }
 
 fn Search.score(self, distance: Int, joints_cost: F64) -> Score {
+  claim (result.excess <= 0) == (distance <= @lean.tolerance - @lean.uncertainty)
+
   estimate = @lean.estimate(distance)
   Score { excess: estimate.excess(), cost: joints_cost + estimate.cost() }
 }
 
 fn Search.cheapest_joints(self) -> Stack {
+  claim if @choices.is_empty() and can_pass(@choices, @lean, @marks) { result.score.excess <= 0 }
+
   picks = List.filled(@choices.size, 0)
   rest = @rests(picks)[0]
   Stack { picks, score: @score(@lean.shares[0][0].plus(rest.shifts[0]).length(), rest.cost) }
@@ -105,13 +147,21 @@ fn Search.cheapest_joints(self) -> Stack {
 
 // For each ring, what's above it if these picks are made.
 fn Search.rests(self, picks: [Int]) -> List<Rest> {
+  require picks.size == @choices.size
+  claim @are_rests(result)
+
   nothing = Rest { shifts: List.filled(@marks, Shift {}), cost: 0.0, reach: 0, least_cost: 0.0 }
   var rests = List.filled(picks.size + 1, nothing)
   for at, pick in reverse picks {
+    invariant rests.size == picks.size + 1 and rests[picks.size].is_nothing()
+    invariant every done in at..picks.size {
+      @reaches(done + 1, rests[done].reach - rests[done + 1].reach)
+    }
+
     joint = @choices[at][pick]
     shares = @lean.shares[at + 1]
     above = rests[at + 1]
-    longest = shares.map(share => share.length()).max() else panic("a circle has marks")
+    longest = longest_of(shares)
     rests[at] = Rest {
       shifts: List.filled_by(@marks, turn => {
         next = joint.turn_above(turn, @marks)
@@ -126,23 +176,81 @@ fn Search.rests(self, picks: [Int]) -> List<Rest> {
   rests
 }
 
+fn longest_of(shares: [Shift]) -> Int {
+  claim result >= 0 and every share in shares { is_within(share.x, share.y, result) }
+
+  var longest = 0
+  for at, share in shares {
+    invariant longest >= 0
+      and every done in 0..at { is_within(shares[done].x, shares[done].y, longest) }
+
+    length = share.length()
+    prove every done in 0..=at {
+      is_within(shares[done].x, shares[done].y, max(longest, length))
+    } by {
+      widen(
+        shares[done].x,
+        shares[done].y,
+        if done == at { length } else { longest },
+        max(longest, length),
+      )
+    }
+
+    longest = max(longest, length)
+  }
+
+  longest
+}
+
 // Goes up the tower once, and replaces `best` with any better stack that it finds. It tries
 // choices that are `spacing` marks apart, and returns a score that can't be beaten by any stack of
 // those which it had no room to explore.
 fn Search.sweep(self, spacing: Int, edit best: Stack) -> Score {
+  claim if (old best).score.excess <= 0 { best.score.excess <= 0 }
+
+  // A stack that passes is never lost without a trace.
+  claim if spacing == 1 and @choices.size > 0 and can_pass(@choices, @lean, @marks) {
+    best.score.excess <= 0 or result.excess <= 0
+  }
+
   guide = best.picks
   rests = @rests(guide)
   var partials: List<Partial> = [Partial { turn: 0, shift: @lean.shares[0][0], cost: 0.0 }]
   var links = List<List<Link>>()
   var beam = Beam { width: @width }
 
+  spec is_owed = spacing == 1 and @choices.size > 0 and can_pass(@choices, @lean, @marks)
+  spec has_passed = best.score.excess <= 0
   for at, joints in @choices {
+    invariant if has_passed { best.score.excess <= 0 }
+    invariant if is_owed {
+      best.score.excess <= 0
+        or beam.dropped.excess <= 0
+        or (at < @choices.size and any partial in partials { @has_hope(at, partial) })
+    }
+
+    spec was_settled = best.score.excess <= 0 or beam.dropped.excess <= 0
     costs = joints.map(joint => joint.cost())
     picks = @spaced_out(joints, spacing)
     shares = @lean.shares[at + 1]
     rest = rests[at + 1]
     for parent, below in partials {
-      for pick in picks {
+      invariant if has_passed { best.score.excess <= 0 }
+      invariant if was_settled { best.score.excess <= 0 or beam.dropped.excess <= 0 }
+      invariant if spacing == 1 and any done in 0..parent { @has_hope(at, partials[done]) } {
+        best.score.excess <= 0 or @holds_hope(at + 1, beam)
+      }
+
+      spec had_hope = best.score.excess <= 0 or @holds_hope(at + 1, beam)
+      proof finish_is_near(self, rests, at, below.turn, below.shift.x, below.shift.y)
+      for tried, pick in picks {
+        invariant if has_passed { best.score.excess <= 0 }
+        invariant if was_settled { best.score.excess <= 0 or beam.dropped.excess <= 0 }
+        invariant if had_hope
+            or any done in 0..tried { @leads_on(at, below, joints[picks[done]].offset) } {
+          best.score.excess <= 0 or @holds_hope(at + 1, beam)
+        }
+
         cost = below.cost + costs[pick]
 
         // The choices after this one cost even more.
@@ -151,6 +259,9 @@ fn Search.sweep(self, spacing: Int, edit best: Stack) -> Score {
         turn = joints[pick].turn_above(below.turn, @marks)
         shift = below.shift.plus(shares[turn])
         bound = @score(max(shift.length() - rest.reach, 0), cost + rest.least_cost)
+        spec is_hopeful = @leads_on(at, below, joints[pick].offset)
+        proof finish_is_near(self, rests, at + 1, turn, shift.x, shift.y)
+        prove if is_hopeful { bound.excess <= 0 }
         if not bound.beats(best.score) { continue }
 
         link = Link { parent, pick }
@@ -173,8 +284,30 @@ fn Search.sweep(self, spacing: Int, edit best: Stack) -> Score {
 
 // The positions of the cheapest choices whose offsets are at least `spacing` apart, in order.
 fn Search.spaced_out(self, joints: [Joint], spacing: Int) -> List<Int> {
+  claim every pick in result { 0 <= pick < joints.size }
+  claim if spacing == 1 {
+    every joint in joints {
+      any pick in result { joints[pick].offset == joint.offset }
+    }
+  }
+
   var picks = List<Int>(), is_covered = List.filled(@marks, false)
   for pick, joint in joints {
+    invariant every picked in picks { 0 <= picked < joints.size }
+    invariant if spacing == 1 {
+      every offset, covered in is_covered {
+        if covered {
+          any picked in picks { joints[picked].offset == offset }
+        }
+      }
+    }
+
+    invariant if spacing == 1 {
+      every done in 0..pick {
+        any picked in picks { joints[picked].offset == joints[done].offset }
+      }
+    }
+
     if is_covered[joint.offset] { continue }
     picks.push(pick)
     for near in 1 - spacing..spacing { is_covered[(joint.offset + near).floor_mod(@marks)] = true }
@@ -203,6 +336,10 @@ type Beam {
 }
 
 fn Beam.offer(edit self, candidate: Candidate) {
+  // Whatever isn't kept leaves its bound in `dropped`.
+  claim @dropped.excess <= old @dropped.excess
+  claim @accounts_for(candidate) and every kept in (old self).kept.items() { @accounts_for(kept) }
+
   if @kept.size < @width { return @kept.push(candidate, is_worse) }
 
   is_kept = @kept.peek() is some(worst) and is_worse(worst, candidate)

@@ -51,6 +51,15 @@ pub spec fn fails_least(joint: Joint, tower: Tower, shapes: [Shape], at: Int) ->
   }
 }
 
+// These joints have every offset that keeps the seams apart and fails nothing.
+pub spec fn has_every_pass(joints: [Joint], tower: Tower, shapes: [Shape], at: Int) -> Bool {
+  every offset in 0..tower.marks {
+    if is_allowed(tower, at, offset) and failures_at(tower, shapes, at, offset) == 0 {
+      any joint in joints { joint.offset == offset }
+    }
+  }
+}
+
 // The ways to make joint `at` that keep its seams apart, and fail as few tolerances as any that do.
 // They're in order of cost, cheapest first.
 pub fn for_joint(tower: Tower, shapes: [Shape], at: Int) -> List<Joint> fails Problem {
@@ -63,6 +72,8 @@ pub fn for_joint(tower: Tower, shapes: [Shape], at: Int) -> List<Joint> fails Pr
   claim if succeeds {
     every joint in result { fails_least(joint, tower, shapes, at) }
   }
+
+  claim if succeeds { has_every_pass(result, tower, shapes, at) }
 
   var joints = List<Joint>()
   for offset in 0..Int(tower.marks) {

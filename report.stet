@@ -51,6 +51,9 @@ pub fn of_joints(
     == (not is_over(result.lean)
       and every joint in joints { not is_over(joint.step) and not is_over(joint.gap) })
 
+  claim (result.verdict is :cannot_pass)
+    == ((any joint in joints { joint.overs() > 0 }) or (is_over(result.lean) and is_lean_hopeless))
+
   relative = turns_from_bottom(joints, marks)
   turns = relative.map(turn => steps_between(relative[held], turn, marks))
   prove from_bottom(turns, marks) == relative

@@ -1,6 +1,8 @@
 // Chooses how to turn the measured rings of a wind tower, so that their errors cancel and their
 // weld seams stay apart.
 
+part ringfit_proofs
+
 import ./choices
 import ./joint { Joint }
 import ./lean
@@ -8,7 +10,7 @@ import ./report { Plan }
 import ./seams
 import ./search
 import ./shape { Shape }
-import ./survey
+import ./survey { Survey }
 import ./tower { Problem, Tower }
 
 // A good `search_width` to begin with.
@@ -86,6 +88,22 @@ export fn plan(tower: Tower, search_width: Int = default_search_width) -> Plan f
       and 0 <= result.lean_mark < tower.marks
   }
 
+  // The harm that mustn't happen: rings are sent back for rework, though some turning would pass.
+  claim if succeeds and result.verdict is :cannot_pass {
+    survey.of_tower(tower) returns rings
+      and every turns: List<Int> { not rings.would_pass(tower, turns) }
+  }
+
+  // The same test is met by every plan that passes, so it isn't one that nothing could meet.
+  claim if succeeds and result.verdict is :passes {
+    survey.of_tower(tower) returns rings and rings.would_pass(tower, result.turns)
+  }
+
+  // Only the lean is ever left undecided.
+  claim if succeeds and result.verdict is :no_pass_found {
+    every failure: report.Failure { result.failures.has(failure) == (failure is :lean) }
+  }
+
   if search_width < 1 { fail :bad_search_width }
   measured = survey.of_tower(tower)
   options = options_for_joints(tower, measured.shapes)
@@ -114,18 +132,27 @@ export fn plan(tower: Tower, search_width: Int = default_search_width) -> Plan f
     )
   }
 
+  prove every turns: List<Int> {
+    if measured.would_pass(tower, turns) { made.verdict is not :cannot_pass }
+  } by {
+    a_pass_is_offered(tower, measured, options, turns)
+  }
+
   made
+}
+
+// Each joint has all of its choices that pass, and no choice that fails needlessly.
+spec fn are_options(options: [List<Joint>], tower: Tower, shapes: [Shape]) -> Bool {
+  options.size == tower.rings.size - 1 and every at, joints in options {
+    choices.has_every_pass(joints, tower, shapes, at) and every joint in joints {
+      choices.is_sound(joint, tower, shapes, at) and choices.fails_least(joint, tower, shapes, at)
+    }
+  }
 }
 
 fn options_for_joints(tower: Tower, shapes: [Shape]) -> List<List<Joint>> fails Problem {
   proved require choices.are_shapes_of(shapes, tower)
-  claim if succeeds {
-    result.size == shapes.size - 1 and every at, joints in result {
-      every joint in joints {
-        choices.is_sound(joint, tower, shapes, at) and choices.fails_least(joint, tower, shapes, at)
-      }
-    }
-  }
+  claim if succeeds { are_options(result, tower, shapes) }
 
   var options = List<List<Joint>>()
   for at in 0..shapes.size - 1 { options.push(choices.for_joint(tower, shapes, at)) }

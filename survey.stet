@@ -4,11 +4,33 @@
 // each result comes from the right ring, and `plan`'s claims go on from there.
 
 import ./choices
-import ./lean { Lean }
+import ./lean { Lean, from_bottom }
+import ./seams
 import ./shape { Shape, Vector }
 import ./tower { Problem, Tower }
 
 pub data Survey { shapes: List<Shape>, lean: Lean }
+
+// With the rings turned like this, the seams are apart, and every step, every gap and the lean
+// are within tolerance. It leaves out the uncertainty that a bow adds, so it errs toward passing.
+pub spec fn Survey.would_pass(self, tower: Tower, turns: [Int]) -> Bool {
+  tower.marks > 0
+    and turns.size == tower.rings.size
+    and (every turn in turns { 0 <= turn < tower.marks })
+    and (every at in 0..turns.size - 1 {
+      offset = (turns[at + 1] - turns[at]).floor_mod(tower.marks)
+      choices.failures_at(tower, @shapes, at, offset) == 0
+        and seams.are_apart(
+          tower.rings[at].seams,
+          turns[at],
+          tower.rings[at + 1].seams,
+          turns[at + 1],
+          tower.marks,
+          tower.drawing.seam_separation,
+        )
+    })
+    and @lean.fits(from_bottom(turns, tower.marks))
+}
 
 pub fn of_tower(tower: Tower) -> Survey fails Problem {
   claim if succeeds {

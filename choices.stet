@@ -31,6 +31,11 @@ pub spec fn is_allowed(tower: Tower, at: Int, offset: Int) -> Bool {
     )
 }
 
+// No offset keeps them apart.
+pub spec fn seams_clash(tower: Tower, at: Int) -> Bool {
+  every offset in 0..tower.marks { not is_allowed(tower, at, offset) }
+}
+
 // It's a true prediction for joint `at`, and keeps the seams apart.
 pub spec fn is_sound(joint: Joint, tower: Tower, shapes: [Shape], at: Int) -> Bool {
   0 <= at < min(shapes.size - 1, tower.drawing.joints.size)
@@ -64,7 +69,8 @@ pub spec fn has_every_pass(joints: [Joint], tower: Tower, shapes: [Shape], at: I
 // They're in order of cost, cheapest first.
 pub fn for_joint(tower: Tower, shapes: [Shape], at: Int) -> List<Joint> fails Problem {
   proved require are_shapes_of(shapes, tower) and 0 <= at < shapes.size - 1
-  claim fails == every offset in 0..tower.marks { not is_allowed(tower, at, offset) }
+  claim fails == seams_clash(tower, at)
+  claim if fails { fails :seams_clash(named) and named == at }
   claim if succeeds {
     every joint in result { is_sound(joint, tower, shapes, at) }
   }

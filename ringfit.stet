@@ -32,8 +32,9 @@ export fn plan(tower: Tower, search_width: Int = default_search_width) -> Plan f
       }
   }
 
-  // The ring with the door never turns.
+  // The ring with the door never turns. With no door, the bottom ring doesn't.
   claim if succeeds and tower.door is some(door) { result.turns[door] == 0 }
+  claim if succeeds and tower.door is none { result.turns[0] == 0 }
 
   // Neighboring seams stay apart, whatever the verdict.
   claim if succeeds {
@@ -104,6 +105,15 @@ export fn plan(tower: Tower, search_width: Int = default_search_width) -> Plan f
     every failure: report.Failure { result.failures.has(failure) == (failure is :lean) }
   }
 
+  // Once the measurements are accepted, only seams that can't be kept apart stop a plan, and the
+  // refusal names such a joint.
+  claim if search_width >= 1 and survey.of_tower(tower) succeeds {
+    succeeds
+      or (fails :seams_clash(at)
+        and 0 <= at < tower.rings.size - 1
+        and choices.seams_clash(tower, at))
+  }
+
   if search_width < 1 { fail :bad_search_width }
   measured = survey.of_tower(tower)
   options = options_for_joints(tower, measured.shapes)
@@ -153,6 +163,9 @@ spec fn are_options(options: [List<Joint>], tower: Tower, shapes: [Shape]) -> Bo
 fn options_for_joints(tower: Tower, shapes: [Shape]) -> List<List<Joint>> fails Problem {
   proved require choices.are_shapes_of(shapes, tower)
   claim if succeeds { are_options(result, tower, shapes) }
+  claim if fails {
+    fails :seams_clash(at) and 0 <= at < shapes.size - 1 and choices.seams_clash(tower, at)
+  }
 
   var options = List<List<Joint>>()
   for at in 0..shapes.size - 1 { options.push(choices.for_joint(tower, shapes, at)) }

@@ -40,3 +40,10 @@ test "seams that can't be kept apart are refused" {
   crowded = Ring { ..oval(0), seams: List.filled_by(8, plate => i32(45_000 * plate)) }
   expect offsets(crowded, crowded) fails :seams_clash(0)
 }
+
+test "where the steps are all alike, the smallest gaps come first" {
+  var saddle = oval(0)
+  warp(edit saddle.bottom, 2, 700, 0)
+  warp(edit saddle.top, 2, 700, 90)
+  expect offsets(saddle, saddle) == [3, 9, 2, 4, 8, 10]
+}

@@ -408,3 +408,16 @@ test "a doubtful radius on a sloping rim makes the gap doubtful too" {
   built = build(real, made.turns)
   expect built.gaps[0] > 20.0 and built.fits(tower, 0.0)
 }
+
+test "a well-made tower is planned to pass, and fits even if it was mismeasured" (seed: u32) {
+  var rng = random.new(seed)
+  var tower = samples.tapered_tower(edit rng, 30 + rng.below(11), 36)
+  for edit ring in tower.rings { ring.uncertainty = Uncertainty { radius: 100, height: 20 } }
+  for edit joint in tower.drawing.joints { (joint.step, joint.gap) = (5000, 2500) }
+  tower.door = 1
+  tower.drawing.lean = 100_000
+
+  made = plan(tower, 3)
+  expect made.verdict == :passes and are_seams_apart(tower, made.turns)
+  expect build_at_worst(tower, made, 0, edit rng).fits(tower, 0.0)
+}

@@ -1,7 +1,7 @@
 import random
 import ./estimate { Estimate }
 import ./samples { bulge, perfect_ring, perfect_tower, tower_of, warp }
-import ./tower { Ring, Uncertainty }
+import ./tower { JointTolerance, Ring, Uncertainty }
 
 // Its long axis is at `peak` degrees, and it has a seam at 0.
 fn oval(peak: Int) -> Ring {
@@ -96,4 +96,18 @@ test "a search that's too narrow to find a pass doesn't say that there's none" {
   }
 
   expect missed > 0
+}
+
+test "a joint's step and gap are traded by the share of each tolerance that they use" {
+  // The ovals line up at offsets 0 and 6, and the saddles at 2 and 8. Each is out by 1 mm one step
+  // from there, and by 1.7 mm two steps away.
+  var tower = perfect_tower(2, 12)
+  bulge(edit tower.rings[0].top, 2, 1000, 0)
+  bulge(edit tower.rings[1].bottom, 2, 1000, 0)
+  warp(edit tower.rings[0].top, 2, 500, 60)
+  warp(edit tower.rings[1].bottom, 2, 500, 0)
+
+  (step, gap, best) = each((2000, 2000, 1), (2000, 8000, 0), (8000, 2000, 2))
+  tower.drawing.joints[0] = JointTolerance { step: i32(step), gap: i32(gap) }
+  expect plan(tower).turns[1] % 6 == best
 }

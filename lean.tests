@@ -90,9 +90,22 @@ test "the worst errors that the readings could have use nearly all of the lean's
   expect uncertainty - 10 <= worst <= uncertainty
 }
 
+test "a rough ring's uncertainty is as worked out by hand" {
+  var ring = perfect_ring(4)
+  ring.uncertainty = Uncertainty { radius: 20_000, height: 10_000 }
+
+  // Each rim's radii may be out by 20,333 and its heights by 10,100. So each center may be out by
+  // 28,755, and a rise of 14,284 may act on a lever of 3,020,200 over 1,979,667, which is 21,791.
+  expect lean_of([ring]).uncertainty == 79_303
+}
+
 test "a stack that's too tall to add up is refused" {
   expect lean_of(List.filled(715, perfect_ring(3))) succeeds
   expect lean_of(List.filled(716, perfect_ring(3))) fails :too_tall
+
+  var vague = perfect_ring(3)
+  vague.uncertainty.height = 2000
+  expect lean_of(List.filled(715, vague)) fails :too_tall
 }
 
 test "a shift's length is rounded up, and its mark is the nearest" {

@@ -83,3 +83,35 @@ test "one wild reading is refused, though it hardly moves the fit" {
   )
   expect shape_of(ring) fails :misshapen(5)
 }
+
+test "the limits are parts of each rim's own radius, in either direction" {
+  var ring = samples.cone(8, 2_000_000, 1_000_000, 3_000_000)
+  ring.uncertainty.radius = 10_000
+  expect shape_of(ring) succeeds
+  ring.uncertainty.radius = 10_001
+  expect shape_of(ring) fails :bad_uncertainty(5)
+
+  // Two opposite readings move the mean by a quarter as much, and the center not at all.
+  sign: i32 = each(-1, 1)
+  ring.uncertainty.radius = 0
+  for mark in [0, 4] { ring.top[mark].height += sign * 66_666 }
+  expect shape_of(ring) succeeds
+  for mark in [0, 4] { ring.top[mark].height += sign }
+  expect shape_of(ring) fails :misshapen(5)
+}
+
+// The model shows that these are enough. This shows that none has grown, or is only covered by
+// another's slack.
+test "a rough rim's errors are as worked out by hand" {
+  var ring = perfect_ring(4)
+  bulge(edit ring.top, 1, 10_000, 0)
+  warp(edit ring.top, 1, 16_000, 0)
+  ring.uncertainty = Uncertainty { radius: 10_000, height: 4000 }
+
+  // At worst it's 24,142 off center, and 20,000 out of round and of level. Over its radius, those
+  // add 441.4 to a radius's error, and 200 to a height's. An edge has 2.41422 times that, and
+  // 0.501.
+  top = shape_of(ring).top
+  expect nearest(top.radius_error) == 10_441 and nearest(top.height_error) == 4200
+  expect top.edge.radius_error == 25_209 and top.edge.wave_error == 10_141
+}

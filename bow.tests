@@ -1,0 +1,36 @@
+import ./samples { bulge, perfect_ring, warp }
+import ./shape
+import ./tower { Ring }
+
+fn error_of(rings: [Ring], turns: [Int]) -> F64 {
+  circle = shape.directions(12)
+  error(rings.map(ring => wedge(shape.fit(ring, 0, circle))), circle, turns)
+}
+
+// It bends the stack toward `angle`, by `rise` millionths of a radian.
+fn bent(rise: Int, angle: Int) -> Ring {
+  var ring = perfect_ring(12)
+  warp(edit ring.bottom, 1, rise, angle)
+  warp(edit ring.top, 1, -rise, angle)
+  ring
+}
+
+test "turning a ring is the same as measuring it already turned" {
+  turns = List.filled_by(40, at => at * at % 12)
+  turned = error_of(turns.map(turn => bent(4000, 60 - 30 * turn)), turns)
+  expect (turned / error_of(List.filled(40, bent(4000, 60)), [0; 40]) - 1.0).abs() < 0.001
+}
+
+test "rings that could be wedges, for all that was measured, are allowed the bow of wedges" {
+  var vague = perfect_ring(12)
+  vague.uncertainty.height = 4000
+  wedges = error_of(List.filled(40, bent(4000, 0)), [0; 40])
+  expect error_of(List.filled(40, vague), [0; 40]) >= wedges
+}
+
+test "a top that's off center counts for less on a stack that has tipped" {
+  var rings = List.filled(40, bent(4000, 0))
+  centered = error_of(rings, [0; 40])
+  bulge(edit rings[39].top, 1, 15_000, 0)
+  expect error_of(rings, [0; 40]) - centered >= 15_000.0 * (1.0 - F64(0.16).cos())
+}

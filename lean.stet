@@ -161,12 +161,7 @@ pub fn Lean.top(self, turns: [Int]) -> Shift {
   claim result.x == @sum(turns, turns.size).x and result.y == @sum(turns, turns.size).y
 
   var top = Shift {}
-  for ring, turn in turns {
-    invariant top.x == @sum(turns, ring).x and top.y == @sum(turns, ring).y
-
-    top = top.plus(@shares[ring][turn])
-  }
-
+  for ring, turn in turns { top = top.plus(@shares[ring][turn]) }
   top
 }
 

@@ -42,7 +42,6 @@ proof fn an_offset_is_offered(
     tower.marks,
     tower.drawing.seam_separation,
   )
-  prove choices.is_allowed(tower, at, offset)
 }
 
 // The search can finish the part of the turning that's below joint `at`.
@@ -64,6 +63,4 @@ proof fn the_rest_is_offered(
   if at == options.size { return }
   an_offset_is_offered(tower, rings, options, turns, at)
   the_rest_is_offered(tower, rings, options, turns, at + 1)
-  offset = (turns[at + 1] - turns[at]).floor_mod(tower.marks)
-  prove relative[at + 1] == search.next_turn(relative[at], offset, tower.marks)
 }

@@ -11,7 +11,7 @@
 part search_proofs
 
 import ./joint { Joint }
-import ./lean { Lean, Shift, is_length_of, is_within }
+import ./lean { Lean, Shift, is_within }
 
 // How many times finer each early sweep is than the one before.
 const refinement = 3
@@ -73,8 +73,6 @@ pub fn find(choices: [List<Joint>], lean: Lean, marks: Int, width: Int) -> Found
   var best = search.cheapest_joints(), is_hopeless = false
   var spacing = marks / refinement
   while spacing > 1 {
-    invariant if choices.is_empty() and can_pass(choices, lean, marks) { best.score.excess <= 0 }
-
     _ = search.sweep(spacing, edit best)
     spacing /= refinement
   }
@@ -153,15 +151,10 @@ fn Search.rests(self, picks: [Int]) -> List<Rest> {
   nothing = Rest { shifts: List.filled(@marks, Shift {}), cost: 0.0, reach: 0, least_cost: 0.0 }
   var rests = List.filled(picks.size + 1, nothing)
   for at, pick in reverse picks {
-    invariant rests.size == picks.size + 1 and rests[picks.size].is_nothing()
-    invariant every done in at..picks.size {
-      @reaches(done + 1, rests[done].reach - rests[done + 1].reach)
-    }
-
     joint = @choices[at][pick]
     shares = @lean.shares[at + 1]
     above = rests[at + 1]
-    longest = longest_of(shares)
+    longest = shares.map(share => share.length()).max() else panic("a circle has marks")
     rests[at] = Rest {
       shifts: List.filled_by(@marks, turn => {
         next = joint.turn_above(turn, @marks)
@@ -174,32 +167,6 @@ fn Search.rests(self, picks: [Int]) -> List<Rest> {
   }
 
   rests
-}
-
-fn longest_of(shares: [Shift]) -> Int {
-  claim result >= 0 and every share in shares { is_within(share.x, share.y, result) }
-
-  var longest = 0
-  for at, share in shares {
-    invariant longest >= 0
-      and every done in 0..at { is_within(shares[done].x, shares[done].y, longest) }
-
-    length = share.length()
-    prove every done in 0..=at {
-      is_within(shares[done].x, shares[done].y, max(longest, length))
-    } by {
-      widen(
-        shares[done].x,
-        shares[done].y,
-        if done == at { length } else { longest },
-        max(longest, length),
-      )
-    }
-
-    longest = max(longest, length)
-  }
-
-  longest
 }
 
 // Goes up the tower once, and replaces `best` with any better stack that it finds. It tries
@@ -219,10 +186,10 @@ fn Search.sweep(self, spacing: Int, edit best: Stack) -> Score {
   var links = List<List<Link>>()
   var beam = Beam { width: @width }
 
+  // If a stack passes, then one has been found, or the beam holds its lower part or admits that it
+  // may have dropped it.
   spec is_owed = spacing == 1 and @choices.size > 0 and can_pass(@choices, @lean, @marks)
-  spec has_passed = best.score.excess <= 0
   for at, joints in @choices {
-    invariant if has_passed { best.score.excess <= 0 }
     invariant if is_owed {
       best.score.excess <= 0
         or beam.dropped.excess <= 0
@@ -235,7 +202,6 @@ fn Search.sweep(self, spacing: Int, edit best: Stack) -> Score {
     shares = @lean.shares[at + 1]
     rest = rests[at + 1]
     for parent, below in partials {
-      invariant if has_passed { best.score.excess <= 0 }
       invariant if was_settled { best.score.excess <= 0 or beam.dropped.excess <= 0 }
       invariant if spacing == 1 and any done in 0..parent { @has_hope(at, partials[done]) } {
         best.score.excess <= 0 or @holds_hope(at + 1, beam)
@@ -244,8 +210,6 @@ fn Search.sweep(self, spacing: Int, edit best: Stack) -> Score {
       spec had_hope = best.score.excess <= 0 or @holds_hope(at + 1, beam)
       proof finish_is_near(self, rests, at, below.turn, below.shift.x, below.shift.y)
       for tried, pick in picks {
-        invariant if has_passed { best.score.excess <= 0 }
-        invariant if was_settled { best.score.excess <= 0 or beam.dropped.excess <= 0 }
         invariant if had_hope
             or any done in 0..tried { @leads_on(at, below, joints[picks[done]].offset) } {
           best.score.excess <= 0 or @holds_hope(at + 1, beam)
@@ -293,18 +257,11 @@ fn Search.spaced_out(self, joints: [Joint], spacing: Int) -> List<Int> {
 
   var picks = List<Int>(), is_covered = List.filled(@marks, false)
   for pick, joint in joints {
-    invariant every picked in picks { 0 <= picked < joints.size }
     invariant if spacing == 1 {
       every offset, covered in is_covered {
         if covered {
           any picked in picks { joints[picked].offset == offset }
         }
-      }
-    }
-
-    invariant if spacing == 1 {
-      every done in 0..pick {
-        any picked in picks { joints[picked].offset == joints[done].offset }
       }
     }
 

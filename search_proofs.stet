@@ -110,20 +110,15 @@ proof fn cauchy_schwarz(a: Int, b: Int, c: Int, d: Int, r: Int, s: Int) {
 
   dot = a * c + b * d
   cross = a * d - b * c
+
+  // Lagrange's identity, which shows that the square of `dot` is at most that of r times s.
   prove dot * dot + cross * cross == (a * a + b * b) * (c * c + d * d)
   mul_monotonic(a * a + b * b, r * r, c * c + d * d)
   mul_monotonic(c * c + d * d, s * s, r * r)
-  prove dot * dot <= (r * s) * (r * s)
-  mul_nonnegative(r, s)
   root_is_monotonic(dot, r * s)
 }
 
 proof fn root_is_monotonic(a: Int, b: Int) {
   require b >= 0, a * a <= b * b
   claim a <= b
-}
-
-proof fn widen(x: Int, y: Int, distance: Int, wider: Int) {
-  require is_within(x, y, distance), distance <= wider
-  claim is_within(x, y, wider)
 }

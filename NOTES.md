@@ -4,7 +4,7 @@
 - **How do uncertainties add up?** Each is taken as a hard limit on one reading's error, and they add up in the worst way. That never passes a bad stack, but it's stricter than a root sum of squares, most of all for the lean of a tall stack.
 - **What is "overall lean"?** It's taken as the sideways distance from the center of the lowest rim to the center of the highest. A bow partway up isn't judged.
 - **Are rims measured at every mark?** It's assumed that they are. Nothing is interpolated, and nothing is known about a rim between two marks.
-- **How do rings seat?** They're taken as rigid, centered on each other, with the rims' best-fit planes parallel. Sag, jacking and weld shrinkage aren't modeled.
+- **How do rings seat?** They're taken as rigid, centered on each other, with the rims' best-fit planes parallel. Sag, jacking, weld shrinkage and any error in lining up the marks aren't modeled.
 
 ## Rules that must always hold
 1. Every ring turns by a whole number of steps of the marking circle.
@@ -23,6 +23,6 @@
 - If no turn keeps a joint's seams apart, there's no plan, and the refusal names the joint.
 - A ring is refused if it's too far out for small-angle geometry: a rim that's off center by over 1% of its radius, slopes by over 1 in 100, is uncertain by over 1% of its radius, or has a reading over 5% of its radius from the mean. So is a stack over 2,147 m, the most that a length can hold.
 - Even exact readings get a little uncertainty, for rounding and for what that geometry leaves out.
-- The lean's uncertainty grows with how far the planned stack tips on its way up: by about a millimeter on a tower of 40 rings that are each 2 mm out of square. The search doesn't weigh that part, so a lean that fails by it alone is `no_pass_found`, never `cannot_pass`.
+- The lean's uncertainty includes an allowance for the planned stack's bow, which grows with how far it tips on its way up. That's about a millimeter on a tower of 40 rings whose rims each rise by 2 mm. The search doesn't weigh it, so a lean that fails by it alone is `no_pass_found`, never `cannot_pass`.
 - A tolerance of zero is refused, since it's most likely a field that wasn't filled in. An uncertainty or a seam separation of zero is accepted.
 - The same input and search width always give the same plan.

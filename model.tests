@@ -327,7 +327,11 @@ test "a stack that bows out and back isn't passed on the strength of small-angle
   pin(edit tower)
   made = plan(tower)
   tighten(edit tower, made)
-  expect build(tower.rings, made.turns).fits(tower, 0.0)
+  expect plan(tower).verdict == :passes and build(tower.rings, made.turns).fits(tower, 0.0)
+
+  // It now fails only by the allowance for its bow, which is no reason to condemn the rings.
+  tower.drawing.lean -= 1
+  expect plan(tower).verdict == :no_pass_found and plan(tower).failures == [:lean]
 }
 
 test "however wedges bend a tower, its lean is within the uncertainty of the prediction" (

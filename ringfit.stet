@@ -116,12 +116,16 @@ export fn plan(tower: Tower, search_width: Int = default_search_width) -> Plan f
 
   if search_width < 1 { fail :bad_search_width }
   measured = survey.of_tower(tower)
-  options = options_for_joints(tower, measured.shapes)
-  found = search.find(options, measured.lean, tower.marks, search_width)
+  spec surveyed = measured
+
+  // It's taken apart so that the shapes, which are large, are freed before the search.
+  Survey { shapes, lean: stack_lean } = take measured
+  options = options_for_joints(tower, shapes)
+  found = search.find(options, stack_lean, tower.marks, search_width)
   joints = List.filled_by(options.size, at => options[at][found.picks[at]])
 
   // With no door, the bottom ring stays as it is.
-  made = report.of_joints(joints, measured.lean, tower.marks, tower.door else 0, found.is_hopeless)
+  made = report.of_joints(joints, stack_lean, tower.marks, tower.door else 0, found.is_hopeless)
   prove every at in 0..joints.size {
     seams.are_apart(
       tower.rings[at].seams,
@@ -143,9 +147,9 @@ export fn plan(tower: Tower, search_width: Int = default_search_width) -> Plan f
   }
 
   prove every turns: List<Int> {
-    if measured.would_pass(tower, turns) { made.verdict is not :cannot_pass }
+    if surveyed.would_pass(tower, turns) { made.verdict is not :cannot_pass }
   } by {
-    a_pass_is_offered(tower, measured, options, turns)
+    a_pass_is_offered(tower, surveyed, options, turns)
   }
 
   made

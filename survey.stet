@@ -48,7 +48,8 @@ pub fn of_tower(tower: Tower) -> Survey fails Problem {
   tower.validate()
   circle = shape.directions(tower.marks)
   shapes = fit_rings(tower, circle)
-  Survey { shapes, lean: lean.of_stack(shapes, circle, tower.drawing.lean) }
+  stack_lean = lean.of_stack(shapes, circle, tower.drawing.lean)
+  Survey { shapes, lean: stack_lean }
 }
 
 spec fn are_fitted(shapes: [Shape], tower: Tower, circle: [Vector]) -> Bool {

@@ -57,7 +57,7 @@ The generated ringfit.h describes every field.
 A tower of 60 rings with 3,600 marks takes about a second and 30 MB. A tight lean on loose joints takes longer.
 
 ## What's proved
-The proofs start from the *survey* (survey.stet), which is floating-point geometry and only tested. It gives each rim's fitted edge, each ring's share of the lean at each turn, and their uncertainties. What's proved of it is that each rim is fitted from its own readings, and that the shares are worked out from those fits.
+The proofs start from the *survey* (survey.stet), which is floating-point geometry and only tested. It refuses bad measurements, and gives each rim's fitted edge, each ring's share of the lean at each turn, and their uncertainties. What's proved of it is that each rim is fitted from its own readings, and that the shares are worked out from those fits.
 
 Whenever a plan is returned:
 - Every ring turns by a whole number of steps. The ring with the door doesn't turn, and with no door, the bottom ring doesn't.

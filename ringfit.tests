@@ -111,3 +111,13 @@ test "a joint's step and gap are traded by the share of each tolerance that they
   tower.drawing.joints[0] = JointTolerance { step: i32(step), gap: i32(gap) }
   expect plan(tower).turns[1] % 6 == best
 }
+
+test "rings that pass a drawing also pass one that allows more lean" {
+  var rng = random.new(21)
+  var tower = samples.rolled_tower(edit rng, 30, 12)
+  for edit ring in tower.rings { ring.uncertainty = Uncertainty { radius: 100, height: 20 } }
+  for edit joint in tower.drawing.joints { (joint.step, joint.gap) = (5000, 2500) }
+
+  tower.drawing.lean = each(50_500, 51_000, 52_000)
+  expect plan(tower).verdict == :passes
+}

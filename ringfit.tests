@@ -1,4 +1,4 @@
-import random
+import random { Rng }
 import ./estimate { Estimate }
 import ./samples { bulge, perfect_ring, perfect_tower, tower_of, warp }
 import ./tower { JointTolerance, Ring, Uncertainty }
@@ -120,4 +120,53 @@ test "rings that pass a drawing also pass one that allows more lean" {
 
   tower.drawing.lean = each(50_500, 51_000, 52_000)
   expect plan(tower).verdict == :passes
+}
+
+// Steep wedges that are much alike, so that many turnings lean about the same, and differ in how
+// they bow. The joints fit however they're turned.
+fn wedged_tower(edit rng: Rng, ring_count: Size, marks: Size) -> Tower {
+  var tower = perfect_tower(ring_count, marks)
+  for edit ring in tower.rings {
+    warp(edit ring.bottom, 1, 9000 * rng.below(3), 0)
+    warp(edit ring.top, 1, 9000 * (rng.below(5) - 2), 0)
+    bulge(edit ring.bottom, 2, rng.below(20), rng.below(360))
+    bulge(edit ring.top, 2, rng.below(20), rng.below(360))
+  }
+
+  tower
+}
+
+// The most that the tower may lean, as `plan` reports it when the seams allow only these turns.
+fn lean_when_pinned(tower: Tower, turns: [Int]) -> Int {
+  var pinned = tower
+  pinned.drawing.seam_separation = 180_000
+  for at, turn in turns {
+    pinned.rings[at].seams = [i32((at * 180_000 - turn * 360_000 / tower.marks).floor_mod(360_000))]
+  }
+
+  made = plan(pinned)
+  expect made.turns == turns
+  made.lean.predicted + made.lean.uncertainty
+}
+
+// This shares nothing with the search's way of rating a stack, so it sees whatever the verdict
+// counts and the search doesn't.
+test "no turning of a small stack is reported as less far over its lean than the plan" (seed: u32) {
+  var rng = random.new(seed)
+  var tower = wedged_tower(edit rng, 1 + rng.below(5), 3 + rng.below(2))
+  tower.drawing.seam_separation = 0
+
+  var all: List<List<Int>> = [[0]]
+  for _ in 1..tower.rings.size {
+    all = all.flat_map(turns => List.filled_by(tower.marks, turn => turns + [turn]))
+  }
+
+  // The search is most easily misled where a turning only just passes, or only just fails.
+  leans = all.map(turns => lean_when_pinned(tower, turns)).sorted()
+  for tolerance in [1, leans[0] - 1, leans[0], leans[rng.below(leans.size)] - 1] {
+    tower.drawing.lean = i32(tolerance)
+    made = plan(tower)
+    expect made.lean.excess() == max(leans[0] - tolerance, 0)
+    expect (made.verdict == :passes) == (leans[0] <= tolerance)
+  }
 }

@@ -23,6 +23,6 @@
 - If no turn keeps a joint's seams apart, there's no plan, and the refusal names the joint.
 - A ring is refused if it's too far out for small-angle geometry: a rim that's off center by over 1% of its radius, slopes by over 1 in 100, is uncertain by over 1% of its radius, or has a reading over 5% of its radius from the mean. So is a stack over 2,147 m, the most that a length can hold.
 - Even exact readings get a little uncertainty, for rounding and for what that geometry leaves out.
-- The lean's uncertainty includes an allowance for the planned stack's bow, which grows with how far it tips on its way up. That's about a millimeter on a tower of 40 rings whose rims each rise by 2 mm. The search doesn't weigh it, so a lean that fails by it alone is `no_pass_found`, never `cannot_pass`.
+- The lean's uncertainty includes an allowance for the planned stack's bow, which grows with how far it tips on its way up. That's about a millimeter on a tower of 40 rings whose rims each rise by 2 mm. It counts toward how far a plan's lean is over its tolerance, but not in the sum of squares. A lean that fails by it alone is `no_pass_found`, never `cannot_pass`.
 - A tolerance of zero is refused, since it's most likely a field that wasn't filled in. An uncertainty or a seam separation of zero is accepted.
 - The same input and search width always give the same plan.

@@ -174,7 +174,7 @@ pub fn Lean.bow_error(self, turns: [Int]) -> Int {
   max(round_up(bow.error(@wedges, @circle, turns) - spare), 0)
 }
 
-// The lean, as if the stack had no bow. That's the best case, which is what the search goes by.
-pub fn Lean.estimate(self, distance: Int) -> Estimate {
-  Estimate { predicted: distance, uncertainty: @uncertainty, tolerance: @tolerance }
+// The lean of a stack whose top is `distance` to one side, and whose `bow_error` is `bow`.
+pub fn Lean.estimate(self, distance: Int, bow: Int) -> Estimate {
+  Estimate { predicted: distance, uncertainty: @uncertainty + bow, tolerance: @tolerance }
 }

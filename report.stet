@@ -58,8 +58,7 @@ pub fn of_joints(
   turns = relative.map(turn => steps_between(relative[held], turn, marks))
   prove from_bottom(turns, marks) == relative
   top = lean.top(relative)
-  var estimate = lean.estimate(top.length())
-  estimate.uncertainty += lean.bow_error(relative)
+  estimate = lean.estimate(top.length(), lean.bow_error(relative))
 
   verdict: Verdict = if joints.any(joint => joint.failure_count() > 0) {
     :cannot_pass

@@ -3,7 +3,10 @@
 // That's a kind of subset sum, so no quick method is exact. This is a beam search. A sweep goes up
 // the tower, where the shares get smaller, trying every choice at each joint on top of the most
 // promising partial stacks. It rates a partial stack by finishing it with the joints of the best
-// stack so far, and so each one that it tries is also a candidate for the answer.
+// stack so far, and so each one that it keeps is also a candidate for the answer.
+//
+// The allowance for a stack's bow is slow to work out. So a partial stack is rated as if it had the
+// best stack's, and only gets its own when it may replace that stack.
 //
 // On a fine marking circle, near copies of one stack would crowd all the others out of the beam. So
 // the first sweeps only try choices that are far apart, and later ones fill in between.
@@ -29,7 +32,7 @@ fn Score.beats(self, other: Score) -> Bool {
 pub data Found {
   // For each joint, a position in its choices.
   picks: List<Int>,
-  // No picks at all bring the lean within tolerance.
+  // No picks at all bring the lean within tolerance, even with no allowance for a bow.
   is_hopeless: Bool,
 }
 
@@ -78,13 +81,12 @@ pub fn find(choices: [List<Joint>], lean: Lean, marks: Int, width: Int) -> Found
   }
 
   for _ in 0..max_full_sweeps {
-    invariant if choices.is_empty() and can_pass(choices, lean, marks) { best.score.excess <= 0 }
     invariant not (is_hopeless and can_pass(choices, lean, marks))
 
     before = best.score
-    unexplored = search.sweep(1, edit best)
-    if best.score.excess > 0 and unexplored.excess > 0 { is_hopeless = true }
-    if not best.score.beats(before) or not unexplored.beats(best.score) { break }
+    bound = search.sweep(1, edit best)
+    if best.score.excess > 0 and bound.excess > 0 { is_hopeless = true }
+    if not best.score.beats(before) or not bound.beats(best.score) { break }
   }
 
   Found { picks: best.picks, is_hopeless }
@@ -92,7 +94,7 @@ pub fn find(choices: [List<Joint>], lean: Lean, marks: Int, width: Int) -> Found
 
 type Search { choices: [List<Joint>], lean: read Lean, marks: Int, width: Int }
 
-data Stack { picks: List<Int>, score: Score }
+data Stack { picks: List<Int>, bow: Int, score: Score }
 
 // The lowest rings of a stack.
 data Partial {
@@ -110,7 +112,7 @@ data Link { parent: Int, pick: Int }
 data Candidate {
   partial: Partial,
   link: Link,
-  // What it scores when it's finished like the best stack.
+  // What it scores when it's finished like the best stack, if it bows as much as that does.
   score: Score,
   // No way of finishing it beats this.
   bound: Score,
@@ -128,19 +130,29 @@ data Rest {
   least_cost: F64,
 }
 
-fn Search.score(self, distance: Int, joints_cost: F64) -> Score {
-  claim (result.excess <= 0) == (distance <= @lean.tolerance - @lean.uncertainty)
+// The bow is left out of the cost. A bound can't count it, and so would never rule out a stack that
+// only ties with the best.
+fn Search.score(self, distance: Int, joints_cost: F64, bow: Int = 0) -> Score {
+  claim (result.excess <= 0) == (distance + bow <= @lean.tolerance - @lean.uncertainty)
 
-  estimate = @lean.estimate(distance)
-  Score { excess: estimate.excess(), cost: joints_cost + estimate.cost() }
+  Score {
+    excess: @lean.estimate(distance, bow).excess(),
+    cost: joints_cost + @lean.estimate(distance, 0).cost(),
+  }
+}
+
+// The stack that these picks make, with the lean that a plan of it would report.
+fn Search.stack(self, take picks: List<Int>, joints_cost: F64) -> Stack {
+  var turns: List<Int> = [0]
+  for at, pick in picks { turns.push(@choices[at][pick].turn_above(turns[at], @marks)) }
+
+  bow = @lean.bow_error(turns)
+  Stack { picks, bow, score: @score(@lean.top(turns).length(), joints_cost, bow) }
 }
 
 fn Search.cheapest_joints(self) -> Stack {
-  claim if @choices.is_empty() and can_pass(@choices, @lean, @marks) { result.score.excess <= 0 }
-
   picks = List.filled(@choices.size, 0)
-  rest = @rests(picks)[0]
-  Stack { picks, score: @score(@lean.shares[0][0].plus(rest.shifts[0]).length(), rest.cost) }
+  @stack(picks, @rests(picks)[0].cost)
 }
 
 // For each ring, what's above it if these picks are made.
@@ -171,12 +183,12 @@ fn Search.rests(self, picks: [Int]) -> List<Rest> {
 
 // Goes up the tower once, and replaces `best` with any better stack that it finds. It tries
 // choices that are `spacing` marks apart, and returns a score that can't be beaten by any stack of
-// those which it had no room to explore.
+// those which it didn't rule out, even with no allowance for a bow.
 fn Search.sweep(self, spacing: Int, edit best: Stack) -> Score {
   claim if (old best).score.excess <= 0 { best.score.excess <= 0 }
 
   // A stack that passes is never lost without a trace.
-  claim if spacing == 1 and @choices.size > 0 and can_pass(@choices, @lean, @marks) {
+  claim if spacing == 1 and can_pass(@choices, @lean, @marks) {
     best.score.excess <= 0 or result.excess <= 0
   }
 
@@ -188,12 +200,12 @@ fn Search.sweep(self, spacing: Int, edit best: Stack) -> Score {
 
   // If a stack passes, then one has been found, or the beam holds its lower part or admits that it
   // may have dropped it.
-  spec is_owed = spacing == 1 and @choices.size > 0 and can_pass(@choices, @lean, @marks)
+  spec is_owed = spacing == 1 and can_pass(@choices, @lean, @marks)
   for at, joints in @choices {
     invariant if is_owed {
       best.score.excess <= 0
         or beam.dropped.excess <= 0
-        or (at < @choices.size and any partial in partials { @has_hope(at, partial) })
+        or any partial in partials { @has_hope(at, partial) }
     }
 
     spec was_settled = best.score.excess <= 0 or beam.dropped.excess <= 0
@@ -229,13 +241,20 @@ fn Search.sweep(self, spacing: Int, edit best: Stack) -> Score {
         if not bound.beats(best.score) { continue }
 
         link = Link { parent, pick }
-        score = @score(shift.plus(rest.shifts[turn]).length(), cost + rest.cost)
-        if score.beats(best.score) {
-          best = Stack { picks: picks_up_to(link, links) + guide[at + 1..], score }
-        }
-
+        score = @score(shift.plus(rest.shifts[turn]).length(), cost + rest.cost, best.bow)
         beam.offer(Candidate { partial: Partial { turn, shift, cost }, link, score, bound })
       }
+    }
+
+    // A whole stack won't be seen again, so it's tried if it could win by bowing less.
+    is_top = at == @choices.size - 1
+    for candidate in beam.kept.unordered() {
+      hoped_for = if is_top { candidate.bound } else { candidate.score }
+      if not hoped_for.beats(best.score) { continue }
+
+      finished = picks_up_to(candidate.link, links) + guide[at + 1..]
+      stack = @stack(finished, candidate.partial.cost + rest.cost)
+      if stack.score.beats(best.score) { best = stack }
     }
 
     partials = beam.kept.unordered().map(candidate => candidate.partial)
@@ -243,7 +262,23 @@ fn Search.sweep(self, spacing: Int, edit best: Stack) -> Score {
     beam.kept.clear()
   }
 
-  beam.dropped
+  @best_unbowed(partials, beam.dropped)
+}
+
+// The best of `others` and of what these whole stacks would score with no bow.
+fn Search.best_unbowed(self, wholes: [Partial], others: Score) -> Score {
+  claim result.excess <= others.excess
+  claim every whole in wholes {
+    if @lean.allows(whole.shift.x, whole.shift.y) { result.excess <= 0 }
+  }
+
+  var best = others
+  for whole in wholes {
+    score = @score(whole.shift.length(), whole.cost)
+    if score.beats(best) { best = score }
+  }
+
+  best
 }
 
 // The positions of the cheapest choices whose offsets are at least `spacing` apart, in order.

@@ -18,27 +18,38 @@ fn job(edit rng: Rng, ring_count: Size, marks: Size, step_tolerance: i32) -> Job
 
 fn Job.solve(self, width: Int) -> Found { find(@options, @stack_lean, @marks, width) }
 
-fn Job.top(self, picks: [Int]) -> Shift {
+fn Job.turns(self, picks: [Int]) -> List<Int> {
   var turns: List<Int> = [0]
   for at, pick in picks { turns.push((turns[at] + @options[at][pick].offset) % @marks) }
-  @stack_lean.top(turns)
+  turns
 }
+
+fn Job.top(self, picks: [Int]) -> Shift { @stack_lean.top(@turns(picks)) }
 
 // The lean's excess, and the whole cost.
 fn Job.rate(self, picks: [Int]) -> (Int, F64) {
-  estimate = @stack_lean.estimate(@top(picks).length())
-  var cost = estimate.cost()
+  distance = @top(picks).length()
+  var cost = @stack_lean.estimate(distance, 0).cost()
   for at, pick in picks { cost += @options[at][pick].cost() }
-  (estimate.excess(), cost)
+  (@stack_lean.estimate(distance, @stack_lean.bow_error(@turns(picks))).excess(), cost)
 }
 
-fn Job.best_by_trying_all(self) -> (Int, F64) {
+fn Job.all_picks(self) -> List<List<Int>> {
   var all: List<List<Int>> = [[]]
   for joints in @options {
     all = all.flat_map(picks => List.filled_by(joints.size, pick => picks + [pick]))
   }
 
-  @rate(all.min_by(picks => @rate(picks)) else panic("every joint has a choice"))
+  all
+}
+
+fn Job.best_by_trying_all(self) -> (Int, F64) {
+  @all_picks().map(picks => @rate(picks)).min() else panic("every joint has a choice")
+}
+
+// No stack would pass, even with no allowance for a bow.
+fn Job.is_hopeless(self) -> Bool {
+  not @all_picks().any(picks => @stack_lean.estimate(@top(picks).length(), 0).passes())
 }
 
 test "a search with room for everything finds the best stack" (seed: u32) {
@@ -48,16 +59,16 @@ test "a search with room for everything finds the best stack" (seed: u32) {
   (excess, cost) = small.rate(found.picks)
   (least_excess, least_cost) = small.best_by_trying_all()
   expect excess == least_excess and cost <= least_cost * (1.0 + 1e-12)
-  expect found.is_hopeless == (least_excess > 0)
+  expect found.is_hopeless == small.is_hopeless()
 }
 
 test "a narrow search only gives up hope when there's none" (seed: u32) {
   var rng = random.new(seed)
   small = job(edit rng, 5, 3 + rng.below(5), 4000)
-  least_excess = small.best_by_trying_all().0
+  is_hopeless = small.is_hopeless()
   for width in [1, 2, 5] {
     found = small.solve(width)
-    expect not found.is_hopeless or least_excess > 0
+    expect not found.is_hopeless or is_hopeless
     expect small.rate(found.picks) <= small.rate([0; 4])
   }
 }

@@ -27,8 +27,7 @@ spec fn Search.leads_on(self, at: Int, below: Partial, offset: Int) -> Bool {
 // The beam has a stack up to ring `at` that can go on to pass, or admits that it may have lost one.
 spec fn Search.holds_hope(self, at: Int, beam: Beam) -> Bool {
   beam.dropped.excess <= 0
-    or (at < @choices.size
-      and any kept in beam.kept.items() { kept.bound.excess <= 0 and @has_hope(at, kept.partial) })
+    or any kept in beam.kept.items() { kept.bound.excess <= 0 and @has_hope(at, kept.partial) }
 }
 
 spec fn Beam.accounts_for(self, candidate: Candidate) -> Bool {

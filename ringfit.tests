@@ -170,3 +170,22 @@ test "no turning of a small stack is reported as less far over its lean than the
     expect (made.verdict == :passes) == (leans[0] <= tolerance)
   }
 }
+
+test "a ring whose rims were each measured from their own level isn't passed as a short ring" {
+  // Each ring is cut 2 mm out of square, and the seams let none of them turn.
+  var tower = perfect_tower(4, 12)
+  tower.drawing.seam_separation = 180_000
+  for at in 0..4 {
+    warp(edit tower.rings[at].top, 1, 2000, 0)
+    tower.rings[at].seams = [i32(at % 2 * 180_000)]
+  }
+
+  expect plan(tower).failures == [:lean]
+
+  // A gauge that's zeroed on the top rim reads a little high on average.
+  for edit ring in tower.rings {
+    for edit reading in ring.top { reading.height -= samples.ring_height - 40 }
+  }
+
+  expect plan(tower) fails :upside_down(0)
+}

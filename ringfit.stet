@@ -32,6 +32,11 @@ export fn plan(tower: Tower, search_width: Int = default_search_width) -> Plan f
       }
   }
 
+  // Readings that no real ring could give, because its rims would meet or cross, get no plan.
+  claim if succeeds {
+    every ring in tower.rings { ring.is_upright() }
+  }
+
   // The ring with the door never turns. With no door, the bottom ring doesn't.
   claim if succeeds and tower.door is some(door) { result.turns[door] == 0 }
   claim if succeeds and tower.door is none { result.turns[0] == 0 }

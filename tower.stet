@@ -148,6 +148,12 @@ pub spec fn Tower.is_valid(self) -> Bool {
     and every ring in @rings { ring.is_valid(@marks) }
 }
 
+// Its top rim is above its bottom rim all the way round, as any real ring's is.
+pub spec fn Ring.is_upright(self) -> Bool {
+  @top.size == @bottom.size
+    and every mark in 0..@top.size { @top[mark].height > @bottom[mark].height }
+}
+
 pub spec fn Ring.is_valid(self, marks: Int) -> Bool {
   @bottom.size == marks
     and @top.size == marks

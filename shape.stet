@@ -77,6 +77,7 @@ pub fn directions(marks: Size) -> List<Vector> {
 // `number` is the ring's place in the stack, for a refusal to name.
 pub fn fit(ring: Ring, number: Int, circle: [Vector]) -> Shape fails Problem {
   require ring.bottom.size == circle.size, ring.top.size == circle.size
+  claim if succeeds { ring.is_upright() }
   claim if succeeds {
     result.bottom.edge.has_marks(circle.size) and result.top.edge.has_marks(circle.size)
   }
@@ -91,7 +92,10 @@ pub fn fit(ring: Ring, number: Int, circle: [Vector]) -> Shape fails Problem {
     top: fit_rim(ring.top, ring.uncertainty, number, circle),
   }
 
-  if shape.height() <= 0.0 { fail :upside_down(number) }
+  for mark, top in ring.top {
+    if top.height <= ring.bottom[mark].height { fail :upside_down(number) }
+  }
+
   shape
 }
 

@@ -75,6 +75,15 @@ test "a ring with its rims swapped, or no heights filled in, is refused" {
   expect shape_of(Ring { ..ring, top: ring.bottom }) fails :upside_down(5)
 }
 
+test "a ring is refused if its rims touch at even one mark" {
+  mark = each(0..4)
+  var ring = samples.cone(4, samples.radius, samples.radius, 1000)
+  ring.bottom[mark].height = 999
+  expect shape_of(ring) succeeds
+  ring.bottom[mark].height = 1000
+  expect shape_of(ring) fails :upside_down(5)
+}
+
 test "one wild reading is refused, though it hardly moves the fit" {
   var ring = perfect_ring(360)
   ring.top[7] = each(

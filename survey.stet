@@ -44,6 +44,9 @@ pub fn of_tower(tower: Tower) -> Survey fails Problem {
   }
 
   claim if succeeds { result.lean.tolerance == tower.drawing.lean }
+  claim if succeeds {
+    every ring in tower.rings { ring.is_upright() }
+  }
 
   tower.validate()
   circle = shape.directions(tower.marks)
@@ -62,6 +65,9 @@ fn fit_rings(tower: Tower, circle: [Vector]) -> List<Shape> fails Problem {
   proved require tower.is_valid() and circle.size == tower.marks
   claim if succeeds { choices.are_shapes_of(result, tower) }
   claim if succeeds { are_fitted(result, tower, circle) }
+  claim if succeeds {
+    every ring in tower.rings { ring.is_upright() }
+  }
 
   var shapes = List<Shape>()
   for number, ring in tower.rings { shapes.push(shape.fit(ring, number, circle)) }

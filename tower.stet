@@ -80,7 +80,7 @@ pub type Problem =
   | out_of_square(Int)
   // A reading differs from its rim's mean by more than 5% of the radius.
   | misshapen(Int)
-  // The top rim isn't above the bottom rim.
+  // At some mark, the top rim isn't above the bottom rim.
   | upside_down(Int)
   // The stack's height, with its uncertainty, is more than a length can hold, which is 2,147 m.
   | too_tall

@@ -38,3 +38,14 @@ check 's/^seam_separation 45000/seam_separation 100000/' 2 \
 check 's/^lean 6000/lean 6.0/' 2 'Expected a whole number, but found "6.0".'
 check 's/^rings 4/rings 5/' 2 'Expected joint, but found "uncertainty".'
 check '$d' 2 'Expected heights, but found "".'
+
+# A sheet that can't be written is no plan, however the output is buffered.
+for buffering in 0 L 65536; do
+  code=0
+  stdbuf "-o$buffering" dist/plan_tower < hosts/c/section.txt >&- 2> dist/errors.txt || code=$?
+  if [ "$code" != 2 ] || ! grep -qxF "The sheet couldn't be written." dist/errors.txt; then
+    echo "With no output and buffering $buffering, expected exit code 2 and why, but got $code and:"
+    cat dist/errors.txt
+    exit 1
+  fi
+done

@@ -174,5 +174,9 @@ int main(int argc, char **argv) {
   }
 
   ringfit_free_heap(&heap);  // This frees the plan too.
-  return fflush(stdout) == 0 ? status : NO_PLAN;
+  if (fflush(stdout) != 0 || ferror(stdout)) {
+    fputs("The sheet couldn't be written.\n", stderr);
+    return NO_PLAN;
+  }
+  return status;
 }

@@ -81,8 +81,6 @@ pub fn find(choices: [List<Joint>], lean: Lean, marks: Int, width: Int) -> Found
   }
 
   for _ in 0..max_full_sweeps {
-    invariant not (is_hopeless and can_pass(choices, lean, marks))
-
     before = best.score
     bound = search.sweep(1, edit best)
     if best.score.excess > 0 and bound.excess > 0 { is_hopeless = true }

@@ -164,6 +164,7 @@ test "no turning of a small stack is reported as less far over its lean than the
   // The search is most easily misled where a turning only just passes, or only just fails.
   leans = all.map(turns => lean_when_pinned(tower, turns)).sorted()
   for tolerance in [1, leans[0] - 1, leans[0], leans[rng.below(leans.size)] - 1] {
+    if tolerance == 0 { continue }  // A drawing can't ask for that.
     tower.drawing.lean = i32(tolerance)
     made = plan(tower)
     expect made.lean.excess() == max(leans[0] - tolerance, 0)

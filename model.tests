@@ -425,3 +425,14 @@ test "a well-made tower is planned to pass, and fits even if it was mismeasured"
   expect made.verdict == :passes and are_seams_apart(tower, made.turns)
   expect build_at_worst(tower, made, 0, edit rng).fits(tower, 0.0)
 }
+
+test "waves that nest on a sloping rim don't make a gap wider than its uncertainty allows" {
+  // The rings are round and exactly measured. The lower rim's waves are a little the shallower.
+  var tower = samples.perfect_tower(2, 4)
+  samples.warp(edit tower.rings[0].top, 1, 19_000, 0)
+  samples.warp(edit tower.rings[0].top, 2, 70_000, 0)
+  samples.warp(edit tower.rings[1].bottom, 2, 70_500, 0)
+  made = plan(tower)
+  tighten(edit tower, made)
+  expect plan(tower).verdict == :passes and build(tower.rings, made.turns).fits(tower, 0.0)
+}

@@ -3,6 +3,7 @@
 
 import math { tau }
 import random { Rng }
+import ./estimate { Estimate }
 import ./report { Plan }
 import ./ringfit { plan }
 import ./samples
@@ -435,4 +436,37 @@ test "waves that nest on a sloping rim don't make a gap wider than its uncertain
   made = plan(tower)
   tighten(edit tower, made)
   expect plan(tower).verdict == :passes and build(tower.rings, made.turns).fits(tower, 0.0)
+}
+
+// With many flaws at once, the allowance for one can hide that there's none for another. So this
+// tries every set of flaws on one rim, and holds the predictions to their uncertainty both ways.
+test "each set of flaws on an otherwise perfect stack is within its own uncertainty" (seed: u32) {
+  var rng = random.new(seed)
+  marks = 4 + rng.below(9)
+  percent = samples.radius / 100 - 10
+  for flaws in 0..16 {
+    var tower = samples.perfect_tower(2, marks)
+    edit rim = if rng.below(2) == 0 { tower.rings[0].top } else { tower.rings[1].bottom }
+    (lobes, size) = (2 + rng.below(marks - 3), rng.below(4 * percent))
+    if (flaws & 1) != 0 {
+      samples.bulge(edit rim, 1, rng.below(percent), rng.below(360))
+    }
+
+    if (flaws & 2) != 0 {
+      samples.warp(edit rim, 1, rng.below(percent), rng.below(360))
+    }
+
+    if (flaws & 4) != 0 { samples.bulge(edit rim, lobes, size, rng.below(360)) }
+    if (flaws & 8) != 0 { samples.warp(edit rim, lobes, size, rng.below(360)) }
+
+    made = plan(tower, 1)
+    built = build(tower.rings, made.turns)
+    expect covers(made.joints[0].step, built.steps[0])
+    expect covers(made.joints[0].gap, built.gaps[0])
+    expect covers(made.lean, built.lean())
+  }
+}
+
+fn covers(estimate: Estimate, real: F64) -> Bool {
+  (real - F64(estimate.predicted)).abs() <= F64(estimate.uncertainty)
 }

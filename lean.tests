@@ -94,9 +94,10 @@ test "a rough ring's uncertainty is as worked out by hand" {
   var ring = perfect_ring(4)
   ring.uncertainty = Uncertainty { radius: 20_000, height: 10_000 }
 
-  // Each rim's radii may be out by 20,333 and its heights by 10,100. So each center may be out by
-  // 28,755, and a rise of 14,284 may act on a lever of 3,020,200 over 1,979,667, which is 21,791.
-  expect lean_of([ring]).uncertainty == 79_303
+  // Each rim's radii may be out by 20,333 and its heights by 10,100.25. So each center may be out
+  // by 28,755, and a rise of 14,284 may act on a lever of 3,020,200 over 1,979,667, which is
+  // 21,792.
+  expect lean_of([ring]).uncertainty == 79_304
 }
 
 test "a stack that's too tall to add up is refused" {

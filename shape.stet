@@ -127,7 +127,11 @@ fn fit_rim(readings: [Reading], uncertainty: Uncertainty, number: Int, circle: [
   worst_level = out_of_level + F64(uncertainty.height)
   radius_error =
     F64(uncertainty.radius) + (worst_center * worst_round + worst_level.powi(2)) / radius
-  height_error = F64(uncertainty.height) + worst_level * worst_round / radius
+
+  // Heights are measured upright, so the waves on a sloping rim also look a little too deep.
+  worst_slope = (rise.length() + harmonic_gain * F64(uncertainty.height)) / radius
+  height_error =
+    F64(uncertainty.height) + worst_level * (worst_round / radius + worst_slope.powi(2) / 2.0)
 
   edge = Edge {
     radii: without(radii, 0.0, center, circle),

@@ -118,9 +118,9 @@ test "a rough rim's errors are as worked out by hand" {
   ring.uncertainty = Uncertainty { radius: 10_000, height: 4000 }
 
   // At worst it's 24,142 off center, and 20,000 out of round and of level. Over its radius, those
-  // add 441.4 to a radius's error, and 200 to a height's. An edge has 2.41422 times that, and
-  // 0.501.
+  // add 441.4 to a radius's error, and 200 to a height's. A rise of 21,657 adds 1.2 more to that.
+  // An edge has 2.41422 times those errors, and 0.501.
   top = shape_of(ring).top
-  expect nearest(top.radius_error) == 10_441 and nearest(top.height_error) == 4200
-  expect top.edge.radius_error == 25_209 and top.edge.wave_error == 10_141
+  expect nearest(top.radius_error) == 10_441 and nearest(top.height_error) == 4201
+  expect top.edge.radius_error == 25_209 and top.edge.wave_error == 10_144
 }

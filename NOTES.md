@@ -1,10 +1,11 @@
 # Notes
 
 ## Open questions about the spec
-- **How do uncertainties add up?** Each is taken as a hard limit on one reading's error, and they add up in the worst way. That never passes a bad stack, but it's stricter than a root sum of squares, most of all for the lean of a tall stack.
-- **What is "overall lean"?** It's taken as the sideways distance from the center of the lowest rim to the center of the highest. A bow partway up isn't judged.
-- **Are rims measured at every mark?** It's assumed that they are. Nothing is interpolated, and nothing is known about a rim between two marks.
-- **How do rings seat?** They're taken as rigid, centered on each other, with the rims' best-fit planes parallel. Sag, jacking, weld shrinkage and any error in lining up the marks aren't modeled.
+- **Should a pass cover the rim between marks?** A rim is taken to be measured at every mark, and is judged only there. So a coarse circle can miss a step. Against a tolerance of 3 mm, an oval that peaks between marks passes with a true step of 3.4 mm on 12 marks, 3.5 mm on 8, and 20 mm on 3 or 4. The alternatives are a least number of marks, or an allowance from the shop for what a rim may do between them.
+- **How do rings seat?** They're taken as rigid, centered on each other, with the rims' best-fit planes parallel. Sag, jacking, weld shrinkage and any error in lining up the marks aren't modeled, or counted in the uncertainty. A rigid ring that's just set down rests on its high spots instead. That would take the sample's last gap from 1.2 to 1.6 mm, and moved the top of simulated 40-ring towers by up to about 45 mm.
+- **How far may a joint that must fail be given up for the lean?** As far as helps, since only the number of its failures is kept down. A step that could be 1.1 mm, just over with its uncertainty, may be planned at 7.1 mm, even if the lean still fails. So a failed plan can overstate the rework. The alternative is to keep such a joint as near its tolerance as it can be, and accept more lean.
+- **How do uncertainties add up?** Each is taken as a hard limit on one reading's error, and they add up in the worst way. That never passes a bad stack, but it's stricter than a root sum of squares, most of all for the lean of a tall stack. On 40 rings that are 4.2 m across and 116 m tall in all, heights good to 0.02 mm leave 78 mm of uncertainty in the lean, and 0.1 mm leaves 328 mm.
+- **What is "overall lean"?** It's taken as the sideways distance from the center of the lowest rim to the center of the highest. A bow partway up isn't judged or kept small. One such tower passed with its top 2 mm to the side, and a rim below it 90 mm.
 
 ## Rules that must always hold
 1. Every ring turns by a whole number of steps of the marking circle.
@@ -15,13 +16,13 @@
 6. We're never told that rings can't pass when some way of turning them would.
 
 ## Other rules
-- Among plans, the order of preference is: the fewest failures at joints; then the least lean over its tolerance; then the least sum of squares of the share of each tolerance that's used. So a joint is never given up to help the lean.
+- Among plans, the order of preference is: the fewest failures at joints; then the least lean over its tolerance; then the least sum of squares of the share of each tolerance that's used. So a step or a gap is never made to fail just to help the lean.
 - The gap is the widest opening when the two edges just touch. It doesn't include a root gap that the welder sets.
 - The lowest rim is taken to stand level.
 - A size that's exactly at its tolerance passes, and seams may be exactly the separation apart.
 - One ring at most has the door. With none, the bottom ring stays unturned.
 - If no turn keeps a joint's seams apart, there's no plan, and the refusal names the joint.
-- A ring is refused if it's too far out for small-angle geometry: a rim that's off center by over 1% of its radius, slopes by over 1 in 100, is uncertain by over 1% of its radius, or has a reading over 5% of its radius from the mean. So is a stack over 2,147 m, the most that a length can hold.
+- A ring is refused if it's too far out for small-angle geometry: a rim that's off center by over 1% of its radius, slopes by over 1 in 100, is uncertain by over 1% of its radius, or has a reading over 5% of its radius from the mean. So is a ring whose top isn't above its bottom at every mark, and a stack over 2,147 m, the most that a length can hold.
 - Even exact readings get a little uncertainty, for rounding and for what that geometry leaves out.
 - The lean's uncertainty includes an allowance for the planned stack's bow, which grows with how far it tips on its way up. That's about a millimeter on a tower of 40 rings whose rims each rise by 2 mm. It counts toward how far a plan's lean is over its tolerance, but not in the sum of squares. A lean that fails by it alone is `no_pass_found`, never `cannot_pass`.
 - A tolerance of zero is refused, since it's most likely a field that wasn't filled in. An uncertainty or a seam separation of zero is accepted.

@@ -1,7 +1,7 @@
 // Lists the ways in which each joint may be made.
 //
 // A joint only depends on the difference between its two rings' turns, so each can be chosen
-// without harming another. That's why no joint is ever given up to help the lean.
+// without harming another. That's why no joint that could pass is given up to help the lean.
 
 import ./joint { Joint, meet, misfits }
 import ./seams

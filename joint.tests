@@ -11,8 +11,8 @@ test "two ovals match when their long axes line up" {
 }
 
 test "the upper ring's mark 0 goes to the offset, and marks are counted on the lower ring" {
-  lower = edge([1000, 1030, 1000, 1000], [0, 70, 0, 0])
-  upper = edge([1030, 1000, 1000, 950], [0, 0, 20, 0])
+  lower = edge([1000, 1030, 1000, 1000, 1000, 1000, 1000, 1000], [0, 70, 0, 0, 0, 0, 0, 0])
+  upper = edge([1030, 1000, 1000, 1000, 1000, 1000, 1000, 950], [0, 0, 20, 0, 0, 0, 0, 0])
   expect meet(lower, upper, 1, tolerance) == Joint {
     offset: 1,
     step: Estimate { predicted: 50, uncertainty: 10, tolerance: 100 },
@@ -24,12 +24,12 @@ test "the upper ring's mark 0 goes to the offset, and marks are counted on the l
 }
 
 test "a ring that's too large has a step however it's turned" {
-  joint = meet(edge([1000; 4], [0; 4]), edge([1300; 4], [0; 4]), each(0..4), tolerance)
+  joint = meet(edge([1000; 8], [0; 8]), edge([1300; 8], [0; 8]), each(0..8), tolerance)
   expect joint.step.predicted == 300 and joint.failure_count() == 1
 }
 
 test "uncertainty counts against the tolerance, which may be used to the last micrometer" {
-  flat = edge([1000; 3], [0; 3])
-  expect meet(flat, edge([1090; 3], [160, 0, 0]), 0, tolerance).failure_count() == 0
-  expect meet(flat, edge([1091; 3], [161, 0, 0]), 0, tolerance).failure_count() == 2
+  flat = edge([1000; 8], [0; 8])
+  expect meet(flat, edge([1090; 8], [160, 0, 0, 0, 0, 0, 0, 0]), 0, tolerance).failure_count() == 0
+  expect meet(flat, edge([1091; 8], [161, 0, 0, 0, 0, 0, 0, 0]), 0, tolerance).failure_count() == 2
 }

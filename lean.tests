@@ -9,35 +9,35 @@ fn lean_of(rings: [Ring]) -> Lean {
 
 // Its top is 1 mm high at mark 0, which is a slope of 1 in 2,000.
 fn wedge() -> Ring {
-  var ring = perfect_ring(4)
+  var ring = perfect_ring(8)
   warp(edit ring.top, 1, 1000, 0)
   ring
 }
 
 test "a sloping top rim tips the rings above it away from its high side" {
-  lean = lean_of([wedge(), perfect_ring(4), perfect_ring(4)])
+  lean = lean_of([wedge(), perfect_ring(8), perfect_ring(8)])
   expect lean.top([0, 0, 0]) == Shift { x: -3000 }
-  expect lean.top([1, 0, 0]) == Shift { y: -3000 }
-  expect lean_of([perfect_ring(4), wedge()]).top([0, 0]) == Shift {}
+  expect lean.top([2, 0, 0]) == Shift { y: -3000 }
+  expect lean_of([perfect_ring(8), wedge()]).top([0, 0]) == Shift {}
 }
 
 test "a sloping bottom rim tips its own ring too" {
-  var ring = perfect_ring(4)
+  var ring = perfect_ring(8)
   warp(edit ring.bottom, 1, 1000, 90)
-  expect lean_of([ring, perfect_ring(4)]).top([0, 0]) == Shift { y: 3000 }
+  expect lean_of([ring, perfect_ring(8)]).top([0, 0]) == Shift { y: 3000 }
 }
 
 test "two wedges add up or partly cancel, as they're turned" {
-  lean = lean_of([wedge(), wedge(), perfect_ring(4)])
-  expect lean.top([0, 0, 0]) == Shift { x: -4500 } and lean.top([0, 2, 0]) == Shift { x: -1500 }
+  lean = lean_of([wedge(), wedge(), perfect_ring(8)])
+  expect lean.top([0, 0, 0]) == Shift { x: -4500 } and lean.top([0, 4, 0]) == Shift { x: -1500 }
 }
 
 // Their rims' radii are 2.5, 2, 1.25 and 1 m, and they're 2, 4 and 1 m tall.
 fn tapering() -> List<Ring> {
   [
-    cone(4, 2_500_000, 2_000_000, 2_000_000, level: 700_000),
-    cone(4, 2_000_000, 1_250_000, 4_000_000, level: -300_000),
-    cone(4, 1_250_000, 1_000_000, 1_000_000),
+    cone(8, 2_500_000, 2_000_000, 2_000_000, level: 700_000),
+    cone(8, 2_000_000, 1_250_000, 4_000_000, level: -300_000),
+    cone(8, 1_250_000, 1_000_000, 1_000_000),
   ]
 }
 
@@ -52,22 +52,22 @@ test "in a tapering stack, a rim moves the top by its own slope times the height
 }
 
 test "a top rim that's off center carries the rings above it sideways" {
-  var ring = perfect_ring(4)
+  var ring = perfect_ring(8)
   bulge(edit ring.top, 1, 700, 180)
-  expect lean_of([ring, perfect_ring(4)]).top([0, 0]) == Shift { x: -700 }
+  expect lean_of([ring, perfect_ring(8)]).top([0, 0]) == Shift { x: -700 }
 }
 
 test "a straight ring has no lean, even if it was measured from a tilted, shifted axis" {
-  var ring = perfect_ring(4)
+  var ring = perfect_ring(8)
   bulge(edit ring.bottom, 1, 500, 0)
   bulge(edit ring.top, 1, 500 + 3000, 0)
   warp(edit ring.bottom, 1, -2000, 0)
   warp(edit ring.top, 1, -2000, 0)
-  expect lean_of([ring, perfect_ring(4)]).top([0, 0]) == Shift {}
+  expect lean_of([ring, perfect_ring(8)]).top([0, 0]) == Shift {}
 }
 
 test "the worst errors that the readings could have use nearly all of the lean's uncertainty" {
-  var rings = each(List.filled(3, perfect_ring(4)), tapering())
+  var rings = each(List.filled(3, perfect_ring(8)), tapering())
   errors = each([(100, 50), (100, 50), (100, 50)], [(100, 20), (30, 70), (200, 40)])
   for at, (radius, height) in errors {
     rings[at].uncertainty = Uncertainty { radius: i32(radius), height: i32(height) }
@@ -75,10 +75,10 @@ test "the worst errors that the readings could have use nearly all of the lean's
 
   uncertainty = lean_of(rings).uncertainty
 
-  // Every error pushes the top toward 45 degrees.
+  // Every error pushes the top toward 67.5 degrees.
   for edit ring in rings {
-    for mark in 0..4 {
-      sign: i32 = if mark < 2 { 1 } else { -1 }
+    for mark in 0..8 {
+      sign: i32 = if mark < 4 { 1 } else { -1 }
       ring.bottom[mark].height += ring.uncertainty.height * sign
       ring.top[mark].height -= ring.uncertainty.height * sign
       ring.bottom[mark].radius -= ring.uncertainty.radius * sign
@@ -86,12 +86,13 @@ test "the worst errors that the readings could have use nearly all of the lean's
     }
   }
 
-  worst = lean_of(rings).top([0, 0, 0]).length()
+  // On 8 marks, errors move a harmonic by only the cosine of 22.5 degrees times `harmonic_gain`.
+  worst = nearest(F64(lean_of(rings).top([0, 0, 0]).length()) / F64(22.5).to_radians().cos())
   expect uncertainty - 10 <= worst <= uncertainty
 }
 
 test "a rough ring's uncertainty is as worked out by hand" {
-  var ring = perfect_ring(4)
+  var ring = perfect_ring(8)
   ring.uncertainty = Uncertainty { radius: 20_000, height: 10_000 }
 
   // Each rim's radii may be out by 20,333 and its heights by 10,100.25. So each center may be out
@@ -101,10 +102,10 @@ test "a rough ring's uncertainty is as worked out by hand" {
 }
 
 test "a stack that's too tall to add up is refused" {
-  expect lean_of(List.filled(715, perfect_ring(3))) succeeds
-  expect lean_of(List.filled(716, perfect_ring(3))) fails :too_tall
+  expect lean_of(List.filled(715, perfect_ring(8))) succeeds
+  expect lean_of(List.filled(716, perfect_ring(8))) fails :too_tall
 
-  var vague = perfect_ring(3)
+  var vague = perfect_ring(8)
   vague.uncertainty.height = 2000
   expect lean_of(List.filled(715, vague)) fails :too_tall
 }
@@ -116,7 +117,7 @@ test "a shift's length is rounded up, and its mark is the nearest" {
 }
 
 test "a stack that curls right round still gets an uncertainty" {
-  var ring = cone(4, 2_000_000, 2_000_000, 100_000)
+  var ring = cone(8, 2_000_000, 2_000_000, 100_000)
   warp(edit ring.bottom, 1, 19_000, 0)
   warp(edit ring.top, 1, -19_000, 0)
   expect lean_of(List.filled(20_000, ring)).bow_error(List.filled(20_000, 0)) > 2_000_000_000

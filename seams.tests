@@ -12,8 +12,8 @@ test "seams may be exactly the separation apart, on either side" {
 }
 
 test "the upper seam moves counterclockwise, and past zero" {
-  expect allowed([90_000], [0], 4, 1) == [0, 2, 3]
-  expect allowed([359_000], [1_000], 4, 2_001) == [1, 2, 3]
+  expect allowed([90_000], [0], 8, 1) == [0, 1, 3, 4, 5, 6, 7]
+  expect allowed([359_000], [1_000], 8, 2_001) == [1, 2, 3, 4, 5, 6, 7]
 }
 
 test "every seam counts when a ring is made of several plates" {
@@ -22,8 +22,10 @@ test "every seam counts when a ring is made of several plates" {
 }
 
 test "a step that isn't a whole angle is never rounded in the seams' favor" {
-  // A seventh of a circle is 51.428571… degrees.
-  expect allow([0], [0], 1, 7, 51_428) and not allow([0], [0], 1, 7, 51_429)
+  // An eleventh of a circle is 32.727272… degrees.
+  expect allow([0], [0], 1, 11, 32_727) and not allow([0], [0], 1, 11, 32_728)
 }
 
-test "a flange with no seam can go any way" { expect allowed([], [0], 4, 180_000) == [0, 1, 2, 3] }
+test "a flange with no seam can go any way" {
+  expect allowed([], [0], 8, 180_000) == [0, 1, 2, 3, 4, 5, 6, 7]
+}

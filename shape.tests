@@ -5,7 +5,7 @@ fn shape_of(ring: Ring) -> Shape { fit(ring, 5, directions(ring.bottom.size)) }
 fn is_near(vector: Vector, x: F64, y: F64) -> Bool { (vector.x - x).hypot(vector.y - y) < 1.0 }
 
 test "a perfect ring is only uncertain by the rounding" {
-  shape = shape_of(perfect_ring(each(3, 7, 360)))
+  shape = shape_of(perfect_ring(each(8, 9, 11, 360)))
   expect shape.height() == 3_000_000.0
   expect shape.top.edge.radii.all(radius => radius == samples.radius)
   expect shape.top.edge.waves.all(wave => wave == 0)
@@ -26,7 +26,7 @@ test "a rim's center and slope are found, and its oval and saddle are left" {
 }
 
 test "no pattern of errors moves an edge further than its stated error" {
-  marks = each(3, 4, 5, 8)
+  marks = each(8, 9, 10, 11)
   var ring = perfect_ring(marks)
   ring.uncertainty = Uncertainty { radius: 100, height: 300 }
 
@@ -55,7 +55,7 @@ test "a true circle that's measured from well off its center is round to within 
 }
 
 test "a ring that's more than slightly wrong is refused" {
-  var shifted = perfect_ring(4), sloped = perfect_ring(4), vague = perfect_ring(4)
+  var shifted = perfect_ring(8), sloped = perfect_ring(8), vague = perfect_ring(8)
   bulge(edit shifted.bottom, 1, 19_999, 0)
   warp(edit sloped.top, 1, 19_999, 90)
   vague.uncertainty.height = 20_000
@@ -70,14 +70,14 @@ test "a ring that's more than slightly wrong is refused" {
 }
 
 test "a ring with its rims swapped, or no heights filled in, is refused" {
-  ring = perfect_ring(4)
+  ring = perfect_ring(8)
   expect shape_of(Ring { ..ring, bottom: ring.top, top: ring.bottom }) fails :upside_down(5)
   expect shape_of(Ring { ..ring, top: ring.bottom }) fails :upside_down(5)
 }
 
 test "a ring is refused if its rims touch at even one mark" {
-  mark = each(0..4)
-  var ring = samples.cone(4, samples.radius, samples.radius, 1000)
+  mark = each(0..8)
+  var ring = samples.cone(8, samples.radius, samples.radius, 1000)
   ring.bottom[mark].height = 999
   expect shape_of(ring) succeeds
   ring.bottom[mark].height = 1000
@@ -112,7 +112,7 @@ test "the limits are parts of each rim's own radius, in either direction" {
 // The model shows that these are enough. This shows that none has grown, or is only covered by
 // another's slack.
 test "a rough rim's errors are as worked out by hand" {
-  var ring = perfect_ring(4)
+  var ring = perfect_ring(8)
   bulge(edit ring.top, 1, 10_000, 0)
   warp(edit ring.top, 1, 16_000, 0)
   ring.uncertainty = Uncertainty { radius: 10_000, height: 4000 }

@@ -9,7 +9,7 @@ fn problem_after(change: fn(edit Tower)) -> Problem? {
 }
 
 test "numbers at the ends of their ranges are accepted" {
-  expect samples.perfect_tower(1, 3).validate() succeeds
+  expect samples.perfect_tower(1, 8).validate() succeeds
   expect problem_after((edit t) => { t.door = each(0, 2) }) is none
   expect problem_after((edit t) => { t.rings[1].seams = [0, 359_999] }) is none
   expect problem_after((edit t) => { t.drawing.seam_separation = each(0, 180_000) }) is none

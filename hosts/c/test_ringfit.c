@@ -106,7 +106,7 @@ static void test_wild_numbers(void) {
   const int32_t wild[] = {INT32_MIN, -1, 0, 1, 2, 24000, 180000, 2600000, INT32_MAX - 1, INT32_MAX};
   int plans = 0, refusals = 0;
   for (int run = 0; run < 20000; run++) {
-    ringfit_Tower tower = rolled_tower(3, 6);
+    ringfit_Tower tower = rolled_tower(3, 8);
     for (int edits = 1 + random_below(3); edits > 0; edits--) {
       ringfit_Ring *ring = &tower.rings.data[random_below(3)];
       ringfit_Reading *rim = random_below(2) ? ring->top.data : ring->bottom.data;
@@ -117,8 +117,8 @@ static void test_wild_numbers(void) {
       };
       int32_t value = wild[random_below(sizeof wild / sizeof *wild)];
       switch (random_below(4)) {
-        case 0: for (int mark = 0; mark < 6; mark++) rim[mark].radius = value; break;
-        case 1: for (int mark = 0; mark < 6; mark++) rim[mark].height = value; break;
+        case 0: for (int mark = 0; mark < 8; mark++) rim[mark].radius = value; break;
+        case 1: for (int mark = 0; mark < 8; mark++) rim[mark].height = value; break;
         default: *fields[random_below(sizeof fields / sizeof *fields)] = value;
       }
     }

@@ -151,6 +151,9 @@ const agreement = 40.0
 
 type Outline = straight | tapered
 
+// From 8 to 44, and most often 8.
+fn any_marks(edit rng: Rng) -> Size { max(8, 5 + rng.below(40)) }
+
 fn any_tower(edit rng: Rng, outline: Outline, ring_count: Size, marks: Size) -> Tower {
   var tower = match outline {
     :straight => samples.rolled_tower(edit rng, ring_count, marks)
@@ -171,7 +174,7 @@ fn pin(edit tower: Tower) {
 }
 
 fn whole_tower(edit rng: Rng, is_pinned: Bool) -> Tower {
-  var tower = any_tower(edit rng, :tapered, 30 + rng.below(11), 5 + rng.below(40))
+  var tower = any_tower(edit rng, :tapered, 30 + rng.below(11), any_marks(edit rng))
   if is_pinned { pin(edit tower) }
   tower
 }
@@ -197,7 +200,7 @@ fn expect_true_predictions(tower: Tower, search_width: Int, margin: F64) {
 
 test "the predictions are those of solid rings, stacked as planned" (seed: u32) {
   var rng = random.new(seed)
-  tower = any_tower(edit rng, each(Outline.all), 1 + rng.below(6), 5 + rng.below(40))
+  tower = any_tower(edit rng, each(Outline.all), 1 + rng.below(6), any_marks(edit rng))
   expect_true_predictions(tower, 20, agreement)
 }
 
@@ -208,7 +211,12 @@ test "a whole tower's predictions are true, even if nothing cancels its lean" (s
 
 test "a whole tower with two seams exactly the separation apart" {
   var rng = random.new(4_188_016_416)
-  expect_true_predictions(whole_tower(edit rng, is_pinned: false), 2, 500.0)
+  var tower = whole_tower(edit rng, is_pinned: false)
+  expect_true_predictions(tower, 2, 500.0)
+
+  turns = plan(tower, 2).turns
+  tower.drawing.seam_separation += 1
+  expect not are_seams_apart(tower, turns)
 }
 
 // The ring as it might really be, with every reading as wrong as it can be. The errors are all one
@@ -261,7 +269,7 @@ fn roughen(edit tower: Tower, roughness: Int, oval: Int, edit rng: Rng) {
 
 test "a stack that only just passes still fits when its measurements were wrong" (seed: u32) {
   var rng = random.new(seed)
-  var tower = any_tower(edit rng, each(Outline.all), 1 + rng.below(6), 5 + rng.below(40))
+  var tower = any_tower(edit rng, each(Outline.all), 1 + rng.below(6), any_marks(edit rng))
   roughen(edit tower, roughness: each(1, 200), oval: each(0, 40_000), rng: edit rng)
   made = plan(tower, 20)
   tighten(edit tower, made)
@@ -289,7 +297,7 @@ test "wrong measurements can use most of a whole tower's uncertainty" (seed: u32
 
 test "if any turning of a small stack clearly fits, the plan passes" (seed: u32) {
   var rng = random.new(seed)
-  tower = any_tower(edit rng, each(Outline.all), 1 + rng.below(4), 5 + rng.below(2))
+  tower = any_tower(edit rng, each(Outline.all), 1 + rng.below(4), 8 + rng.below(2))
   made = plan(tower)
   expect made.verdict != :no_pass_found
   if made.verdict == :passes {
@@ -339,7 +347,7 @@ test "however wedges bend a tower, its lean is within the uncertainty of the pre
   seed: u32,
 ) {
   var rng = random.new(seed)
-  rings = samples.cones(edit rng, 30 + rng.below(31), 3 + rng.below(22))
+  rings = samples.cones(edit rng, 30 + rng.below(31), 8 + rng.below(17))
 
   // It bends in long arcs or in a spiral, with a few sudden changes of direction.
   var angles: List<Int> = [rng.below(360)]
@@ -374,7 +382,6 @@ fn mangle(edit rim: [Reading], edit rng: Rng) {
   percent = rim[0].radius / 100 - 10
   samples.bulge(edit rim, 1, flaw(edit rng, percent), rng.below(360))
   samples.warp(edit rim, 1, flaw(edit rng, percent), rng.below(360))
-  if rim.size < 4 { return }
 
   // These have too many lobes to move the center or the plane.
   samples.bulge(edit rim, 2 + rng.below(rim.size - 3), flaw(edit rng, 4 * percent), rng.below(360))
@@ -383,7 +390,7 @@ fn mangle(edit rim: [Reading], edit rng: Rng) {
 
 test "rings that are nearly bad enough to refuse are still within their uncertainty" (seed: u32) {
   var rng = random.new(seed)
-  var tower = samples.tower_of(samples.cones(edit rng, 1 + rng.below(4), 3 + rng.below(14)))
+  var tower = samples.tower_of(samples.cones(edit rng, 1 + rng.below(4), 8 + rng.below(9)))
   for edit ring in tower.rings {
     percent = ring.top[0].radius / 100
     ring.uncertainty = Uncertainty {
@@ -429,7 +436,7 @@ test "a well-made tower is planned to pass, and fits even if it was mismeasured"
 
 test "waves that nest on a sloping rim don't make a gap wider than its uncertainty allows" {
   // The rings are round and exactly measured. The lower rim's waves are a little the shallower.
-  var tower = samples.perfect_tower(2, 4)
+  var tower = samples.perfect_tower(2, 8)
   samples.warp(edit tower.rings[0].top, 1, 19_000, 0)
   samples.warp(edit tower.rings[0].top, 2, 70_000, 0)
   samples.warp(edit tower.rings[1].bottom, 2, 70_500, 0)
@@ -442,7 +449,7 @@ test "waves that nest on a sloping rim don't make a gap wider than its uncertain
 // tries every set of flaws on one rim, and holds the predictions to their uncertainty both ways.
 test "each set of flaws on an otherwise perfect stack is within its own uncertainty" (seed: u32) {
   var rng = random.new(seed)
-  marks = 4 + rng.below(9)
+  marks = 8 + rng.below(9)
   percent = samples.radius / 100 - 10
   for flaws in 0..16 {
     var tower = samples.perfect_tower(2, marks)

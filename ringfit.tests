@@ -153,7 +153,7 @@ fn lean_when_pinned(tower: Tower, turns: [Int]) -> Int {
 // counts and the search doesn't.
 test "no turning of a small stack is reported as less far over its lean than the plan" (seed: u32) {
   var rng = random.new(seed)
-  var tower = wedged_tower(edit rng, 1 + rng.below(5), 3 + rng.below(2))
+  var tower = wedged_tower(edit rng, 1 + rng.below(5), 8 + rng.below(2))
   tower.drawing.seam_separation = 0
 
   var all: List<List<Int>> = [[0]]

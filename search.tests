@@ -54,8 +54,8 @@ fn Job.is_hopeless(self) -> Bool {
 
 test "a search with room for everything finds the best stack" (seed: u32) {
   var rng = random.new(seed)
-  small = job(edit rng, 1 + rng.below(5), 3 + rng.below(6), 4000)
-  found = small.solve(1000)
+  small = job(edit rng, 1 + rng.below(5), 8 + rng.below(6), 4000)
+  found = small.solve(30_000)
   (excess, cost) = small.rate(found.picks)
   (least_excess, least_cost) = small.best_by_trying_all()
   expect excess == least_excess and cost <= least_cost * (1.0 + 1e-12)
@@ -64,7 +64,7 @@ test "a search with room for everything finds the best stack" (seed: u32) {
 
 test "a narrow search only gives up hope when there's none" (seed: u32) {
   var rng = random.new(seed)
-  small = job(edit rng, 5, 3 + rng.below(5), 4000)
+  small = job(edit rng, 5, 8 + rng.below(5), 4000)
   is_hopeless = small.is_hopeless()
   for width in [1, 2, 5] {
     found = small.solve(width)

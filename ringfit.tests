@@ -190,3 +190,51 @@ test "a ring whose rims were each measured from their own level isn't passed as 
 
   expect plan(tower) fails :upside_down(0)
 }
+
+// Two flawless rings, on a drawing that allows a step of 3 mm.
+fn pair(marks: Size) -> Tower {
+  var tower = Tower { ..perfect_tower(2, marks), door: 0 }
+  tower.drawing.joints[0].step = 3000
+  tower
+}
+
+fn sum(estimate: Estimate) -> Int { estimate.predicted + estimate.uncertainty }
+
+test "an oval that peaks between two marks has its whole step counted" {
+  var tower = pair(12)
+  bulge(edit tower.rings[0].top, 2, 3400, 15)
+  made = plan(tower)
+  expect made.verdict == :cannot_pass and made.failures == [:step(0)]
+  expect made.joints[0].step.predicted == 2944 and sum(made.joints[0].step) == 3402
+
+  tower.drawing.joints[0].step = 3450
+  expect plan(tower).verdict == :passes
+}
+
+test "a saddle that peaks between two marks has its whole gap counted" {
+  var tower = pair(12)
+  warp(edit tower.rings[0].top, 2, 1100, 15)
+  made = plan(tower)
+  expect made.verdict == :cannot_pass and made.failures == [:gap(0)]
+  expect made.joints[0].gap.predicted == 1906 and sum(made.joints[0].gap) == 2206
+
+  tower.drawing.joints[0].gap = 2250
+  expect plan(tower).verdict == :passes
+}
+
+test "a circle of fewer than 8 marks is refused, since it can miss most of an oval" {
+  var tower = pair(4)
+  bulge(edit tower.rings[0].top, 2, 20_000, 45)
+  expect plan(tower) fails :too_few_marks
+  expect plan(pair(7)) fails :too_few_marks
+  expect plan(pair(8)).verdict == :passes
+  expect Problem.too_few_marks.message() == "the marking circle needs at least 8 steps"
+}
+
+test "a fine circle adds little for what's between its marks" {
+  var tower = pair(72)
+  bulge(edit tower.rings[0].top, 2, 2950, 0)
+  made = plan(tower)
+  expect made.verdict == :passes
+  expect made.joints[0].step.predicted == 2950 and sum(made.joints[0].step) == 2964
+}

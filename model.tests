@@ -477,3 +477,54 @@ test "each set of flaws on an otherwise perfect stack is within its own uncertai
 fn covers(estimate: Estimate, real: F64) -> Bool {
   (real - F64(estimate.predicted)).abs() <= F64(estimate.uncertainty)
 }
+
+// How many points of a real rim stand for each step of the marking circle.
+const fineness = 16
+
+// Makes a rim round or oval, and flat or saddle-shaped. It may also be too large, off center or
+// out of square. `most` limits its lobes.
+fn shape_smoothly(edit rim: [Reading], most: Int, edit rng: Rng) {
+  samples.bulge(edit rim, 0, flaw(edit rng, 2000), 0)
+  samples.bulge(edit rim, 1, flaw(edit rng, most / 5), rng.below(360))
+  samples.warp(edit rim, 1, flaw(edit rng, most / 5), rng.below(360))
+  samples.bulge(edit rim, 2, flaw(edit rng, most), rng.below(360))
+  samples.warp(edit rim, 2, flaw(edit rng, most), rng.below(360))
+}
+
+fn at_marks(rim: [Reading]) -> List<Reading> {
+  List.filled_by(rim.size / fineness, mark => rim[mark * fineness])
+}
+
+// A joint passes only if its predictions and their uncertainties fit, so it then fits everywhere.
+test "oval and saddle-shaped rims are within their uncertainty the whole way round" (seed: u32) {
+  var rng = random.new(seed)
+  marks = any_marks(edit rng)
+  most = each(300, 5000, 40_000)
+  var real = samples.cones(edit rng, 2 + rng.below(2), marks * fineness)
+  var measured = List<Ring>()
+  for edit ring in real {
+    shape_smoothly(edit ring.bottom, most, edit rng)
+    shape_smoothly(edit ring.top, most, edit rng)
+
+    error = Uncertainty { radius: i32(flaw(edit rng, 200)), height: i32(flaw(edit rng, 200)) }
+    exact = Ring {
+      ..ring,
+      bottom: at_marks(ring.bottom),
+      top: at_marks(ring.top),
+      uncertainty: error,
+    }
+
+    var readings = as_it_might_be(exact, 0, is_noisy: true, rng: edit rng)
+
+    // The real rims are only smooth to the nearest micrometer.
+    readings.uncertainty = Uncertainty { radius: error.radius + 1, height: error.height + 1 }
+    measured.push(readings)
+  }
+
+  made = plan(samples.tower_of(measured), 3)
+  built = build(real, made.turns.map(turn => turn * fineness))
+  for at, joint in made.joints {
+    expect covers(joint.step, built.steps[at])
+    expect covers(joint.gap, built.gaps[at])
+  }
+}

@@ -37,6 +37,9 @@ export fn plan(tower: Tower, search_width: Int = default_search_width) -> Plan f
     every ring in tower.rings { ring.is_upright() }
   }
 
+  // Nor does a circle that's too coarse to show an oval.
+  claim if succeeds { tower.marks >= 8 }
+
   // The ring with the door never turns. With no door, the bottom ring doesn't.
   claim if succeeds and tower.door is some(door) { result.turns[door] == 0 }
   claim if succeeds and tower.door is none { result.turns[0] == 0 }

@@ -14,20 +14,24 @@ That small caller reads four rings' measurements, and prints [a sheet for the sh
 #include "ringfit.h"
 
 int main(void) {
-  // A radius and a height at each of four marks. The top rim is 2 mm oval, and so is the next one.
-  ringfit_Reading base[] = {{2000000, 0}, {2000000, 0}, {2000000, 0}, {2000000, 0}};
-  ringfit_Reading lower[] = {{2002000, 3000000}, {1998000, 3000000}, {2002000, 3000000}, {1998000, 3000000}};
-  ringfit_Reading upper[] = {{1998000, 0}, {2002000, 0}, {1998000, 0}, {2002000, 0}};
-  ringfit_Reading top[] = {{2000000, 3000000}, {2000000, 3000000}, {2000000, 3000000}, {2000000, 3000000}};
+  // A radius and a height at each of eight marks. The top rim is 2 mm oval, and so is the next one.
+  int32_t oval[] = {2000, 0, -2000, 0, 2000, 0, -2000, 0};
+  ringfit_Reading base[8], lower[8], upper[8], top[8];
+  for (int mark = 0; mark < 8; mark++) {
+    base[mark] = (ringfit_Reading){.radius = 2000000, .height = 0};
+    lower[mark] = (ringfit_Reading){.radius = 2000000 + oval[mark], .height = 3000000};
+    upper[mark] = (ringfit_Reading){.radius = 2000000 - oval[mark], .height = 0};
+    top[mark] = (ringfit_Reading){.radius = 2000000, .height = 3000000};
+  }
   int32_t seam_at_90[] = {90000}, seam_at_0[] = {0};
   ringfit_Uncertainty uncertainty = {.radius = 100, .height = 30};
   ringfit_Ring rings[] = {
-    {.bottom = {base, 4}, .top = {lower, 4}, .seams = {seam_at_90, 1}, .uncertainty = uncertainty},
-    {.bottom = {upper, 4}, .top = {top, 4}, .seams = {seam_at_0, 1}, .uncertainty = uncertainty},
+    {.bottom = {base, 8}, .top = {lower, 8}, .seams = {seam_at_90, 1}, .uncertainty = uncertainty},
+    {.bottom = {upper, 8}, .top = {top, 8}, .seams = {seam_at_0, 1}, .uncertainty = uncertainty},
   };
   ringfit_JointTolerance joints[] = {{.step = 2000, .gap = 2000}};
   ringfit_Tower tower = {
-    .marks = 4,
+    .marks = 8,
     .rings = {rings, 2},
     .door = {.is_some = true, .value = 0},
     .drawing = {.joints = {joints, 1}, .lean = 6000, .seam_separation = 45000},
@@ -45,12 +49,12 @@ int main(void) {
   bool passes = answer.ok.verdict == ringfit_Verdict_passes;
   printf("%s, with ring 1 at mark %d\n", passes ? "Passes" : "Fails", (int)answer.ok.turns.data[1]);
   ringfit_drop_Plan(&answer.ok);
-  return passes ? 0 : 1;  // It prints "Passes, with ring 1 at mark 3".
+  return passes ? 0 : 1;  // It prints "Passes, with ring 1 at mark 6".
 }
 ```
 The generated ringfit.h describes every field.
 - **Units.** Lengths are micrometers, and angles are thousandths of a degree. Marks, angles and turns run counterclockwise as seen from above. Rings count from 0 at the bottom, and joint n is on top of ring n.
-- **Readings.** Each rim has one for every mark of the marking circle. Measure both rims of a ring from one upright axis near its center, with heights upward from one level, and every radius to the same surface of the plate. A joint is only judged at the marks, so use plenty: 12 can miss 13% of an oval's step, and 3 or 4 can miss all of it.
+- **Readings.** Each rim has one for every mark of the marking circle, which needs at least 8. Measure both rims of a ring from one upright axis near its center, with heights upward from one level, and every radius to the same surface of the plate. A joint is only judged at the marks, so use plenty: 12 can miss 13% of an oval's step.
 - **The verdict** is `passes`, `cannot_pass`, or `no_pass_found`. The last means that the joints pass, but the search neither brought the lean within tolerance nor showed that it can't be. Try a larger `search_width`, though a lean that at best fails only by the allowance for its bow (see NOTES.md) gets this verdict at any width.
 - **Memory.** Leave `capacity` 0 in your own lists. `ringfit_plan` aborts if memory runs out, and `ringfit_try_plan`, which the small caller uses, returns instead.
 
@@ -60,7 +64,7 @@ A tower of 60 rings with 3,600 marks takes a few seconds and about 30 MB if it p
 The proofs start from the *survey* (survey.stet), which is floating-point geometry and only tested. It refuses bad measurements, and gives each rim's fitted edge, each ring's share of the lean at each turn, and their uncertainties. What's proved of it is that each rim is fitted from its own readings, and that the shares are worked out from those fits.
 
 Whenever a plan is returned:
-- Each ring's top reading is above its bottom reading at every mark.
+- The circle has at least 8 marks, and each ring's top reading is above its bottom reading at every mark.
 - Every ring turns by a whole number of steps. The ring with the door doesn't turn, and with no door, the bottom ring doesn't.
 - Every seam is at least the required angle from every seam of the neighboring rings, whatever the verdict.
 - Each step and gap is the largest at any mark between the two fitted edges that meet there, turned as the plan says. If they pass, then at those marks so would any real edges within the fit's stated error.

@@ -14,7 +14,7 @@ const slight = 0.01
 const gross = 0.05
 
 // If no reading is wrong by more than 1, a first harmonic is wrong by at most the square root of 2.
-// That follows from the Cauchy-Schwarz inequality, and a circle of four marks reaches it.
+// That follows from the Cauchy-Schwarz inequality, and a circle of 8 marks comes within 8% of it.
 pub const harmonic_gain = 1.41422
 
 // What rounding to a whole micrometer can lose, with a little over for the floats before it.

@@ -6,8 +6,8 @@
 // A whole circle, in thousandths of a degree.
 export const full_circle = 360_000
 
-// It takes three points to fix a rim's plane.
-const min_marks = 3
+// Fewer can miss much of an oval, and four can miss all of it.
+const min_marks = 8
 
 // Where a rim's edge is at one mark. Both rims of a ring are measured from the same upright axis
 // and the same level, which can be any level.
@@ -53,7 +53,7 @@ pub data Tower {
 
 // Why there's no plan. A case's number is that of the ring or the joint that's at fault.
 pub type Problem =
-  // The marking circle has fewer than three steps.
+  // The marking circle has fewer than 8 steps.
   | too_few_marks
   | no_rings
   // The door is in a ring that isn't there.
@@ -138,7 +138,7 @@ pub fn Tower.validate(self) fails Problem {
 fn has_bad_radius(rim: [Reading]) -> Bool { rim.any(reading => reading.radius <= 0) }
 
 pub spec fn Tower.is_valid(self) -> Bool {
-  @marks >= 3
+  @marks >= 8
     and @rings.size >= 1
     and (if @door is some(door) { 0 <= door < @rings.size })
     and @drawing.joints.size == @rings.size - 1

@@ -16,7 +16,7 @@ test "numbers at the ends of their ranges are accepted" {
 }
 
 test "a tower whose parts don't fit together is refused" {
-  expect samples.perfect_tower(2, 2).validate() fails :too_few_marks
+  expect samples.perfect_tower(2, each(0..8)).validate() fails :too_few_marks
   expect problem_after((edit t) => t.rings.clear()) == :no_rings
   expect problem_after((edit t) => { t.door = each(-1, 3) }) == :bad_door
   expect problem_after((edit t) => t.drawing.joints.truncate(1)) == :wrong_tolerance_count

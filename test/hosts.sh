@@ -5,14 +5,20 @@ set -eu
 stet build --lib c ringfit.stet -o dist/c
 
 compile() {
-  cc -O2 -Wall -Wextra -Werror -iquote dist/c "hosts/c/$1.c" \
-    dist/c/ringfit_rt.c dist/c/ringfit_try.c dist/c/libringfit.a -pthread -lm -o "dist/$1"
+  cc -O2 -Wall -Wextra -Werror -iquote dist/c "$1" \
+    dist/c/ringfit_rt.c dist/c/ringfit_try.c dist/c/libringfit.a -pthread -lm -o "dist/$(basename "$1" .c)"
 }
 
-compile test_ringfit
+compile hosts/c/test_ringfit.c
 dist/test_ringfit
 
-compile plan_tower
+# The README's example passes, and prints what it says that it does.
+sed -n '/^```c$/,/^```$/p' README.md | sed '/^```/d' > dist/example.c
+compile dist/example.c
+dist/example > dist/sheet.txt
+grep -qF "It prints \"$(cat dist/sheet.txt)\"." README.md
+
+compile hosts/c/plan_tower.c
 dist/plan_tower < hosts/c/section.txt > dist/sheet.txt
 diff hosts/c/section.expected dist/sheet.txt
 

@@ -54,20 +54,21 @@ int main(void) {
 ```
 The generated ringfit.h describes every field.
 - **Units.** Lengths are micrometers, and angles are thousandths of a degree. Marks, angles and turns run counterclockwise as seen from above. Rings count from 0 at the bottom, and joint n is on top of ring n.
-- **Readings.** Each rim has one for every mark of the marking circle, which needs at least 8. Measure both rims of a ring from one upright axis near its center, with heights upward from one level, and every radius to the same surface of the plate. A joint is only judged at the marks, so use plenty: 12 can miss 13% of an oval's step.
+- **Readings.** Each rim has one for every mark of the marking circle, which needs at least 8. Measure both rims of a ring from one upright axis near its center, with heights upward from one level, and every radius to the same surface of the plate.
+- **Between the marks.** A pass covers the whole way round for rims that are round, oval or saddle-shaped (two lobes, in radius or in height). Anything finer, such as a dent or a peak at a seam, is only sure to be seen at the marks. The allowance for a peak between marks is part of each step's and gap's uncertainty. It adds about 41% to what they may be on 8 marks, 15% on 12, 3.5% on 24 and 0.4% on 72, so more marks fail fewer good joints.
 - **The verdict** is `passes`, `cannot_pass`, or `no_pass_found`. The last means that the joints pass, but the search neither brought the lean within tolerance nor showed that it can't be. Try a larger `search_width`, though a lean that at best fails only by the allowance for its bow (see NOTES.md) gets this verdict at any width.
 - **Memory.** Leave `capacity` 0 in your own lists. `ringfit_plan` aborts if memory runs out, and `ringfit_try_plan`, which the small caller uses, returns instead.
 
 A tower of 60 rings with 3,600 marks takes a few seconds and about 30 MB if it passes easily. If its joints are loose and its lean can't pass, it takes about 50 seconds, or 5 with 360 marks. A smaller `search_width` is quicker.
 
 ## What's proved
-The proofs start from the *survey* (survey.stet), which is floating-point geometry and only tested. It refuses bad measurements, and gives each rim's fitted edge, each ring's share of the lean at each turn, and their uncertainties. What's proved of it is that each rim is fitted from its own readings, and that the shares are worked out from those fits.
+The proofs start from the *survey* (survey.stet), which is floating-point geometry and only tested. It refuses bad measurements, and gives each rim's fitted edge, each ring's share of the lean at each turn, their uncertainties, and the cosine of the angle from one mark to the next. What's proved of it is that each rim is fitted from its own readings, and that the shares are worked out from those fits.
 
 Whenever a plan is returned:
 - The circle has at least 8 marks, and each ring's top reading is above its bottom reading at every mark.
 - Every ring turns by a whole number of steps. The ring with the door doesn't turn, and with no door, the bottom ring doesn't.
 - Every seam is at least the required angle from every seam of the neighboring rings, whatever the verdict.
-- Each step and gap is the largest at any mark between the two fitted edges that meet there, turned as the plan says. If they pass, then at those marks so would any real edges within the fit's stated error.
+- Each step and gap is the largest at any mark between the two fitted edges that meet there, turned as the plan says. With its uncertainty, it's that plus the fit's stated error, divided by the cosine and rounded up. If it passes, then at those marks any real edges within that error would use no more than the cosine's share of the tolerance.
 - No joint fails needlessly: no other offset that keeps its seams apart would fail fewer of its tolerances. One that has to fail may be planned further out than it need be.
 - The lean is the length of the sum of the rings' shares, turned as the plan says. Its uncertainty is the survey's, plus the allowance for the bow that those turns make.
 - The verdict is `passes` exactly when every step and gap, and the lean, is within the drawing's tolerance with its uncertainty added. The failures name just the ones that aren't.
@@ -80,6 +81,7 @@ The proofs are about calls that return. They don't rule out a crash or running o
 
 ## What's only tested
 - That the survey and the allowance for a bow are true of solid rings, and so that a stack which passes on paper fits in steel. They're compared with a model that stacks solid rings in three dimensions, also with the readings as wrong as they may be. It meets straight and tapered stacks, towers of 30 to 40 rings, bowed ones of up to 60, and short stacks of rings that are nearly bad enough to refuse. Nothing has been compared with a real tower.
+- That dividing by the cosine covers an oval or a saddle wherever it peaks. The same model stacks such rims at 16 points for each mark.
 - Which mark the stack leans toward.
 - That the search finds a passing stack when there is one, prefers plans as NOTES.md says, and says `cannot_pass` for a hopeless lean when it has room to try everything. It's compared with trying every turning of small stacks, with their bows counted. On a large one it may miss the best, or say `no_pass_found`.
 - That the survey accepts good measurements, that none cause a crash, and the C caller. Indexes and sums are checked at run time.

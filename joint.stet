@@ -1,10 +1,11 @@
 // Predicts the step and the gap where one ring sits on another.
 
 import ./estimate { Estimate }
-import ./shape { Edge }
+import ./shape { Cosine, Edge, cosine_scale }
 import ./tower { JointTolerance }
 
-// Every mark here is one of the lower ring's.
+// Every mark here is one of the lower ring's. The step and the gap are predicted at the marks, and
+// their uncertainties cover an oval or a saddle that peaks between two.
 pub data Joint {
   // The mark to line up with the upper ring's mark 0.
   offset: Int,
@@ -67,30 +68,39 @@ pub spec fn Joint.describes(self, lower: Edge, upper: Edge, tolerance: JointTole
         <= difference(lower.waves, upper.waves, @offset, mark)
         <= difference(lower.waves, upper.waves, @offset, @gap_mark)
     })
-    and @step.uncertainty == lower.radius_error + upper.radius_error
-    and @gap.uncertainty == 2 * (lower.wave_error + upper.wave_error)
+    and is_widened(@step, lower.radius_error + upper.radius_error, lower.cosine)
+    and is_widened(@gap, 2 * (lower.wave_error + upper.wave_error), lower.cosine)
     and @step.tolerance == tolerance.step
     and @gap.tolerance == tolerance.gap
 }
 
-// At this offset, the step is within tolerance at every mark, with both edges' errors added.
+// With its uncertainty, it's the prediction plus `error`, divided by the cosine and rounded up.
+spec fn is_widened(estimate: Estimate, error: Int, cosine: Int) -> Bool {
+  most = estimate.predicted + estimate.uncertainty
+  (most - 1) * cosine < (estimate.predicted + error) * cosine_scale <= most * cosine
+}
+
+// The size is at most the cosine's share of the tolerance, which leaves room for a peak between
+// two marks.
+spec fn leaves_room(size: Int, tolerance: Int, cosine: Int) -> Bool {
+  size * cosine_scale <= tolerance * cosine
+}
+
+// At this offset, the step leaves that room at every mark, with both edges' errors added.
 pub spec fn step_fits(lower: Edge, upper: Edge, offset: Int, tolerance: JointTolerance) -> Bool {
   every mark in 0..lower.radii.size {
-    difference(lower.radii, upper.radii, offset, mark).abs()
-        + lower.radius_error
-        + upper.radius_error
-      <= tolerance.step
+    step = difference(lower.radii, upper.radii, offset, mark).abs()
+    leaves_room(step + lower.radius_error + upper.radius_error, tolerance.step, lower.cosine)
   }
 }
 
-// So is the gap at every mark, at whichever mark the edges touch.
+// So does the gap at every mark, at whichever mark the edges touch.
 pub spec fn gap_fits(lower: Edge, upper: Edge, offset: Int, tolerance: JointTolerance) -> Bool {
   every here in 0..lower.radii.size {
     every there in 0..lower.radii.size {
-      difference(lower.waves, upper.waves, offset, here)
-          - difference(lower.waves, upper.waves, offset, there)
-          + 2 * (lower.wave_error + upper.wave_error)
-        <= tolerance.gap
+      gap = difference(lower.waves, upper.waves, offset, here)
+        - difference(lower.waves, upper.waves, offset, there)
+      leaves_room(gap + 2 * (lower.wave_error + upper.wave_error), tolerance.gap, lower.cosine)
     }
   }
 }
@@ -113,21 +123,35 @@ pub fn meet(lower: Edge, upper: Edge, offset: Int, tolerance: JointTolerance) ->
   upward = spread(lower.waves, upper.waves, offset)
   Joint {
     offset,
-    step: Estimate {
+    step: widen(
       predicted: max(sideways.most, -sideways.least),
-      uncertainty: lower.radius_error + upper.radius_error,
+      error: lower.radius_error + upper.radius_error,
+      cosine: lower.cosine,
       tolerance: tolerance.step,
-    },
+    ),
     step_mark: if sideways.most >= -sideways.least { sideways.most_at } else { sideways.least_at },
-    gap: Estimate {
+    gap: widen(
       predicted: upward.most - upward.least,
       // Both edges may be wrong where they touch, and again where they're furthest apart.
-      uncertainty: 2 * (lower.wave_error + upper.wave_error),
+      error: 2 * (lower.wave_error + upper.wave_error),
+      cosine: lower.cosine,
       tolerance: tolerance.gap,
-    },
+    ),
     gap_mark: upward.most_at,
     contact_mark: upward.least_at,
   }
+}
+
+// An estimate for the whole way round, of a size that may be wrong by `error` at the marks.
+fn widen(predicted: Int, error: Int, cosine: Cosine, tolerance: Int) -> Estimate {
+  claim result.predicted == predicted and result.tolerance == tolerance
+  claim is_widened(result, error, cosine)
+  claim (predicted + result.uncertainty <= tolerance)
+    == leaves_room(predicted + error, tolerance, cosine)
+
+  most =
+    (predicted + error).mul_div(cosine_scale, cosine, :ceiling) else panic("a length fits an Int")
+  Estimate { predicted, uncertainty: most - predicted, tolerance }
 }
 
 // The extremes of a difference between two edges, and the first marks that have them.
@@ -180,13 +204,15 @@ pub proof fn a_passing_joint_really_fits(
   require could_be(lower.waves, lower.wave_error, real_lower.waves)
   require could_be(upper.waves, upper.wave_error, real_upper.waves)
   require 0 <= here < lower.radii.size, 0 <= there < lower.radii.size
+
+  spec step = difference(real_lower.radii, real_upper.radii, joint.offset, here).abs()
+  spec gap = difference(real_lower.waves, real_upper.waves, joint.offset, here)
+    - difference(real_lower.waves, real_upper.waves, joint.offset, there)
   claim if joint.step.passes() {
-    difference(real_lower.radii, real_upper.radii, joint.offset, here).abs() <= tolerance.step
+    step <= tolerance.step and leaves_room(step, tolerance.step, lower.cosine)
   }
 
   claim if joint.gap.passes() {
-    difference(real_lower.waves, real_upper.waves, joint.offset, here)
-        - difference(real_lower.waves, real_upper.waves, joint.offset, there)
-      <= tolerance.gap
+    gap <= tolerance.gap and leaves_room(gap, tolerance.gap, lower.cosine)
   }
 }

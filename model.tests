@@ -118,11 +118,15 @@ fn build(rings: [Ring], turns: [Int]) -> Built {
   Built { steps, gaps, top: base.origin }
 }
 
-// Whether it's within the drawing's tolerances by at least `margin`.
+// The share of a tolerance that a step or a gap may use at the marks. The rest is for between them.
+fn share_at_marks(tower: Tower) -> F64 { (tau / F64(tower.marks)).cos() }
+
+// Whether it's within what the drawing allows by at least `margin`.
 fn Built.fits(self, tower: Tower, margin: F64) -> Bool {
+  share = share_at_marks(tower)
   for at, tolerance in tower.drawing.joints {
-    if @steps[at] + margin > F64(tolerance.step) { return false }
-    if @gaps[at] + margin > F64(tolerance.gap) { return false }
+    if @steps[at] + margin > share * F64(tolerance.step) { return false }
+    if @gaps[at] + margin > share * F64(tolerance.gap) { return false }
   }
 
   @lean() + margin <= F64(tower.drawing.lean)
@@ -468,9 +472,18 @@ test "each set of flaws on an otherwise perfect stack is within its own uncertai
 
     made = plan(tower, 1)
     built = build(tower.rings, made.turns)
-    expect covers(made.joints[0].step, built.steps[0])
-    expect covers(made.joints[0].gap, built.gaps[0])
+    expect covers(narrowed(made.joints[0].step, tower), built.steps[0])
+    expect covers(narrowed(made.joints[0].gap, tower), built.gaps[0])
     expect covers(made.lean, built.lean())
+  }
+}
+
+// Leaves just the uncertainty at the marks, so that what's added for between them hides nothing.
+fn narrowed(estimate: Estimate, tower: Tower) -> Estimate {
+  most = F64(estimate.predicted + estimate.uncertainty) * share_at_marks(tower)
+  Estimate {
+    ..estimate,
+    uncertainty: (most.to_int() else panic("it's a length")) - estimate.predicted,
   }
 }
 

@@ -42,7 +42,7 @@ test "each failure is named, from the bottom up" {
   bulge(edit tower.rings[3].bottom, 2, 2500, 0)
   made = plan(tower)
   expect made.verdict == :cannot_pass and made.failures == [:gap(0), :step(2)]
-  expect made.joints[2].step == Estimate { predicted: 2500, uncertainty: 2, tolerance: 2000 }
+  expect made.joints[2].step == Estimate { predicted: 2500, uncertainty: 390, tolerance: 2000 }
 }
 
 test "perfect rings fail if they were measured too roughly to tell" {
@@ -116,7 +116,7 @@ test "rings that pass a drawing also pass one that allows more lean" {
   var rng = random.new(21)
   var tower = samples.rolled_tower(edit rng, 30, 12)
   for edit ring in tower.rings { ring.uncertainty = Uncertainty { radius: 100, height: 20 } }
-  for edit joint in tower.drawing.joints { (joint.step, joint.gap) = (5000, 2500) }
+  for edit joint in tower.drawing.joints { (joint.step, joint.gap) = (5774, 2887) }
 
   tower.drawing.lean = each(50_500, 51_000, 52_000)
   expect plan(tower).verdict == :passes

@@ -30,6 +30,11 @@ pub fn Vector.turned(self, direction: Vector) -> Vector {
   Vector { x: @x * direction.x - @y * direction.y, y: @x * direction.y + @y * direction.x }
 }
 
+// A cosine is counted in these parts of 1, which hold all of a float's digits. As a whole number,
+// it can be divided by exactly.
+pub const cosine_scale = 1 << 53
+pub type Cosine = Int where 0 < it <= cosine_scale
+
 // What a rim offers to a joint, at each mark.
 pub data Edge {
   // From the rim's own center.
@@ -40,6 +45,9 @@ pub data Edge {
   radius_error: Int,
   // The most by which a wave may be wrong, apart from a shift of them all, which opens no gap.
   wave_error: Int,
+  // The cosine of the angle from one mark to the next. A wave with two lobes peaks within half of
+  // that angle of some mark, so at least this share of its peak shows there.
+  cosine: Cosine,
 }
 
 pub spec fn Edge.has_marks(self, marks: Int) -> Bool {
@@ -73,6 +81,8 @@ pub fn directions(marks: Size) -> List<Vector> {
     Vector { x: angle.cos(), y: angle.sin() }
   })
 }
+
+pub fn cosine_between_marks(circle: [Vector]) -> Cosine { nearest(circle[1].x * F64(cosine_scale)) }
 
 // `number` is the ring's place in the stack, for a refusal to name.
 pub fn fit(ring: Ring, number: Int, circle: [Vector]) -> Shape fails Problem {
@@ -138,6 +148,7 @@ fn fit_rim(readings: [Reading], uncertainty: Uncertainty, number: Int, circle: [
     waves: without(heights, level, rise, circle),
     radius_error: error_after_fit(radius_error),
     wave_error: error_after_fit(height_error),
+    cosine: cosine_between_marks(circle),
   }
 
   Rim { radius, level, center, rise, radius_error, height_error, edge }

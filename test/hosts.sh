@@ -35,15 +35,23 @@ check() {
 
 check 's/^door 0/door 2/' 0 'Ring 2: turn to mark 0'
 check 's/^door 0/door none/' 0 'Ring 0: turn to mark 0'
-check 's/^lean 6000/lean 3000/' 1 'Failed: the lean'
+check 's/^lean 7400/lean 3000/' 1 'Failed: the lean'
 check 's/^joint 3000 2000/joint 400 2000/' 1 'Failed: the step at joint 0'
 check 's/^joint 3000 2000/joint 3000 200/' 1 'Failed: the gap at joint 0'
 check 's/^door 0/door 4/' 2 "No plan: the door is in a ring that isn't there."
 check 's/^seam_separation 45000/seam_separation 100000/' 2 \
   'No plan: joint 0: no turn keeps the seams far enough apart.'
-check 's/^lean 6000/lean 6.0/' 2 'Expected a whole number, but found "6.0".'
+check 's/^lean 7400/lean 6.0/' 2 'Expected a whole number, but found "6.0".'
 check 's/^rings 4/rings 5/' 2 'Expected joint, but found "uncertainty".'
 check '$d' 2 'Expected heights, but found "".'
+
+# To lean by under 6 mm, it needs joint 1 at offset 2, where the step may be 2.802 mm.
+tight='s/^lean 7400/lean 6000/'
+check "$tight" 1 'FAIL: no turning of these rings passes'
+sed 's/of 7.400 mm/of 6.000 mm/; s/^PASS$/Failed: the lean\nFAIL: no turning of these rings passes/' \
+  hosts/c/section.expected | diff - dist/sheet.txt
+check "$tight; s/^joint 2500/joint 2801/" 1 'Failed: the lean'
+check "$tight; s/^joint 2500/joint 2802/" 0 '  step 1.936 +/- 0.866 of 2.802 mm, at mark 0'
 
 # A sheet that can't be written is no plan, however the output is buffered.
 for buffering in 0 L 65536; do

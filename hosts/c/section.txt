@@ -3,7 +3,7 @@
 marks 12
 rings 4
 door 0  # Or "door none".
-lean 6000
+lean 7400
 seam_separation 45000
 
 # The step and the gap that each joint may have, from the bottom up.

@@ -238,3 +238,35 @@ test "a fine circle adds little for what's between its marks" {
   expect made.verdict == :passes
   expect made.joints[0].step.predicted == 2950 and sum(made.joints[0].step) == 2964
 }
+
+// The ovals meet with a step of 1.1 mm at turns 0 and 6, and of 7.1 mm at 3 and 9. Both rims are
+// out of square, and the upper one is high at `high_side` degrees.
+fn mismatched_ovals(high_side: Int) -> Tower {
+  var tower = pair(12)
+  (tower.drawing.joints[0].step, tower.drawing.lean) = (1000, 1000)
+  bulge(edit tower.rings[0].top, 2, 4100, 0)
+  warp(edit tower.rings[0].top, 1, 2000, 0)
+  bulge(edit tower.rings[1].bottom, 2, 3000, 0)
+  warp(edit tower.rings[1].bottom, 1, 2000, high_side)
+  tower
+}
+
+test "a joint that must fail is kept near its tolerance, even if the lean then fails" {
+  made = plan(mismatched_ovals(90))
+  expect made.turns[1] is 0 | 6 and made.joints[0].step.predicted == 1100
+  expect (made.lean.predicted - 4243).abs() <= 2
+  expect made.verdict == :cannot_pass and made.failures == [:step(0), :lean]
+}
+
+test "the lean decides among the offsets at which a joint is equally far over" {
+  made = plan(mismatched_ovals(180))
+  expect made.turns == [0, 6] and made.lean.predicted == 0 and made.failures == [:step(0)]
+}
+
+test "a joint that can pass may use all of its tolerance to help the lean" {
+  var tower = mismatched_ovals(90)
+  tower.drawing.joints[0].step = each(9000, 8213)
+  made = plan(tower)
+  expect made.verdict == :passes and made.turns == [0, 9] and made.lean.predicted == 0
+  expect made.joints[0].step.predicted == 7100 and sum(made.joints[0].step) == 8213
+}

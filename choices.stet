@@ -56,6 +56,16 @@ pub spec fn fails_least(joint: Joint, tower: Tower, shapes: [Shape], at: Int) ->
   }
 }
 
+// No way to make the joint that keeps the seams apart, and fails as few tolerances, is less far
+// over them.
+pub spec fn is_least_over(joint: Joint, tower: Tower, shapes: [Shape], at: Int) -> Bool {
+  every other: Joint {
+    if is_sound(other, tower, shapes, at) and other.overs() <= joint.overs() {
+      joint.overshoot() <= other.overshoot()
+    }
+  }
+}
+
 // These joints have every offset that keeps the seams apart and fails nothing.
 pub spec fn has_every_pass(joints: [Joint], tower: Tower, shapes: [Shape], at: Int) -> Bool {
   every offset in 0..tower.marks {

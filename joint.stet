@@ -28,6 +28,12 @@ pub spec fn Joint.overs(self) -> Int {
   if step_is_over and gap_is_over { 2 } else if step_is_over or gap_is_over { 1 } else { 0 }
 }
 
+// How far over them it may be, in all.
+pub spec fn Joint.overshoot(self) -> Int {
+  max(@step.predicted + @step.uncertainty - @step.tolerance, 0)
+    + max(@gap.predicted + @gap.uncertainty - @gap.tolerance, 0)
+}
+
 pub fn Joint.failure_count(self) -> Int {
   claim result == @overs()
 

@@ -87,6 +87,12 @@ export fn plan(tower: Tower, search_width: Int = default_search_width) -> Plan f
     }
   }
 
+  // A joint that must fail is never made to look like more rework than it needs.
+  claim if succeeds {
+    survey.of_tower(tower) returns rings
+      and every at, joint in result.joints { choices.is_least_over(joint, tower, rings.shapes, at) }
+  }
+
   // The lean is that of these rings, turned as the plan says.
   claim if succeeds {
     survey.of_tower(tower) returns rings

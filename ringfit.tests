@@ -1,7 +1,7 @@
 import random { Rng }
 import ./estimate { Estimate }
 import ./samples { bulge, perfect_ring, perfect_tower, tower_of, warp }
-import ./tower { JointTolerance, Ring, Uncertainty }
+import ./tower { Drawing, JointTolerance, Ring, Uncertainty }
 
 // Its long axis is at `peak` degrees, and it has a seam at 0.
 fn oval(peak: Int) -> Ring {
@@ -136,8 +136,8 @@ fn wedged_tower(edit rng: Rng, ring_count: Size, marks: Size) -> Tower {
   tower
 }
 
-// The most that the tower may lean, as `plan` reports it when the seams allow only these turns.
-fn lean_when_pinned(tower: Tower, turns: [Int]) -> Int {
+// What `plan` reports when the seams allow only these turns.
+fn plan_when_pinned(tower: Tower, turns: [Int]) -> Plan {
   var pinned = tower
   pinned.drawing.seam_separation = 180_000
   for at, turn in turns {
@@ -146,7 +146,7 @@ fn lean_when_pinned(tower: Tower, turns: [Int]) -> Int {
 
   made = plan(pinned)
   expect made.turns == turns
-  made.lean.predicted + made.lean.uncertainty
+  made
 }
 
 // This shares nothing with the search's way of rating a stack, so it sees whatever the verdict
@@ -162,7 +162,7 @@ test "no turning of a small stack is reported as less far over its lean than the
   }
 
   // The search is most easily misled where a turning only just passes, or only just fails.
-  leans = all.map(turns => lean_when_pinned(tower, turns)).sorted()
+  leans = all.map(turns => sum(plan_when_pinned(tower, turns).lean)).sorted()
   for tolerance in [1, leans[0] - 1, leans[0], leans[rng.below(leans.size)] - 1] {
     if tolerance == 0 { continue }  // A drawing can't ask for that.
     tower.drawing.lean = i32(tolerance)
@@ -269,4 +269,41 @@ test "a joint that can pass may use all of its tolerance to help the lean" {
   made = plan(tower)
   expect made.verdict == :passes and made.turns == [0, 9] and made.lean.predicted == 0
   expect made.joints[0].step.predicted == 7100 and sum(made.joints[0].step) == 8213
+}
+
+// What matters in a plan for two rings, with the most important first.
+fn shortfall(made: Plan) -> (Int, Int, Int) {
+  overs = [made.joints[0].step, made.joints[0].gap].map(size => max(sum(size) - size.tolerance, 0))
+  (overs.count(over => over > 0), overs.sum(), max(sum(made.lean) - made.lean.tolerance, 0))
+}
+
+test "a joint fails least, and by least, and only then helps the lean" (seed: u32) {
+  var rng = random.new(seed)
+  var tower = samples.rolled_tower(edit rng, 2, each(8, 9, 12, 20))
+
+  // Rims with no noise tie at offsets that are half a turn apart.
+  if rng.below(2) == 0 {
+    tower.rings = tower.rings.map(ring => Ring { ..perfect_ring(tower.marks), seams: ring.seams })
+  }
+
+  for edit ring in tower.rings {
+    bulge(edit ring.bottom, 2, rng.below(3000), rng.below(360))
+    bulge(edit ring.top, 2, rng.below(3000), rng.below(360))
+    warp(edit ring.bottom, 2, rng.below(1500), rng.below(360))
+    warp(edit ring.top, 2, rng.below(1500), rng.below(360))
+    warp(edit ring.bottom, 1, rng.below(2000), rng.below(360))
+  }
+
+  tower.drawing = Drawing {
+    joints: [JointTolerance { step: i32(1 + rng.below(3000)), gap: i32(1 + rng.below(3000)) }],
+    lean: i32(1 + rng.below(8000)),
+    seam_separation: i32(rng.below(120_000)),
+  }
+
+  (lower, upper) = (tower.rings[0].seams, tower.rings[1].seams)
+  allowed = List
+    .filled_by(tower.marks, turn => turn)
+    .filter(turn => seams.allow(lower, upper, turn, tower.marks, tower.drawing.seam_separation))
+  expect shortfall(plan(tower))
+    == allowed.map(turn => shortfall(plan_when_pinned(tower, [0, turn]))).min()
 }

@@ -2,7 +2,6 @@
 
 ## Open questions about the spec
 - **How do rings seat?** They're taken as rigid, centered on each other, with the rims' best-fit planes parallel. Sag, jacking, weld shrinkage and any error in lining up the marks aren't modeled, or counted in the uncertainty. A rigid ring that's just set down rests on its high spots instead. That would take the sample's last gap from 1.2 to 1.6 mm, and moved the top of simulated 40-ring towers by up to about 45 mm.
-- **How far may a joint that must fail be given up for the lean?** As far as helps, since only the number of its failures is kept down. A step that could be 1.1 mm, just over with its uncertainty, may be planned at 7.1 mm, even if the lean still fails. So a failed plan can overstate the rework. The alternative is to keep such a joint as near its tolerance as it can be, and accept more lean.
 - **How do uncertainties add up?** Each is taken as a hard limit on one reading's error, and they add up in the worst way. That never passes a bad stack, but it's stricter than a root sum of squares, most of all for the lean of a tall stack. On 40 rings that are 4.2 m across and 116 m tall in all, heights good to 0.02 mm leave 78 mm of uncertainty in the lean, and 0.1 mm leaves 328 mm.
 - **What is "overall lean"?** It's taken as the sideways distance from the center of the lowest rim to the center of the highest. A bow partway up isn't judged or kept small. One such tower passed with its top 2 mm to the side, and a rim below it 90 mm.
 
@@ -14,9 +13,11 @@
 5. Everything that's out of tolerance is listed as a failure, and nothing else is.
 6. We're never told that rings can't pass when some way of turning them would.
 7. A joint of round, oval or saddle-shaped rims passes only if its step and gap are within tolerance the whole way round, between the marks too.
+8. No joint is planned further over its tolerances than another offset would be that keeps its seams apart and fails as few of them.
 
 ## Other rules
-- Among plans, the order of preference is: the fewest failures at joints; then the least lean over its tolerance; then the least sum of squares of the share of each tolerance that's used. So a step or a gap is never made to fail just to help the lean.
+- Among plans, the order of preference is: the fewest failures at joints; then the least excess at each joint; then the least lean over its tolerance; then the least sum of squares of the share of each tolerance that's used. So a joint that can pass may use all of its tolerance to help the lean, and one that can't is kept as near as it can be, even if the lean then fails.
+- A joint's excess is how far its step is over tolerance plus how far its gap is, in micrometers, with their uncertainties. One that's within tolerance counts as 0.
 - A step or a gap is predicted as the largest at any mark, and reported at that mark. The prediction plus its uncertainty is the most that it could be at any mark, divided by the cosine of the angle from one mark to the next, and rounded up to a micrometer. The verdict, the failures and the choice of turns all go by that sum.
 - The gap is the widest opening when the two edges just touch. It doesn't include a root gap that the welder sets.
 - The lowest rim is taken to stand level.

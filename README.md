@@ -69,7 +69,7 @@ Whenever a plan is returned:
 - Every ring turns by a whole number of steps. The ring with the door doesn't turn, and with no door, the bottom ring doesn't.
 - Every seam is at least the required angle from every seam of the neighboring rings, whatever the verdict.
 - Each step and gap is the largest at any mark between the two fitted edges that meet there, turned as the plan says. With its uncertainty, it's that plus the fit's stated error, divided by the cosine and rounded up. If it passes, then at those marks any real edges within that error would use no more than the cosine's share of the tolerance.
-- No joint fails needlessly: no other offset that keeps its seams apart would fail fewer of its tolerances. One that has to fail may be planned further out than it need be.
+- No joint fails needlessly: no other offset that keeps its seams apart would fail fewer of its tolerances. Nor would one that fails as few be less far over them, adding the step and the gap.
 - The lean is the length of the sum of the rings' shares, turned as the plan says. Its uncertainty is the survey's, plus the allowance for the bow that those turns make.
 - The verdict is `passes` exactly when every step and gap, and the lean, is within the drawing's tolerance with its uncertainty added. The failures name just the ones that aren't.
 - The verdict is `cannot_pass` only if no turning that keeps the seams apart would pass by the survey's numbers, even with no allowance for a bow. That holds for any size of tower and any `search_width`.

@@ -1,9 +1,9 @@
 // Lists the ways in which each joint may be made.
 //
 // A joint only depends on the difference between its two rings' turns, so each can be chosen
-// without harming another. That's why no joint that could pass is given up to help the lean.
+// without harming another. That's why no joint is any further over its tolerances to help the lean.
 
-import ./joint { Joint, meet, misfits }
+import ./joint { Joint, is_settled, meet, misfits }
 import ./seams
 import ./shape { Shape }
 import ./tower { Problem, Tower }
@@ -76,7 +76,7 @@ pub spec fn has_every_pass(joints: [Joint], tower: Tower, shapes: [Shape], at: I
 }
 
 // The ways to make joint `at` that keep its seams apart, and fail as few tolerances as any that do.
-// They're in order of cost, cheapest first.
+// Of those, it's just the ones with the least excess. They're in order of cost, cheapest first.
 pub fn for_joint(tower: Tower, shapes: [Shape], at: Int) -> List<Joint> fails Problem {
   proved require are_shapes_of(shapes, tower) and 0 <= at < shapes.size - 1
   claim fails == seams_clash(tower, at)
@@ -87,6 +87,10 @@ pub fn for_joint(tower: Tower, shapes: [Shape], at: Int) -> List<Joint> fails Pr
 
   claim if succeeds {
     every joint in result { fails_least(joint, tower, shapes, at) }
+  }
+
+  claim if succeeds {
+    every joint in result { is_least_over(joint, tower, shapes, at) }
   }
 
   claim if succeeds { has_every_pass(result, tower, shapes, at) }
@@ -115,10 +119,64 @@ pub fn for_joint(tower: Tower, shapes: [Shape], at: Int) -> List<Joint> fails Pr
     }
   }
 
-  fewest = joints.map(joint => joint.failure_count()).min() else fail :seams_clash(at)
-  joints.retain(joint => joint.failure_count() == fewest)
+  if joints.is_empty() { fail :seams_clash(at) }
+  spec all = joints
+  keep_least_failing(edit joints)
+  prove every joint in joints { is_least_over(joint, tower, shapes, at) } by {
+    beats_every_offset(joint, all, tower, shapes, at)
+  }
+
   joints.sort_by(joint => joint.cost())
   joints
+}
+
+// Keeps those that fail the fewest tolerances, and of them, those with the least excess.
+fn keep_least_failing(edit joints: List<Joint>) {
+  claim every kept in joints { (old joints).has(kept) and is_best_of(kept, old joints) }
+  claim every joint in old joints {
+    if joint.overs() == 0 { joints.has(joint) }
+  }
+
+  fewest = joints.map(joint => joint.failure_count()).min() else return
+  joints.retain(joint => joint.failure_count() == fewest)
+  least = joints.map(joint => joint.excess()).min() else return
+  joints.retain(joint => joint.excess() == least)
+}
+
+spec fn is_best_of(joint: Joint, joints: [Joint]) -> Bool {
+  every other in joints {
+    joint.overs() < other.overs()
+      or (joint.overs() == other.overs() and joint.overshoot() <= other.overshoot())
+  }
+}
+
+// It's enough to compare a joint with one prediction for each offset.
+proof fn beats_every_offset(best: Joint, joints: [Joint], tower: Tower, shapes: [Shape], at: Int) {
+  require are_shapes_of(shapes, tower), is_best_of(best, joints)
+  require every joint in joints { is_sound(joint, tower, shapes, at) }
+  require every offset in 0..tower.marks {
+    if is_allowed(tower, at, offset) {
+      any joint in joints { joint.offset == offset }
+    }
+  }
+
+  claim is_least_over(best, tower, shapes, at)
+
+  prove every other: Joint {
+    if is_sound(other, tower, shapes, at) and other.overs() <= best.overs() {
+      best.overshoot() <= other.overshoot()
+    }
+  } by {
+    if joints.first_where(joint => joint.offset == other.offset) is some(same) {
+      is_settled(
+        same,
+        other,
+        shapes[at].top.edge,
+        shapes[at + 1].bottom.edge,
+        tower.drawing.joints[at],
+      )
+    }
+  }
 }
 
 fn predict(tower: Tower, shapes: [Shape], at: Int, offset: Int) -> Joint {

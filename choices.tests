@@ -26,7 +26,7 @@ test "the best fit isn't offered if it brings the seams together" {
 
 test "seams stay apart even if that fails the joint" {
   seamed = Ring { ..oval(3000), seams: [0, 180_000] }
-  expect offsets(seamed, seamed) == [1, 5, 7, 11, 2, 4, 8, 10, 3, 9]
+  expect offsets(seamed, seamed) == [1, 5, 7, 11]
 }
 
 test "a joint whose step can't pass still has its gap kept in tolerance" {
@@ -34,6 +34,15 @@ test "a joint whose step can't pass still has its gap kept in tolerance" {
   warp(edit lower.top, 2, 3000, 90)
   warp(edit upper.bottom, 2, 3000, 0)
   expect offsets(lower, upper) == [3, 9]
+}
+
+test "a step and a gap that must both fail are traded by the micrometer, not by their shares" {
+  // The ovals are closest at offsets 0 and 6, and the saddles at 3 and 9.
+  (saddle, best) = each((400, [0, 6]), (600, [3, 9]))
+  var lower = oval(9000), upper = oval(1000)
+  warp(edit lower.top, 2, 3000, 90)
+  warp(edit upper.bottom, 2, saddle, 0)
+  expect offsets(lower, upper) == best
 }
 
 test "seams that can't be kept apart are refused" {

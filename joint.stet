@@ -40,6 +40,12 @@ pub fn Joint.failure_count(self) -> Int {
   Int(not @step.passes()) + Int(not @gap.passes())
 }
 
+pub fn Joint.excess(self) -> Int {
+  claim result == @overshoot()
+
+  @step.excess() + @gap.excess()
+}
+
 pub fn Joint.cost(self) -> F64 { @step.cost() + @gap.cost() }
 
 // The upper ring's turn, given the lower ring's.
@@ -184,6 +190,22 @@ spec fn Spread.covers(self, lower: [Int], upper: [Int], offset: Int) -> Bool {
     and @least == difference(lower, upper, offset, @least_at)
     and @most == difference(lower, upper, offset, @most_at)
     and every mark in 0..lower.size { @least <= difference(lower, upper, offset, mark) <= @most }
+}
+
+// The edges and the offset settle how far over a joint is.
+pub proof fn is_settled(
+  one: Joint,
+  other: Joint,
+  lower: Edge,
+  upper: Edge,
+  tolerance: JointTolerance,
+) {
+  require one.describes(lower, upper, tolerance), other.describes(lower, upper, tolerance)
+  require one.offset == other.offset
+  claim one.step == other.step and one.gap == other.gap
+
+  prove one.step.predicted == other.step.predicted
+  prove one.gap.predicted == other.gap.predicted
 }
 
 // `real` is one of the things that the measured values could really be.

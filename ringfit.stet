@@ -166,14 +166,26 @@ export fn plan(tower: Tower, search_width: Int = default_search_width) -> Plan f
     a_pass_is_offered(tower, surveyed, options, turns)
   }
 
+  prove if made.verdict is :passes { surveyed.would_pass(tower, made.turns) } by {
+    prove surveyed.lean.fits(lean.from_bottom(made.turns, tower.marks))
+    prove every at, joint in joints {
+      joint.offset == (made.turns[at + 1] - made.turns[at]).floor_mod(tower.marks)
+    }
+
+    prove every at, joint in joints { choices.failures_at(tower, shapes, at, joint.offset) == 0 }
+  }
+
   made
 }
 
-// Each joint has all of its choices that pass, and no choice that fails needlessly.
+// Each joint has all of its choices that pass, and none that fails needlessly or by more than it
+// must.
 spec fn are_options(options: [List<Joint>], tower: Tower, shapes: [Shape]) -> Bool {
   options.size == tower.rings.size - 1 and every at, joints in options {
     choices.has_every_pass(joints, tower, shapes, at) and every joint in joints {
-      choices.is_sound(joint, tower, shapes, at) and choices.fails_least(joint, tower, shapes, at)
+      choices.is_sound(joint, tower, shapes, at)
+        and choices.fails_least(joint, tower, shapes, at)
+        and choices.is_least_over(joint, tower, shapes, at)
     }
   }
 }

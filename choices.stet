@@ -3,7 +3,7 @@
 // A joint only depends on the difference between its two rings' turns, so each can be chosen
 // without harming another. That's why no joint is any further over its tolerances to help the lean.
 
-import ./joint { Joint, is_settled, meet, misfits }
+import ./joint { Joint, meet, misfits }
 import ./seams
 import ./shape { Shape }
 import ./tower { Problem, Tower }
@@ -161,22 +161,6 @@ proof fn beats_every_offset(best: Joint, joints: [Joint], tower: Tower, shapes: 
   }
 
   claim is_least_over(best, tower, shapes, at)
-
-  prove every other: Joint {
-    if is_sound(other, tower, shapes, at) and other.overs() <= best.overs() {
-      best.overshoot() <= other.overshoot()
-    }
-  } by {
-    if joints.first_where(joint => joint.offset == other.offset) is some(same) {
-      is_settled(
-        same,
-        other,
-        shapes[at].top.edge,
-        shapes[at + 1].bottom.edge,
-        tower.drawing.joints[at],
-      )
-    }
-  }
 }
 
 fn predict(tower: Tower, shapes: [Shape], at: Int, offset: Int) -> Joint {

@@ -192,22 +192,6 @@ spec fn Spread.covers(self, lower: [Int], upper: [Int], offset: Int) -> Bool {
     and every mark in 0..lower.size { @least <= difference(lower, upper, offset, mark) <= @most }
 }
 
-// The edges and the offset settle how far over a joint is.
-pub proof fn is_settled(
-  one: Joint,
-  other: Joint,
-  lower: Edge,
-  upper: Edge,
-  tolerance: JointTolerance,
-) {
-  require one.describes(lower, upper, tolerance), other.describes(lower, upper, tolerance)
-  require one.offset == other.offset
-  claim one.step == other.step and one.gap == other.gap
-
-  prove one.step.predicted == other.step.predicted
-  prove one.gap.predicted == other.gap.predicted
-}
-
 // `real` is one of the things that the measured values could really be.
 spec fn could_be(measured: [Int], error: Int, real: [Int]) -> Bool {
   real.size == measured.size

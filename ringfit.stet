@@ -167,11 +167,6 @@ export fn plan(tower: Tower, search_width: Int = default_search_width) -> Plan f
   }
 
   prove if made.verdict is :passes { surveyed.would_pass(tower, made.turns) } by {
-    prove surveyed.lean.fits(lean.from_bottom(made.turns, tower.marks))
-    prove every at, joint in joints {
-      joint.offset == (made.turns[at + 1] - made.turns[at]).floor_mod(tower.marks)
-    }
-
     prove every at, joint in joints { choices.failures_at(tower, shapes, at, joint.offset) == 0 }
   }
 

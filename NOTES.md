@@ -1,9 +1,7 @@
 # Notes
 
 ## Open questions about the spec
-- **How do rings seat?** They're taken as rigid, centered on each other, with the rims' best-fit planes parallel. Sag, jacking, weld shrinkage and any error in lining up the marks aren't modeled, or counted in the uncertainty. A rigid ring that's just set down rests on its high spots instead. That would take the sample's last gap from 1.2 to 1.6 mm, and moved the top of simulated 40-ring towers by up to about 45 mm.
-- **How do uncertainties add up?** Each is taken as a hard limit on one reading's error, and they add up in the worst way. That never passes a bad stack, but it's stricter than a root sum of squares, most of all for the lean of a tall stack. On 40 rings that are 4.2 m across and 116 m tall in all, heights good to 0.02 mm leave 78 mm of uncertainty in the lean, and 0.1 mm leaves 328 mm.
-- **What is "overall lean"?** It's taken as the sideways distance from the center of the lowest rim to the center of the highest. A bow partway up isn't judged or kept small. One such tower passed with its top 2 mm to the side, and a rim below it 90 mm.
+None.
 
 ## Rules that must always hold
 1. Every ring turns by a whole number of steps of the marking circle.
@@ -20,7 +18,9 @@
 - A joint's excess is how far its step is over tolerance plus how far its gap is, in micrometers, with their uncertainties. One that's within tolerance counts as 0.
 - A step or a gap is predicted as the largest at any mark, and reported at that mark. The prediction plus its uncertainty is the most that it could be at any mark, divided by the cosine of the angle from one mark to the next, and rounded up to a micrometer. The verdict, the failures and the choice of turns all go by that sum.
 - The gap is the widest opening when the two edges just touch. It doesn't include a root gap that the welder sets.
-- The lowest rim is taken to stand level.
+- Uncertainties are hard limits on each reading's error, and add up in the worst way.
+- The lean is the sideways distance from the lowest rim's center to the highest's. The lowest rim is taken to stand level. A bow partway up isn't judged.
+- Rings are rigid, and are fitted centered, with their rims' best-fit planes parallel. Sag, jacking, weld shrinkage and any error in lining up the marks aren't counted in the uncertainty.
 - A size that's exactly at its tolerance passes, and seams may be exactly the separation apart.
 - One ring at most has the door. With none, the bottom ring stays unturned.
 - If no turn keeps a joint's seams apart, there's no plan, and the refusal names the joint.

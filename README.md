@@ -55,7 +55,7 @@ int main(void) {
 The generated ringfit.h describes every field.
 - **Units.** Lengths are micrometers, and angles are thousandths of a degree. Marks, angles and turns run counterclockwise as seen from above. Rings count from 0 at the bottom, and joint n is on top of ring n.
 - **Readings.** Each rim has one for every mark of the marking circle, which needs at least 8. Measure both rims of a ring from one upright axis near its center, with heights upward from one level, and every radius to the same surface of the plate. The predictions hold only for rigid rings that are fitted centered, with their rims' best-fit planes parallel, and not for one that's just set down on its high spots.
-- **Between the marks.** A pass covers the whole way round for rims that are round, oval or saddle-shaped (two lobes, in radius or in height). Anything finer, such as a dent or a peak at a seam, is only sure to be seen at the marks. The allowance for a peak between marks is part of each step's and gap's uncertainty. It adds about 41% to what they may be on 8 marks, 15% on 12, 3.5% on 24 and 0.4% on 72, so more marks fail fewer good joints.
+- **Between the marks.** A pass covers the whole way round for rims that are round, oval or saddle-shaped (two lobes, in radius or in height). Anything finer, such as a dent or a peak at a seam, is only sure to be seen at the marks. The allowance for a peak between marks is part of each step's and gap's uncertainty. It raises the sum that's judged by about 41% on 8 marks, 15% on 12, 3.5% on 24 and 0.4% on 72. So a joint that narrowly fails on a coarse circle may pass on a finer one.
 - **The verdict** is `passes`, `cannot_pass`, or `no_pass_found`. The last means that the joints pass, but the search neither brought the lean within tolerance nor showed that it can't be. Try a larger `search_width`, though a lean that at best fails only by the allowance for its bow (see NOTES.md) gets this verdict at any width.
 - **Memory.** Leave `capacity` 0 in your own lists. `ringfit_plan` aborts if memory runs out, and `ringfit_try_plan`, which the small caller uses, returns instead.
 

@@ -9,9 +9,11 @@ None.
 3. The ring with the door never turns.
 4. A stack passes only if every step, every gap and the lean are within tolerance, even with the measurements as wrong as their uncertainty allows.
 5. Everything that's out of tolerance is listed as a failure, and nothing else is.
-6. We're never told that rings can't pass when some way of turning them would.
+6. We're never told that rings can't pass when some way of turning them that keeps the welded offsets would.
 7. A joint of round, oval or saddle-shaped rims passes only if its step and gap are within tolerance the whole way round, between the marks too.
-8. No joint is planned further over its tolerances than another offset would be that keeps its seams apart and fails as few of them.
+8. No joint that's still to be welded is planned further over its tolerances than another offset would be that keeps its seams apart and fails as few of them.
+9. No plan changes a welded joint's offset.
+10. A tower with measured parts passes only if its real lean is within tolerance, with every reading and shift as wrong as its uncertainty allows.
 
 ## Other rules
 - Among plans, the order of preference is: the fewest failures at joints; then the least excess at each joint; then the least lean over its tolerance; then the least sum of squares of the share of each tolerance that's used. So a joint that can pass may use all of its tolerance to help the lean, and one that can't is kept as near as it can be, even if the lean then fails.
@@ -20,12 +22,17 @@ None.
 - The gap is the widest opening when the two edges just touch. It doesn't include a root gap that the welder sets.
 - Uncertainties are hard limits on each reading's error, and add up in the worst way.
 - The lean is the sideways distance from the lowest rim's center to the highest's. The lowest rim is taken to stand level. A bow partway up isn't judged.
-- Rings are rigid, and are fitted centered, with their rims' best-fit planes parallel. Sag, jacking, weld shrinkage and any error in lining up the marks aren't counted in the uncertainty.
+- Rings are rigid, and are fitted centered, with their rims' best-fit planes parallel. Sag, jacking, weld shrinkage and any error in lining up the marks aren't counted in the uncertainty. A measured part's figures show what welding did to it, and it's taken to be rigid from then on.
 - A size that's exactly at its tolerance passes, and seams may be exactly the separation apart.
 - One ring at most has the door. With none, the bottom ring stays unturned.
 - If no turn keeps a joint's seams apart, there's no plan, and the refusal names the joint.
+- A welded joint is predicted, judged and listed among the failures like any other, though another offset would have been better.
+- A weld is refused, naming its joint, if its offset isn't a mark of the circle or leaves two seams too close. The second says that the weld must be cut, whether or not another offset would do.
+- For the lean, a measured part is one tall, rigid ring. Its figures replace those of its rings, in the prediction and the uncertainty, even where they disagree or are less certain. The joints at its ends use its rims, welded or not, and those inside it use the rings' own readings.
+- A part is refused, and named by its place in the list from 0, if it has fewer than two rings, a ring that isn't there, a joint inside that isn't welded, or a ring of an earlier part. So is one whose readings or their uncertainty would be refused in a ring, whose shift's uncertainty is negative, or whose shift or its uncertainty is over 1% of its height.
+- A part's height is the mean height of its highest rim less that of its lowest. Its rings still need all of their own readings, and can be refused for them, even at the two rims that the part replaces.
 - A ring is refused if it's too far out for small-angle geometry: a rim that's off center by over 1% of its radius, slopes by over 1 in 100, is uncertain by over 1% of its radius, or has a reading over 5% of its radius from the mean. So is a ring whose top isn't above its bottom at every mark, and a stack over 2,147 m, the most that a length can hold.
 - Even exact readings get a little uncertainty, for rounding and for what that geometry leaves out.
-- The lean's uncertainty includes an allowance for the planned stack's bow, which grows with how far it tips on its way up. That's about a millimeter on a tower of 40 rings whose rims each rise by 2 mm. It counts toward how far a plan's lean is over its tolerance, but not in the sum of squares. A lean that fails by it alone is `no_pass_found`, never `cannot_pass`.
+- The lean's uncertainty includes an allowance for the planned stack's bow, which grows with how far it tips on its way up. That's about a millimeter on a tower of 40 rings whose rims each rise by 2 mm. It counts toward how far a plan's lean is over its tolerance, but not in the sum of squares. A lean that fails by it alone is `no_pass_found`, never `cannot_pass`, even with every joint welded.
 - A tolerance of zero is refused, since it's most likely a field that wasn't filled in. An uncertainty or a seam separation of zero is accepted.
 - The same input and search width always give the same plan.

@@ -18,9 +18,15 @@ pub spec fn are_shapes_of(shapes: [Shape], tower: Tower) -> Bool {
     }
 }
 
-// The seams at joint `at` are far enough apart at this offset.
+// Joint `at` isn't welded, or is welded at this offset.
+pub spec fn keeps_weld(tower: Tower, at: Int, offset: Int) -> Bool {
+  if 0 <= at < tower.welds.size and tower.welds[at] is some(welded) { offset == welded }
+}
+
+// At this offset, joint `at` keeps any weld that it has, and its seams are far enough apart.
 pub spec fn is_allowed(tower: Tower, at: Int, offset: Int) -> Bool {
   0 <= at < tower.rings.size - 1
+    and keeps_weld(tower, at, offset)
     and seams.are_apart(
       tower.rings[at].seams,
       0,
@@ -31,12 +37,12 @@ pub spec fn is_allowed(tower: Tower, at: Int, offset: Int) -> Bool {
     )
 }
 
-// No offset keeps them apart.
+// No offset is allowed.
 pub spec fn seams_clash(tower: Tower, at: Int) -> Bool {
   every offset in 0..tower.marks { not is_allowed(tower, at, offset) }
 }
 
-// It's a true prediction for joint `at`, and keeps the seams apart.
+// It's a true prediction for joint `at`, at an offset that's allowed.
 pub spec fn is_sound(joint: Joint, tower: Tower, shapes: [Shape], at: Int) -> Bool {
   0 <= at < min(shapes.size - 1, tower.drawing.joints.size)
     and is_allowed(tower, at, joint.offset)
@@ -49,15 +55,14 @@ pub spec fn failures_at(tower: Tower, shapes: [Shape], at: Int, offset: Int) -> 
   misfits(shapes[at].top.edge, shapes[at + 1].bottom.edge, offset, tower.drawing.joints[at])
 }
 
-// No offset that keeps the seams apart would fail fewer tolerances than this joint does.
+// No offset that's allowed would fail fewer tolerances than this joint does.
 pub spec fn fails_least(joint: Joint, tower: Tower, shapes: [Shape], at: Int) -> Bool {
   joint.overs() == failures_at(tower, shapes, at, joint.offset) and every offset in 0..tower.marks {
     if is_allowed(tower, at, offset) { joint.overs() <= failures_at(tower, shapes, at, offset) }
   }
 }
 
-// No way to make the joint that keeps the seams apart, and fails as few tolerances, is less far
-// over them.
+// No way to make the joint that's allowed, and fails as few tolerances, is less far over them.
 pub spec fn is_least_over(joint: Joint, tower: Tower, shapes: [Shape], at: Int) -> Bool {
   every other: Joint {
     if is_sound(other, tower, shapes, at) and other.overs() <= joint.overs() {
@@ -66,7 +71,7 @@ pub spec fn is_least_over(joint: Joint, tower: Tower, shapes: [Shape], at: Int) 
   }
 }
 
-// These joints have every offset that keeps the seams apart and fails nothing.
+// These joints have every offset that's allowed and fails nothing.
 pub spec fn has_every_pass(joints: [Joint], tower: Tower, shapes: [Shape], at: Int) -> Bool {
   every offset in 0..tower.marks {
     if is_allowed(tower, at, offset) and failures_at(tower, shapes, at, offset) == 0 {
@@ -75,12 +80,13 @@ pub spec fn has_every_pass(joints: [Joint], tower: Tower, shapes: [Shape], at: I
   }
 }
 
-// The ways to make joint `at` that keep its seams apart, and fail as few tolerances as any that do.
+// The ways to make joint `at` that are allowed, and fail as few tolerances as any that are.
 // Of those, it's just the ones with the least excess. They're in order of cost, cheapest first.
 pub fn for_joint(tower: Tower, shapes: [Shape], at: Int) -> List<Joint> fails Problem {
   proved require are_shapes_of(shapes, tower) and 0 <= at < shapes.size - 1
   claim fails == seams_clash(tower, at)
-  claim if fails { fails :seams_clash(named) and named == at }
+  claim if fails and tower.weld(at) is none { fails :seams_clash(named) and named == at }
+  claim if fails and tower.weld(at) is not none { fails :welded_seams_clash(named) and named == at }
   claim if succeeds {
     every joint in result { is_sound(joint, tower, shapes, at) }
   }
@@ -95,6 +101,7 @@ pub fn for_joint(tower: Tower, shapes: [Shape], at: Int) -> List<Joint> fails Pr
 
   claim if succeeds { has_every_pass(result, tower, shapes, at) }
 
+  weld = tower.weld(at)
   var joints = List<Joint>()
   for offset in 0..Int(tower.marks) {
     invariant every joint in joints { is_sound(joint, tower, shapes, at) }
@@ -108,6 +115,7 @@ pub fn for_joint(tower: Tower, shapes: [Shape], at: Int) -> List<Joint> fails Pr
       }
     }
 
+    if weld is some(welded) and offset != welded { continue }
     if seams.allow(
       tower.rings[at].seams,
       tower.rings[at + 1].seams,
@@ -119,6 +127,7 @@ pub fn for_joint(tower: Tower, shapes: [Shape], at: Int) -> List<Joint> fails Pr
     }
   }
 
+  if joints.is_empty() and weld is not none { fail :welded_seams_clash(at) }
   if joints.is_empty() { fail :seams_clash(at) }
   spec all = joints
   keep_least_failing(edit joints)

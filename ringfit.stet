@@ -44,6 +44,16 @@ export fn plan(tower: Tower, search_width: Int = default_search_width) -> Plan f
   claim if succeeds and tower.door is some(door) { result.turns[door] == 0 }
   claim if succeeds and tower.door is none { result.turns[0] == 0 }
 
+  // Rings that are welded together turn as one, whatever the verdict.
+  claim if succeeds {
+    every at, weld in tower.welds {
+      if weld is some(offset) {
+        result.joints[at].offset == offset
+          and result.turns[at + 1] == (result.turns[at] + offset).floor_mod(tower.marks)
+      }
+    }
+  }
+
   // Neighboring seams stay apart, whatever the verdict.
   claim if succeeds {
     every at in 0..tower.rings.size - 1 {
@@ -79,7 +89,7 @@ export fn plan(tower: Tower, search_width: Int = default_search_width) -> Plan f
   }
 
   // Each joint's numbers are those of the two rims that meet there, and no offset that keeps its
-  // seams apart would fail fewer tolerances.
+  // seams apart, and any weld that it has, would fail fewer tolerances.
   claim if succeeds {
     survey.of_tower(tower) returns rings and every at, joint in result.joints {
       choices.is_sound(joint, tower, rings.shapes, at)
@@ -120,12 +130,11 @@ export fn plan(tower: Tower, search_width: Int = default_search_width) -> Plan f
   }
 
   // Once the measurements are accepted, only seams that can't be kept apart stop a plan, and the
-  // refusal names such a joint.
+  // refusal names such a joint, and says whether it's welded.
   claim if search_width >= 1 and survey.of_tower(tower) succeeds {
     succeeds
-      or (fails :seams_clash(at)
-        and 0 <= at < tower.rings.size - 1
-        and choices.seams_clash(tower, at))
+      or (fails :seams_clash(at) and is_stuck(tower, at) and tower.weld(at) is none)
+      or (fails :welded_seams_clash(at) and is_stuck(tower, at) and tower.weld(at) is not none)
   }
 
   if search_width < 1 { fail :bad_search_width }
@@ -173,6 +182,11 @@ export fn plan(tower: Tower, search_width: Int = default_search_width) -> Plan f
   made
 }
 
+// It's one of the tower's joints, and there's no way to make it.
+spec fn is_stuck(tower: Tower, at: Int) -> Bool {
+  0 <= at < tower.rings.size - 1 and choices.seams_clash(tower, at)
+}
+
 // Each joint has all of its choices that pass, and none that fails needlessly or by more than it
 // must.
 spec fn are_options(options: [List<Joint>], tower: Tower, shapes: [Shape]) -> Bool {
@@ -189,7 +203,8 @@ fn options_for_joints(tower: Tower, shapes: [Shape]) -> List<List<Joint>> fails 
   proved require choices.are_shapes_of(shapes, tower)
   claim if succeeds { are_options(result, tower, shapes) }
   claim if fails {
-    fails :seams_clash(at) and 0 <= at < shapes.size - 1 and choices.seams_clash(tower, at)
+    (fails :seams_clash(at) and is_stuck(tower, at) and tower.weld(at) is none)
+      or (fails :welded_seams_clash(at) and is_stuck(tower, at) and tower.weld(at) is not none)
   }
 
   var options = List<List<Joint>>()

@@ -96,3 +96,12 @@ pub fn tapered_tower(edit rng: Rng, ring_count: Size, marks: Size) -> Tower {
   for edit ring in rings { ring = rolled(ring, edit rng) }
   tower_of(rings)
 }
+
+// Flawless rings on 12 marks with the door in ring 0, on a drawing that allows a step of 3 mm, a
+// gap of 2 mm and a lean of 1 mm. There's an entry in `welds` for each joint.
+pub fn welded_tower(welds: [Int?]) -> Tower {
+  var tower = Tower { ..perfect_tower(welds.size + 1, 12), door: 0, welds }
+  for edit joint in tower.drawing.joints { joint.step = 3000 }
+  tower.drawing.lean = 1000
+  tower
+}

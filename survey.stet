@@ -11,8 +11,9 @@ import ./tower { Problem, Tower }
 
 pub data Survey { shapes: List<Shape>, lean: Lean }
 
-// With the rings turned like this, the seams are apart, and every step, every gap and the lean
-// are within tolerance. It leaves out the uncertainty that a bow adds, so it errs toward passing.
+// With the rings turned like this, the welds are kept, the seams are apart, and every step, every
+// gap and the lean are within tolerance. It leaves out the uncertainty that a bow adds, so it errs
+// toward passing.
 pub spec fn Survey.would_pass(self, tower: Tower, turns: [Int]) -> Bool {
   tower.marks > 0
     and turns.size == tower.rings.size
@@ -20,6 +21,7 @@ pub spec fn Survey.would_pass(self, tower: Tower, turns: [Int]) -> Bool {
     and (every at in 0..turns.size - 1 {
       offset = (turns[at + 1] - turns[at]).floor_mod(tower.marks)
       choices.failures_at(tower, @shapes, at, offset) == 0
+        and choices.keeps_weld(tower, at, offset)
         and seams.are_apart(
           tower.rings[at].seams,
           turns[at],

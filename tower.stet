@@ -49,7 +49,13 @@ pub data Tower {
   // Which ring has the door. An upper section has none.
   door: Int?,
   drawing: Drawing,
+  // One for each joint, or empty if nothing is welded. A joint that's already welded has its
+  // offset, which is the lower ring's mark at which the upper ring's mark 0 sits.
+  welds: List<Int?> = [],
 }
+
+// The offset at which joint `at` is already welded, if it is.
+pub fn Tower.weld(self, at: Int) -> Int? { try @welds.get(at) }
 
 // Why there's no plan. A case's number is that of the ring or the joint that's at fault.
 pub type Problem =
@@ -88,6 +94,12 @@ pub type Problem =
   | seams_clash(Int)
   // It has to be at least 1.
   | bad_search_width
+  // There has to be one entry in `welds` for each joint, or none at all.
+  | wrong_weld_count
+  // This joint's welded offset isn't a mark of the circle.
+  | bad_weld(Int)
+  // This joint is welded with two seams too close, so the weld must be cut.
+  | welded_seams_clash(Int)
 
 // Says what's wrong, for a person to read.
 export fn Problem.message(self) -> Text {
@@ -110,10 +122,14 @@ export fn Problem.message(self) -> Text {
     :too_tall => "the stack may be over 2,147 m tall"
     :seams_clash(joint) => "joint {joint}: no turn keeps the seams far enough apart"
     :bad_search_width => "the search's width has to be at least 1"
+    :wrong_weld_count => "the welds need one entry for each joint, or none at all"
+    :bad_weld(joint) => "joint {joint}: its welded offset isn't a mark of the circle"
+    :welded_seams_clash(joint) =>
+      "joint {joint}: it's welded with two seams too close, so the weld must be cut"
   }
 }
 
-// Refuses a tower whose parts don't fit together, or that has a number outside its range.
+// Refuses a tower whose lists don't fit together, or that has a number outside its range.
 pub fn Tower.validate(self) fails Problem {
   claim succeeds == @is_valid()
 
@@ -133,6 +149,11 @@ pub fn Tower.validate(self) fails Problem {
     if ring.seams.any(seam => not 0 <= seam < full_circle) { fail :bad_seam(at) }
     if ring.uncertainty.radius < 0 or ring.uncertainty.height < 0 { fail :bad_uncertainty(at) }
   }
+
+  if not @welds.is_empty() and @welds.size != @rings.size - 1 { fail :wrong_weld_count }
+  for at, weld in @welds {
+    if weld is some(offset) and not 0 <= offset < @marks { fail :bad_weld(at) }
+  }
 }
 
 fn has_bad_radius(rim: [Reading]) -> Bool { rim.any(reading => reading.radius <= 0) }
@@ -145,7 +166,11 @@ pub spec fn Tower.is_valid(self) -> Bool {
     and @drawing.lean > 0
     and 0 <= @drawing.seam_separation <= 180_000
     and (every joint in @drawing.joints { joint.step > 0 and joint.gap > 0 })
-    and every ring in @rings { ring.is_valid(@marks) }
+    and (every ring in @rings { ring.is_valid(@marks) })
+    and (@welds.size == 0 or @welds.size == @rings.size - 1)
+    and every weld in @welds {
+      if weld is some(offset) { 0 <= offset < @marks }
+    }
 }
 
 // Its top rim is above its bottom rim all the way round, as any real ring's is.

@@ -53,6 +53,16 @@ sed 's/of 7.400 mm/of 6.000 mm/; s/^PASS$/Failed: the lean\nFAIL: no turning of 
 check "$tight; s/^joint 2500/joint 2801/" 1 'Failed: the lean'
 check "$tight; s/^joint 2500/joint 2802/" 0 '  step 1.936 +/- 0.866 of 2.802 mm, at mark 0'
 
+# A joint that's welded as it was planned changes just its own line of the sheet.
+weld='s/^joint 3000 2000/& welded'
+check "$weld 0/" 0 "Joint 0: already welded, with ring 1's mark 0 on ring 0's mark 0"
+sed 's/^Joint 0: set/Joint 0: already welded, with/' hosts/c/section.expected | diff - dist/sheet.txt
+check 's/^joint 2500 2000/& welded 6/' 1 "Joint 2: already welded, with ring 3's mark 0 on ring 2's mark 6"
+check "$weld 5/" 1 'FAIL: no turning that keeps the welds passes'
+check "$weld 12/" 2 "No plan: joint 0: its welded offset isn't a mark of the circle."
+check "$weld 3/" 2 "No plan: joint 0: it's welded with two seams too close, so the weld must be cut."
+check "$weld/" 2 'Expected a whole number, but found "joint".'
+
 # A sheet that can't be written is no plan, however the output is buffered.
 for buffering in 0 L 65536; do
   code=0

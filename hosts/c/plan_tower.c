@@ -14,8 +14,15 @@ static _Noreturn void bad_input(const char *wanted, const char *found) {
   exit(NO_PLAN);
 }
 
+// A word that was only looked at, and is still to be read.
+static const char *unread_word;
+
 // The next word that isn't in a comment, or "" at the end. The next call overwrites it.
 static const char *read_word(void) {
+  const char *unread = unread_word;
+  unread_word = NULL;
+  if (unread) return unread;
+
   static char word[64];
   while (scanf("%63s", word) == 1) {
     if (word[0] != '#') {
@@ -25,6 +32,12 @@ static const char *read_word(void) {
     for (int c = getchar(); c != '\n' && c != EOF;) c = getchar();
   }
   return "";
+}
+
+// Whether an entry that may be left out comes next.
+static bool is_next(const char *label) {
+  unread_word = read_word();
+  return strcmp(unread_word, label) == 0;
 }
 
 static void read_label(const char *label) {
@@ -78,6 +91,12 @@ static ringfit_Ring read_ring(size_t marks) {
   return ring;
 }
 
+static ringfit_IntOrNone read_weld(void) {
+  if (!is_next("welded")) return (ringfit_IntOrNone){0};
+  read_label("welded");
+  return (ringfit_IntOrNone){.is_some = true, .value = read_number()};
+}
+
 // What it allocates is kept until the program ends.
 static ringfit_Tower read_tower(void) {
   ringfit_Tower tower = {0};
@@ -95,10 +114,12 @@ static ringfit_Tower read_tower(void) {
 
   ringfit_JointToleranceList *joints = &tower.drawing.joints;
   joints->data = allocate(ring_count, sizeof *joints->data);
+  tower.welds.data = allocate(ring_count, sizeof *tower.welds.data);
   for (; joints->size + 1 < ring_count; joints->size++) {
     read_label("joint");
     joints->data[joints->size].step = read_number();
     joints->data[joints->size].gap = read_number();
+    tower.welds.data[tower.welds.size++] = read_weld();
   }
 
   tower.rings.data = allocate(ring_count, sizeof *tower.rings.data);
@@ -114,14 +135,18 @@ static void print_estimate(const char *name, ringfit_Estimate estimate) {
          (double)estimate.uncertainty / 1000, (double)estimate.tolerance / 1000);
 }
 
-static void print_plan(const ringfit_Plan *plan) {
+static void print_plan(const ringfit_Tower *tower, const ringfit_Plan *plan) {
   for (size_t ring = 0; ring < plan->turns.size; ring++) {
     printf("Ring %zu: turn to mark %" PRId64 "\n", ring, plan->turns.data[ring]);
   }
 
+  bool has_weld = false;
   for (size_t at = 0; at < plan->joints.size; at++) {
     const ringfit_Joint *joint = &plan->joints.data[at];
-    printf("Joint %zu: set ring %zu's mark 0 on ring %zu's mark %" PRId64 "\n", at, at + 1, at, joint->offset);
+    bool is_welded = tower->welds.data[at].is_some;
+    has_weld |= is_welded;
+    printf("Joint %zu: %s ring %zu's mark 0 on ring %zu's mark %" PRId64 "\n", at,
+           is_welded ? "already welded, with" : "set", at + 1, at, joint->offset);
     print_estimate("  step", joint->step);
     printf(", at mark %" PRId64 "\n", joint->step_mark);
     print_estimate("  gap ", joint->gap);
@@ -142,7 +167,9 @@ static void print_plan(const ringfit_Plan *plan) {
 
   switch (plan->verdict) {
     case ringfit_Verdict_passes: puts("PASS"); break;
-    case ringfit_Verdict_cannot_pass: puts("FAIL: no turning of these rings passes"); break;
+    case ringfit_Verdict_cannot_pass:
+      puts(has_weld ? "FAIL: no turning that keeps the welds passes" : "FAIL: no turning of these rings passes");
+      break;
     case ringfit_Verdict_no_pass_found: puts("FAIL: a wider search might find a turning that passes"); break;
   }
 }
@@ -165,7 +192,7 @@ int main(int argc, char **argv) {
 
   int status = NO_PLAN;
   if (answer.kind == ringfit_PlanOrProblem_ok) {
-    print_plan(&answer.ok);
+    print_plan(&tower, &answer.ok);
     status = answer.ok.verdict == ringfit_Verdict_passes ? PASSES : DOES_NOT_PASS;
   } else {
     ringfit_Text message = ringfit_Problem_message(&answer.failed);

@@ -6,27 +6,34 @@
 // back. So it's worked out for the planned turns, since a bound for any turns would fail good
 // rings.
 
+import ./body { Body }
 import ./shape { Rim, Shape, Vector, harmonic_gain }
 
 // A rim's rise over its radius, and the most by which that may be wrong.
 data Slope { measured: Vector, error: F64 }
 
-// What one ring does to the stack's tilt.
+// What one body does to the stack's tilt.
 pub type Wedge {
+  // The ring that it turns with, by whose marks both slopes are given.
+  ring: Int,
   bottom: Slope,
   top: Slope,
   // The most that its height may be.
   height: F64,
-  // The most that its two centers' distances from the axis may add up to.
+  // The most that its shift and its two centers' distances from their axes may add up to.
   off_center: F64,
 }
 
-pub fn wedge(shape: Shape) -> Wedge {
+pub fn wedge(body: Body, shapes: [Shape], circle: [Vector]) -> Wedge {
+  bottom = shapes[body.first].bottom
+  top = shapes[body.last].top
+  top_slope = slope(top, -1.0)
   Wedge {
-    bottom: slope(shape.bottom, 1.0),
-    top: slope(shape.top, -1.0),
-    height: shape.height() + shape.bottom.height_error + shape.top.height_error,
-    off_center: off_center(shape.bottom) + off_center(shape.top),
+    ring: body.first,
+    bottom: slope(bottom, 1.0),
+    top: Slope { ..top_slope, measured: top_slope.measured.turned(circle[body.twist]) },
+    height: top.level - bottom.level + bottom.height_error + top.height_error,
+    off_center: off_center(bottom) + off_center(top) + body.shift.length() + body.shift_error,
   }
 }
 
@@ -68,16 +75,15 @@ fn Tilt.add(edit self, slope: Slope, direction: Vector) {
 
 // The most by which the top of the stack is away from the sum of the shares, in micrometers.
 pub fn error(wedges: [Wedge], circle: [Vector], turns: [Int]) -> F64 {
-  require turns.size == wedges.size
-
   var tilt = Tilt {}, total = 0.0
-  for at, ring in wedges {
-    tilt.add(ring.bottom, circle[turns[at]])
-    total += ring.height * tilt.drift
-    tilt.add(ring.top, circle[turns[at]])
+  for body in wedges {
+    direction = circle[turns[body.ring]]
+    tilt.add(body.bottom, direction)
+    total += body.height * tilt.drift
+    tilt.add(body.top, direction)
 
     // A center's offset is skewed, and so is the height that it gains on a sloping rim.
-    total += 2.0 * ring.off_center * tilt.skew
+    total += 2.0 * body.off_center * tilt.skew
 
     // No real tilt or skew can be out by more than this, which keeps the bounds finite.
     tilt.drift = min(tilt.drift, 1.0 + tilt.sum.length() + tilt.doubt)

@@ -1,10 +1,16 @@
+import ./body { alone }
 import ./samples { bulge, perfect_ring, warp }
 import ./shape
 import ./tower { Ring }
 
 fn error_of(rings: [Ring], turns: [Int]) -> F64 {
+  error_as(List.filled_by(rings.size, alone), rings, turns)
+}
+
+fn error_as(bodies: [Body], rings: [Ring], turns: [Int]) -> F64 {
   circle = shape.directions(12)
-  error(rings.map(ring => wedge(shape.fit(ring, 0, circle))), circle, turns)
+  shapes = rings.map(ring => shape.fit(ring, 0, circle))
+  error(bodies.map(body => wedge(body, shapes, circle)), circle, turns)
 }
 
 // It bends the stack toward `angle`, by `rise` millionths of a radian.
@@ -33,4 +39,22 @@ test "a top that's off center counts for less on a stack that has tipped" {
   centered = error_of(rings, [0; 40])
   bulge(edit rings[39].top, 1, 15_000, 0)
   expect error_of(rings, [0; 40]) - centered >= 15_000.0 * (1.0 - F64(0.16).cos())
+}
+
+test "a twisted body bows like one ring, whichever marks its top rim was read at" {
+  bodies = List.filled_by(20, at => Body { first: 2 * at, last: 2 * at + 1, twist: 5 })
+  rings = List.filled_by(40, at => bent(4000, if at % 2 == 0 { 60 } else { 60 - 150 }))
+  twisted = error_as(bodies, rings, List.filled_by(40, at => at % 2 * 5))
+  expect (twisted / error_of(List.filled(20, bent(4000, 60)), [0; 20]) - 1.0).abs() < 0.001
+}
+
+test "a shift counts for less on a stack that has tipped, and so may its error" {
+  rings = List.filled(40, bent(4000, 0))
+  var bodies = List.filled_by(40, alone)
+  bodies[39] = each(
+    Body { ..alone(39), shift: Vector { x: 25_000.0, y: 0.0 } },
+    Body { ..alone(39), shift_error: 25_000.0 },
+  )
+  added = error_as(bodies, rings, [0; 40]) - error_of(rings, [0; 40])
+  expect added >= 25_000.0 * (1.0 - F64(0.16).cos())
 }

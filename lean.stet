@@ -2,12 +2,14 @@
 //
 // A rim that's out of square tips everything above it, so it moves the top by its slope times the
 // height that's left. The angles are small, so each ring's share of the lean can be worked out
-// alone, and the shares added up. Turning a ring just turns its share.
+// alone, and the shares added up. Turning a ring just turns its share. Where several rings lean as
+// one body, the first of them has its whole share.
 //
 // Turning the whole stack doesn't change how much it leans, so turns here are counted from the
 // bottom ring's.
 
 import math { tau }
+import ./body { Body }
 import ./bow { Wedge }
 import ./estimate { Estimate }
 import ./shape { Rim, Shape, Vector, harmonic_gain, nearest, round_up }
@@ -60,37 +62,41 @@ pub data Lean {
 // A height in the stack, and the most by which it may be wrong.
 data Height { size: F64, error: F64 }
 
-pub fn of_stack(shapes: [Shape], circle: [Vector], tolerance: Int) -> Lean fails Problem {
+// The bodies run from the bottom up, and each ring is in one of them.
+pub fn of_stack(shapes: [Shape], bodies: [Body], circle: [Vector], tolerance: Int) -> Lean
+    fails Problem {
   claim if succeeds { result.tolerance == tolerance }
   claim if succeeds {
     result.shares.size == shapes.size and every ring in result.shares { ring.size == circle.size }
   }
 
-  var shares = List<List<Shift>>(), uncertainty = 0
+  var shares = List.filled(shapes.size, List.filled(circle.size, Shift {})), uncertainty = 0
   var above_top = Height { size: 0.0, error: 0.0 }
-  for shape in reverse shapes {
+  for body in reverse bodies {
+    bottom = shapes[body.first].bottom
+    top = shapes[body.last].top
     above_bottom = Height {
-      size: above_top.size + shape.height(),
-      error: above_top.error + shape.bottom.height_error + shape.top.height_error,
+      size: above_top.size + (top.level - bottom.level),
+      error: above_top.error + bottom.height_error + top.height_error,
     }
 
     if above_bottom.size + above_bottom.error > F64(i32.max_value()) { fail :too_tall }
 
-    // A ring tips toward the side where its bottom rim is high, and tips the rings above it away
+    // A body tips toward the side where its bottom rim is high, and tips the rings above it away
     // from the side where its top rim is.
-    bottom = rim_share(shape.bottom, above_bottom)
-    top = rim_share(shape.top, above_top)
-    share = Vector { x: bottom.x - top.x, y: bottom.y - top.y }
-    shares.push(circle.map(direction => turned(share, direction)))
+    toward = rim_share(bottom, above_bottom)
+    away = rim_share(top, above_top).turned(circle[body.twist])
+    share = Vector { x: toward.x - away.x + body.shift.x, y: toward.y - away.y + body.shift.y }
+    shares[body.first] = circle.map(direction => turned(share, direction))
 
     // The 1 covers rounding the share to whole micrometers.
     uncertainty += 1
-      + round_up(rim_error(shape.bottom, above_bottom) + rim_error(shape.top, above_top))
+      + round_up(rim_error(bottom, above_bottom) + rim_error(top, above_top) + body.shift_error)
     above_top = above_bottom
   }
 
-  shares.reverse()
-  Lean { shares, uncertainty, tolerance, wedges: shapes.map(bow.wedge), circle }
+  wedges = bodies.map(body => bow.wedge(body, shapes, circle))
+  Lean { shares, uncertainty, tolerance, wedges, circle }
 }
 
 // How far the top of the stack would move if this rim were set level, and centered on the axis.
@@ -169,8 +175,8 @@ pub fn Lean.top(self, turns: [Int]) -> Shift {
 pub fn Lean.bow_error(self, turns: [Int]) -> Int {
   claim result >= 0
 
-  // Rounding a share uses under 0.71 of the micrometer that each ring is allowed for it.
-  spare = 0.29 * F64(turns.size)
+  // Rounding a share uses under 0.71 of the micrometer that each body is allowed for it.
+  spare = 0.29 * F64(@wedges.size)
   max(round_up(bow.error(@wedges, @circle, turns) - spare), 0)
 }
 

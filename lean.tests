@@ -1,10 +1,13 @@
+import ./body { alone }
 import ./samples { bulge, cone, perfect_ring, warp }
 import ./shape
 import ./tower { Ring, Uncertainty }
 
-fn lean_of(rings: [Ring]) -> Lean {
+fn lean_of(rings: [Ring]) -> Lean { lean_as(List.filled_by(rings.size, alone), rings) }
+
+fn lean_as(bodies: [Body], rings: [Ring]) -> Lean {
   circle = shape.directions(rings[0].top.size)
-  of_stack(rings.map(ring => shape.fit(ring, 0, circle)), circle, 10_000)
+  of_stack(rings.map(ring => shape.fit(ring, 0, circle)), bodies, circle, 10_000)
 }
 
 // Its top is 1 mm high at mark 0, which is a slope of 1 in 2,000.
@@ -121,4 +124,19 @@ test "a stack that curls right round still gets an uncertainty" {
   warp(edit ring.bottom, 1, 19_000, 0)
   warp(edit ring.top, 1, -19_000, 0)
   expect lean_of(List.filled(20_000, ring)).bow_error(List.filled(20_000, 0)) > 2_000_000_000
+}
+
+test "a body's shift and its twisted top rim turn with its first ring" {
+  // The wedge inside the body doesn't count, and the body is only as tall as its end rims say.
+  rings = [wedge(), wedge(), perfect_ring(8)]
+  body = Body { first: 0, last: 1, twist: 2, shift: Vector { x: 400.0, y: 0.0 } }
+  lean = lean_as([body, alone(2)], rings)
+  expect lean.top([0, 2, 0]) == Shift { x: 400, y: -1500 }
+  expect lean.top([2, 4, 0]) == Shift { x: 1500, y: 400 }
+}
+
+test "a body is as uncertain as one ring, plus its shift's error" {
+  ring = Ring { ..perfect_ring(8), uncertainty: Uncertainty { radius: 100, height: 50 } }
+  body = Body { first: 0, last: 2, shift_error: 500.0 }
+  expect lean_as([body], [ring, ring, ring]).uncertainty == lean_of([ring]).uncertainty + 500
 }

@@ -1,4 +1,5 @@
 import random { Rng }
+import ./body
 import ./choices
 import ./lean
 import ./samples
@@ -13,7 +14,8 @@ fn job(edit rng: Rng, ring_count: Size, marks: Size, step_tolerance: i32) -> Job
   circle = shape.directions(marks)
   shapes = tower.rings.map(ring => shape.fit(ring, 0, circle))
   options = List.filled_by(ring_count - 1, at => choices.for_joint(tower, shapes, at))
-  Job { options, stack_lean: lean.of_stack(shapes, circle, 1 + rng.below(8000)), marks }
+  stack_lean = lean.of_stack(shapes, body.of_tower(tower), circle, 1 + rng.below(8000))
+  Job { options, stack_lean, marks }
 }
 
 fn Job.solve(self, width: Int) -> Found { find(@options, @stack_lean, @marks, width) }

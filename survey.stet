@@ -3,6 +3,7 @@
 // The floating-point geometry is behind this module, and is only tested. The claims here say that
 // each result comes from the right ring, and `plan`'s claims go on from there.
 
+import ./body
 import ./choices
 import ./lean { Lean, from_bottom }
 import ./seams
@@ -42,7 +43,10 @@ pub fn of_tower(tower: Tower) -> Survey fails Problem {
   // Each shape is that of the ring in the same place, and the lean is that of those shapes.
   claim if succeeds and shape.directions(tower.marks) returns circle {
     are_fitted(result.shapes, tower, circle)
-      and identical(result.lean, lean.of_stack(result.shapes, circle, tower.drawing.lean))
+      and identical(
+        result.lean,
+        lean.of_stack(result.shapes, body.of_tower(tower), circle, tower.drawing.lean),
+      )
   }
 
   claim if succeeds { result.lean.tolerance == tower.drawing.lean }
@@ -53,7 +57,7 @@ pub fn of_tower(tower: Tower) -> Survey fails Problem {
   tower.validate()
   circle = shape.directions(tower.marks)
   shapes = fit_rings(tower, circle)
-  stack_lean = lean.of_stack(shapes, circle, tower.drawing.lean)
+  stack_lean = lean.of_stack(shapes, body.of_tower(tower), circle, tower.drawing.lean)
   Survey { shapes, lean: stack_lean }
 }
 

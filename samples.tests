@@ -2,7 +2,7 @@
 
 import math { tau }
 import random { Rng }
-import ./tower { Drawing, JointTolerance, Reading, Ring, Tower, Uncertainty }
+import ./tower { AxisShift, Drawing, JointTolerance, Part, Reading, Ring, Tower, Uncertainty }
 
 pub const radius = 2_000_000
 pub const ring_height = 3_000_000
@@ -104,4 +104,11 @@ pub fn welded_tower(welds: [Int?]) -> Tower {
   for edit joint in tower.drawing.joints { joint.step = 3000 }
   tower.drawing.lean = 1000
   tower
+}
+
+// A flawless part on 12 marks, which is as tall as its rings together and is measured exactly.
+pub fn perfect_part(first: Int, last: Int) -> Part {
+  ring = cone(12, radius, radius, (last - first + 1) * ring_height)
+  shift = AxisShift { x: 0, y: 0, uncertainty: 0 }
+  Part { first, last, bottom: ring.bottom, top: ring.top, uncertainty: ring.uncertainty, shift }
 }

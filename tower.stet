@@ -26,6 +26,36 @@ pub data Ring {
   uncertainty: Uncertainty,
 }
 
+// From the axis that a part's lowest rim was read from, to that of its highest.
+pub data AxisShift {
+  // Toward the first ring's mark 0.
+  x: i32,
+  // Toward a quarter turn counterclockwise from that.
+  y: i32,
+  // The furthest that it may be wrong, in any direction.
+  uncertainty: i32,
+}
+
+// A run of two or more rings that was measured after all of its joints were welded. Each of its two
+// rims is read from its own upright axis near its center, and both from the same level.
+pub data Part {
+  // Its lowest ring.
+  first: Int,
+  // Its highest ring.
+  last: Int,
+  // Its lowest rim, with one reading for each of the first ring's marks.
+  bottom: List<Reading>,
+  // Its highest rim, with one reading for each of the last ring's marks.
+  top: List<Reading>,
+  uncertainty: Uncertainty,
+  shift: AxisShift,
+}
+
+// Its readings are checked and fitted just as a ring's are.
+pub fn Part.as_ring(self) -> Ring {
+  Ring { bottom: @bottom, top: @top, seams: [], uncertainty: @uncertainty }
+}
+
 // The largest step and gap that the drawing allows at one joint.
 pub data JointTolerance { step: i32, gap: i32 }
 
@@ -52,6 +82,9 @@ pub data Tower {
   // One for each joint, or empty if nothing is welded. A joint that's already welded has its
   // offset, which is the lower ring's mark at which the upper ring's mark 0 sits.
   welds: List<Int?> = [],
+  // In any order. Their figures replace their rings' for the lean, and for the joints at their
+  // ends.
+  parts: List<Part> = [],
 }
 
 // The offset at which joint `at` is already welded, if it is.
@@ -100,6 +133,29 @@ pub type Problem =
   | bad_weld(Int)
   // This joint is welded with two seams too close, so the weld must be cut.
   | welded_seams_clash(Int)
+  | bad_part(BadPart)
+
+// `number` is the part's place in the tower's list, from 0.
+pub data BadPart { number: Int, fault: Fault }
+
+// What's wrong with a part. Those that a ring can have too mean what they do in a Problem.
+pub table Fault         | message: Str {
+  too_few_rings         | "it needs two or more rings, with the lowest first"
+  missing_ring          | "it has a ring that isn't there"
+  not_welded            | "a joint inside it isn't welded"
+  shared_ring           | "it shares a ring with an earlier part"
+  wrong_reading_count   | "each rim needs one reading for each mark"
+  bad_radius            | "every radius has to be above zero"
+  bad_uncertainty       | "an uncertainty has to be from 0 to 1% of the radius"
+  off_center            | "a rim is off center by more than 1% of its radius"
+  out_of_square         | "a rim slopes by more than 1 in 100"
+  misshapen             | "a reading is out by more than 5% of the radius"
+  upside_down           | "its top rim isn't above its bottom rim"
+  bad_shift             | "its shift is more than 1% of its height"
+  bad_shift_uncertainty | "its shift's uncertainty has to be from 0 to 1% of its height"
+}
+
+pub fn Fault.in_part(self, number: Int) -> Problem { :bad_part(BadPart { number, fault: self }) }
 
 // Says what's wrong, for a person to read.
 export fn Problem.message(self) -> Text {
@@ -111,14 +167,14 @@ export fn Problem.message(self) -> Text {
     :bad_lean_tolerance => "the lean's tolerance has to be above zero"
     :bad_joint_tolerance(joint) => "joint {joint}: its tolerances have to be above zero"
     :bad_seam_separation => "the seam separation has to be from 0 to 180 degrees"
-    :wrong_reading_count(ring) => "ring {ring}: each rim needs one reading for each mark"
-    :bad_radius(ring) => "ring {ring}: every radius has to be above zero"
+    :wrong_reading_count(ring) => "ring {ring}: {Fault.wrong_reading_count.message}"
+    :bad_radius(ring) => "ring {ring}: {Fault.bad_radius.message}"
     :bad_seam(ring) => "ring {ring}: a seam has to be at 0 or more, and under 360 degrees"
-    :bad_uncertainty(ring) => "ring {ring}: an uncertainty has to be from 0 to 1% of the radius"
-    :off_center(ring) => "ring {ring}: a rim is off center by more than 1% of its radius"
-    :out_of_square(ring) => "ring {ring}: a rim slopes by more than 1 in 100"
-    :misshapen(ring) => "ring {ring}: a reading is out by more than 5% of the radius"
-    :upside_down(ring) => "ring {ring}: its top rim isn't above its bottom rim"
+    :bad_uncertainty(ring) => "ring {ring}: {Fault.bad_uncertainty.message}"
+    :off_center(ring) => "ring {ring}: {Fault.off_center.message}"
+    :out_of_square(ring) => "ring {ring}: {Fault.out_of_square.message}"
+    :misshapen(ring) => "ring {ring}: {Fault.misshapen.message}"
+    :upside_down(ring) => "ring {ring}: {Fault.upside_down.message}"
     :too_tall => "the stack may be over 2,147 m tall"
     :seams_clash(joint) => "joint {joint}: no turn keeps the seams far enough apart"
     :bad_search_width => "the search's width has to be at least 1"
@@ -126,6 +182,7 @@ export fn Problem.message(self) -> Text {
     :bad_weld(joint) => "joint {joint}: its welded offset isn't a mark of the circle"
     :welded_seams_clash(joint) =>
       "joint {joint}: it's welded with two seams too close, so the weld must be cut"
+    :bad_part(bad) => "part {bad.number}: {bad.fault.message}"
   }
 }
 
@@ -154,6 +211,32 @@ pub fn Tower.validate(self) fails Problem {
   for at, weld in @welds {
     if weld is some(offset) and not 0 <= offset < @marks { fail :bad_weld(at) }
   }
+
+  for number in 0..@parts.size {
+    if @fault_in_part(number) is some(fault) { fail fault.in_part(number) }
+  }
+}
+
+fn Tower.fault_in_part(self, number: Int) -> Fault? {
+  proved require 0 <= number < @parts.size
+  claim (result is none) == @has_valid_part(number)
+
+  part = @parts[number]
+  if part.last <= part.first { return :too_few_rings }
+  if part.first < 0 or part.last >= @rings.size { return :missing_ring }
+  for at in part.first..part.last {
+    if @weld(at) is none { return :not_welded }
+  }
+
+  if @parts[..number].any(earlier => earlier.first <= part.last and part.first <= earlier.last) {
+    return :shared_ring
+  }
+
+  if part.bottom.size != @marks or part.top.size != @marks { return :wrong_reading_count }
+  if has_bad_radius(part.bottom) or has_bad_radius(part.top) { return :bad_radius }
+  if part.uncertainty.radius < 0 or part.uncertainty.height < 0 { return :bad_uncertainty }
+  if part.shift.uncertainty < 0 { return :bad_shift_uncertainty }
+  none
 }
 
 fn has_bad_radius(rim: [Reading]) -> Bool { rim.any(reading => reading.radius <= 0) }
@@ -168,9 +251,23 @@ pub spec fn Tower.is_valid(self) -> Bool {
     and (every joint in @drawing.joints { joint.step > 0 and joint.gap > 0 })
     and (every ring in @rings { ring.is_valid(@marks) })
     and (@welds.size == 0 or @welds.size == @rings.size - 1)
-    and every weld in @welds {
+    and (every weld in @welds {
       if weld is some(offset) { 0 <= offset < @marks }
-    }
+    })
+    and every number in 0..@parts.size { @has_valid_part(number) }
+}
+
+// It's a welded run of the tower's rings, clear of the earlier parts, with numbers in their ranges.
+pub spec fn Tower.has_valid_part(self, number: Int) -> Bool {
+  if not 0 <= number < @parts.size { return false }
+  part = @parts[number]
+  0 <= part.first < part.last < @rings.size
+    and (every at in part.first..part.last { at < @welds.size and @welds[at] is not none })
+    and (every earlier in 0..number {
+      @parts[earlier].last < part.first or part.last < @parts[earlier].first
+    })
+    and part.as_ring().is_valid(@marks)
+    and part.shift.uncertainty >= 0
 }
 
 // Its top rim is above its bottom rim all the way round, as any real ring's is.

@@ -1,7 +1,7 @@
 // Groups a tower's rings into the rigid bodies that its lean is worked out from.
 
 import ./shape { Vector }
-import ./tower { Tower }
+import ./tower { Part, Tower }
 
 // A run of rings that leans as one tall ring, from the first one's bottom rim to the last one's top
 // rim. It turns with its first ring.
@@ -18,5 +18,26 @@ pub data Body {
 
 pub fn alone(ring: Int) -> Body { Body { first: ring, last: ring } }
 
-// From the bottom up.
-pub fn of_tower(tower: Tower) -> List<Body> { List.filled_by(tower.rings.size, alone) }
+// Each measured part, and each other ring alone, from the bottom up.
+pub fn of_tower(tower: Tower) -> List<Body> {
+  var bodies = List<Body>(), ring = 0
+  while ring < tower.rings.size {
+    starting = tower.parts.first_where(part => part.first == ring)
+    body = if starting is some(part) { of_part(part, tower) } else { alone(ring) }
+    bodies.push(body)
+    ring = body.last + 1
+  }
+
+  bodies
+}
+
+fn of_part(part: Part, tower: Tower) -> Body {
+  steps = tower.welds[part.first..part.last].sum(weld => weld else panic("a part is welded"))
+  Body {
+    first: part.first,
+    last: part.last,
+    twist: steps % tower.marks,
+    shift: shape.shift_of(part),
+    shift_error: F64(part.shift.uncertainty),
+  }
+}

@@ -5,7 +5,7 @@
 // least-squares fit is just their mean and their first harmonic.
 
 import math { tau }
-import ./tower { Problem, Reading, Ring, Uncertainty }
+import ./tower { Fault, Part, Problem, Reading, Ring, Uncertainty }
 
 // The geometry here is that of small errors, so it could pass a grossly wrong ring that it had
 // misjudged. As a part of a rim's radius, `slight` limits its center, its rise and its uncertainty,
@@ -107,6 +107,42 @@ pub fn fit(ring: Ring, number: Int, circle: [Vector]) -> Shape fails Problem {
   }
 
   shape
+}
+
+// A part's two rims, each by its own axis and its own ring's marks. `number` is the part's place in
+// the list.
+pub fn fit_part(part: Part, number: Int, circle: [Vector]) -> Shape fails Problem {
+  require part.bottom.size == circle.size, part.top.size == circle.size
+  claim if succeeds {
+    part.as_ring().is_upright()
+      and result.bottom.edge.has_marks(circle.size)
+      and result.top.edge.has_marks(circle.size)
+  }
+
+  claim if succeeds { identical(result, fit(part.as_ring(), number, circle)) }
+
+  shape = fit(part.as_ring(), number, circle) catch problem {
+    fail fault_of(problem).in_part(number)
+  }
+
+  limit = shape.height() / 100.0
+  if shift_of(part).length() > limit { fail Fault.bad_shift.in_part(number) }
+  if F64(part.shift.uncertainty) > limit { fail Fault.bad_shift_uncertainty.in_part(number) }
+  shape
+}
+
+pub fn shift_of(part: Part) -> Vector { Vector { x: F64(part.shift.x), y: F64(part.shift.y) } }
+
+// Why `fit` refused a ring.
+fn fault_of(problem: Problem) -> Fault {
+  match problem {
+    :bad_uncertainty(_) => :bad_uncertainty
+    :off_center(_) => :off_center
+    :out_of_square(_) => :out_of_square
+    :misshapen(_) => :misshapen
+    :upside_down(_) => :upside_down
+    else => panic("a fit has no other refusal")
+  }
 }
 
 fn fit_rim(readings: [Reading], uncertainty: Uncertainty, number: Int, circle: [Vector]) -> Rim

@@ -10,6 +10,7 @@ import ./seams
 import ./shape { Shape, Vector }
 import ./tower { Problem, Tower }
 
+// There's a shape for each ring. Where a part ends at one of a ring's rims, that rim is the part's.
 pub data Survey { shapes: List<Shape>, lean: Lean }
 
 // With the rings turned like this, the welds are kept, the seams are apart, and every step, every
@@ -40,7 +41,7 @@ pub fn of_tower(tower: Tower) -> Survey fails Problem {
     tower.is_valid() and choices.are_shapes_of(result.shapes, tower)
   }
 
-  // Each shape is that of the ring in the same place, and the lean is that of those shapes.
+  // Each rim is that of the ring or the part in the same place, and the lean is that of those rims.
   claim if succeeds and shape.directions(tower.marks) returns circle {
     are_fitted(result.shapes, tower, circle)
       and identical(
@@ -54,14 +55,38 @@ pub fn of_tower(tower: Tower) -> Survey fails Problem {
     every ring in tower.rings { ring.is_upright() }
   }
 
+  claim if succeeds {
+    every part in tower.parts { part.as_ring().is_upright() }
+  }
+
   tower.validate()
   circle = shape.directions(tower.marks)
-  shapes = fit_rings(tower, circle)
+  var shapes = fit_rings(tower, circle)
+  use_parts(edit shapes, tower, circle)
   stack_lean = lean.of_stack(shapes, body.of_tower(tower), circle, tower.drawing.lean)
   Survey { shapes, lean: stack_lean }
 }
 
 spec fn are_fitted(shapes: [Shape], tower: Tower, circle: [Vector]) -> Bool {
+  shapes.size == tower.rings.size
+    and (every at, ring in tower.rings {
+      shape.fit(ring, at, circle) returns fitted
+        and (identical(shapes[at].bottom, fitted.bottom)
+          or any part in tower.parts { part.first == at })
+        and (identical(shapes[at].top, fitted.top) or any part in tower.parts { part.last == at })
+    })
+    and every number in 0..tower.parts.size { has_rims_of_part(shapes, tower, number, circle) }
+}
+
+spec fn has_rims_of_part(shapes: [Shape], tower: Tower, number: Int, circle: [Vector]) -> Bool {
+  part = tower.parts.get(number) else return false
+  0 <= part.first < part.last < shapes.size
+    and shape.fit_part(part, number, circle) returns fitted
+    and identical(shapes[part.first].bottom, fitted.bottom)
+    and identical(shapes[part.last].top, fitted.top)
+}
+
+spec fn are_rings_own(shapes: [Shape], tower: Tower, circle: [Vector]) -> Bool {
   shapes.size == tower.rings.size and every at, ring in tower.rings {
     shape.fit(ring, at, circle) returns fitted and identical(shapes[at], fitted)
   }
@@ -70,7 +95,7 @@ spec fn are_fitted(shapes: [Shape], tower: Tower, circle: [Vector]) -> Bool {
 fn fit_rings(tower: Tower, circle: [Vector]) -> List<Shape> fails Problem {
   proved require tower.is_valid() and circle.size == tower.marks
   claim if succeeds { choices.are_shapes_of(result, tower) }
-  claim if succeeds { are_fitted(result, tower, circle) }
+  claim if succeeds { are_rings_own(result, tower, circle) }
   claim if succeeds {
     every ring in tower.rings { ring.is_upright() }
   }
@@ -78,4 +103,23 @@ fn fit_rings(tower: Tower, circle: [Vector]) -> List<Shape> fails Problem {
   var shapes = List<Shape>()
   for number, ring in tower.rings { shapes.push(shape.fit(ring, number, circle)) }
   shapes
+}
+
+// Replaces the rings' own rims at the two ends of each part.
+fn use_parts(edit shapes: List<Shape>, tower: Tower, circle: [Vector]) fails Problem {
+  proved require tower.is_valid() and circle.size == tower.marks
+  proved require choices.are_shapes_of(shapes, tower) and are_rings_own(shapes, tower, circle)
+  claim if succeeds {
+    choices.are_shapes_of(shapes, tower) and are_fitted(shapes, tower, circle)
+  }
+
+  claim if succeeds {
+    every part in tower.parts { part.as_ring().is_upright() }
+  }
+
+  for number, part in tower.parts {
+    Shape { bottom, top } = take shape.fit_part(part, number, circle)
+    shapes[part.first].bottom = bottom
+    shapes[part.last].top = top
+  }
 }

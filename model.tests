@@ -7,7 +7,7 @@ import ./estimate { Estimate }
 import ./report { Plan }
 import ./ringfit { plan }
 import ./samples
-import ./tower { Reading, Ring, Tower, Uncertainty }
+import ./tower { AxisShift, Part, Reading, Ring, Tower, Uncertainty }
 
 data Point { x: F64, y: F64, z: F64 }
 
@@ -85,15 +85,29 @@ fn turned(rim: [Reading], turn: Int) -> List<Point> {
   })
 }
 
-data Built { steps: List<F64>, gaps: List<F64>, top: Point }
+// A part's highest rim once its rings are turned, seen from the axis of its lowest.
+fn highest_rim(part: Part, turns: [Int]) -> List<Point> {
+  angle = tau * F64(turns[part.first]) / F64(part.top.size)
+  mark_0 = Point { x: angle.cos(), y: angle.sin(), z: 0.0 }
+  quarter_turn = cross(Point { x: 0.0, y: 0.0, z: 1.0 }, mark_0)
+  shift = mark_0 * F64(part.shift.x) + quarter_turn * F64(part.shift.y)
+  turned(part.top, turns[part.last]).map(point => point + shift)
+}
+
+// `top` is the highest rim's center, and `up` is square to its plane.
+data Built { steps: List<F64>, gaps: List<F64>, top: Point, up: Point }
 
 fn Built.lean(self) -> F64 { @top.x.hypot(@top.y) }
 
-fn build(rings: [Ring], turns: [Int]) -> Built {
+fn build(rings: [Ring], turns: [Int], parts: [Part] = []) -> Built {
   var base = frame(Point { x: 0.0, y: 0.0, z: 0.0 }, Point { x: 0.0, y: 0.0, z: 1.0 })
   var steps = List<F64>(), gaps = List<F64>(), below = List<Point>()
   for at, ring in rings {
-    bottom = turned(ring.bottom, turns[at])
+    holder = parts.first_where(part => part.first <= at <= part.last)
+    bottom = turned(
+      if holder is some(part) and at == part.first { part.bottom } else { ring.bottom },
+      turns[at],
+    )
     own = seat(bottom)
     if at > 0 {
       var step = 0.0, widest = -F64.infinity(), closest = F64.infinity()
@@ -108,14 +122,23 @@ fn build(rings: [Ring], turns: [Int]) -> Built {
     }
 
     // The top is fitted as the ring was measured, so that the stack's tilt can't affect the fit.
-    top = turned(ring.top, turns[at])
+    top = if holder is some(part) and at == part.last {
+      highest_rim(part, turns)
+    } else {
+      turned(ring.top, turns[at])
+    }
+
     next = seat(top)
     below = top.map(point => next.local(point))
-    center = base.world(own.local(next.origin))
-    base = frame(center, unit(base.world(own.local(next.origin + next.up * 1e6)) - center))
+
+    // A part is stood on its lowest rim in one piece.
+    if holder is some(part) and at < part.last { continue }
+    foot = if holder is some(part) { seat(turned(part.bottom, turns[part.first])) } else { own }
+    center = base.world(foot.local(next.origin))
+    base = frame(center, unit(base.world(foot.local(next.origin + next.up * 1e6)) - center))
   }
 
-  Built { steps, gaps, top: base.origin }
+  Built { steps, gaps, top: base.origin, up: base.up }
 }
 
 // The share of a tolerance that a step or a gap may use at the marks. The rest is for between them.
@@ -186,7 +209,7 @@ fn whole_tower(edit rng: Rng, is_pinned: Bool) -> Tower {
 // `margin` is how far the predicted lean may be from the model's.
 fn expect_true_predictions(tower: Tower, search_width: Int, margin: F64) {
   made = plan(tower, search_width)
-  built = build(tower.rings, made.turns)
+  built = build(tower.rings, made.turns, tower.parts)
 
   expect are_seams_apart(tower, made.turns)
   for at, joint in made.joints {
@@ -240,6 +263,22 @@ fn as_it_might_be(ring: Ring, toward: Int, is_noisy: Bool, edit rng: Rng) -> Rin
   real
 }
 
+// The same for a part, whose shift is also as wrong as it can be, toward the planned lean.
+fn part_as_it_might_be(part: Part, made: Plan, is_noisy: Bool, edit rng: Rng) -> Part {
+  rims = Ring { bottom: part.bottom, top: part.top, seams: [], uncertainty: part.uncertainty }
+  toward = made.lean_mark - made.turns[part.first]
+  angle = tau * F64(toward) / F64(part.top.size)
+
+  var real = part
+  real.bottom = as_it_might_be(rims, toward, is_noisy, edit rng).bottom
+  real.top = as_it_might_be(rims, made.lean_mark - made.turns[part.last], is_noisy, edit rng).top
+  real.shift.x += toward_zero(F64(part.shift.uncertainty) * angle.cos())
+  real.shift.y += toward_zero(F64(part.shift.uncertainty) * angle.sin())
+  real
+}
+
+fn toward_zero(length: F64) -> i32 { i32(length.trunc().to_int() else panic("it's a length")) }
+
 // Tightens the drawing until this plan has nothing to spare.
 fn tighten(edit tower: Tower, made: Plan) {
   tower.drawing.lean = i32(made.lean.predicted + made.lean.uncertainty)
@@ -257,7 +296,13 @@ fn build_at_worst(tower: Tower, made: Plan, noisy_percent: Int, edit rng: Rng) -
     real.push(as_it_might_be(ring, made.lean_mark - made.turns[at], is_noisy, edit rng))
   }
 
-  build(real, made.turns)
+  var parts = List<Part>()
+  for part in tower.parts {
+    is_noisy = rng.below(100) < noisy_percent
+    parts.push(part_as_it_might_be(part, made, is_noisy, edit rng))
+  }
+
+  build(real, made.turns, parts)
 }
 
 fn roughen(edit tower: Tower, roughness: Int, oval: Int, edit rng: Rng) {
@@ -540,4 +585,163 @@ test "oval and saddle-shaped rims are within their uncertainty the whole way rou
     expect covers(joint.step, built.steps[at])
     expect covers(joint.gap, built.gaps[at])
   }
+}
+
+// Welds runs of up to `longest` rings at any offsets, and lists them as parts in any order. A
+// part's rims are those of its end rings, and it has no shift yet.
+fn weld_parts(edit tower: Tower, longest: Int, edit rng: Rng) {
+  tower.drawing.seam_separation = 0
+  for _ in 1..tower.rings.size { tower.welds.push(rng.below(tower.marks)) }
+
+  var first = 0
+  while first < tower.rings.size - 1 {
+    last = min(first + rng.below(longest), tower.rings.size - 1)
+    if last > first { tower.parts.push(part_of(tower.rings, first, last)) }
+    if last < tower.welds.size and rng.below(2) == 0 { tower.welds[last] = none }
+    first = last + 1
+  }
+
+  rng.shuffle(edit tower.parts)
+}
+
+fn part_of(rings: [Ring], first: Int, last: Int) -> Part {
+  var top = copy rings[last].top
+  for at in first..last {
+    for edit reading in top {
+      reading.height += rings[at].top[0].height - rings[at + 1].bottom[0].height
+    }
+  }
+
+  shift = AxisShift { x: 0, y: 0, uncertainty: 0 }
+  Part {
+    first,
+    last,
+    bottom: rings[first].bottom,
+    top,
+    uncertainty: rings[first].uncertainty,
+    shift,
+  }
+}
+
+fn shift_anywhere(edit part: Part, length: Int, edit rng: Rng) {
+  angle = tau * rng.float()
+  part.shift.x = toward_zero(F64(length) * angle.cos())
+  part.shift.y = toward_zero(F64(length) * angle.sin())
+}
+
+// Its parts have bent and warped in the welding, so their figures don't agree with their rings'.
+fn partly_welded(take tower: Tower, longest: Int, roughness: Int, edit rng: Rng) -> Tower {
+  var welded = tower
+  roughen(edit welded, roughness, oval: 0, rng: edit rng)
+  weld_parts(edit welded, longest, edit rng)
+  for edit part in welded.parts {
+    for lobes in 1..=2 {
+      samples.bulge(edit part.bottom, lobes, rng.below(1000), rng.below(360))
+      samples.bulge(edit part.top, lobes, rng.below(1000), rng.below(360))
+      samples.warp(edit part.bottom, lobes, rng.below(1000), rng.below(360))
+      samples.warp(edit part.top, lobes, rng.below(1000), rng.below(360))
+    }
+
+    shift_anywhere(edit part, rng.below(10_000 * (part.last - part.first + 1)), edit rng)
+    part.shift.uncertainty = i32(rng.below(5 * roughness))
+    part.uncertainty = Uncertainty {
+      radius: i32(rng.below(roughness)),
+      height: i32(rng.below(roughness)),
+    }
+  }
+
+  welded
+}
+
+test "the predictions are those of solid parts and rings, stacked as planned" (seed: u32) {
+  var rng = random.new(seed)
+  tower = any_tower(edit rng, each(Outline.all), 2 + rng.below(5), any_marks(edit rng))
+  expect_true_predictions(partly_welded(tower, 4, 1, edit rng), 20, agreement)
+}
+
+test "a tower with parts that only just passes still fits when every figure was wrong" (seed: u32) {
+  var rng = random.new(seed)
+  rings = any_tower(edit rng, :tapered, 2 + rng.below(each(5, 39)), any_marks(edit rng))
+  var tower = partly_welded(rings, 2 + rng.below(12), each(1, 200), edit rng)
+  made = plan(tower, 2)
+  tighten(edit tower, made)
+  expect build_at_worst(tower, made, 25 * rng.below(2), edit rng).fits(tower, 0.0)
+}
+
+test "wrong figures can use most of the uncertainty of a tower with parts" (seed: u32) {
+  var rng = random.new(seed)
+  tower = partly_welded(whole_tower(edit rng, is_pinned: false), 12, 200, edit rng)
+  made = plan(tower, 1)
+  exact = build(tower.rings, made.turns, tower.parts)
+  move = build_at_worst(tower, made, 0, edit rng).top - exact.top
+  expect 0.8 * F64(made.lean.uncertainty) < move.x.hypot(move.y) <= F64(made.lean.uncertainty)
+}
+
+// Exact readings leave little uncertainty for a missing allowance to hide in, so many are exact.
+test "parts that are nearly bad enough to refuse are still within their uncertainty" (seed: u32) {
+  var rng = random.new(seed)
+  var tower =
+    samples.tower_of(samples.cones(edit rng, 2 + rng.below(each(4, 40)), 8 + rng.below(9)))
+  weld_parts(edit tower, 2 + rng.below(20), edit rng)
+  is_smooth = each(false, true)
+  for edit part in tower.parts {
+    percent = part.top[0].radius / 100 - 10
+    longest_shift = (part.top[0].height - part.bottom[0].height) / 100 - 1
+    shift_anywhere(edit part, flaw(edit rng, longest_shift), edit rng)
+    part.shift.uncertainty = i32(flaw(edit rng, longest_shift))
+    if is_smooth {
+      samples.warp(edit part.bottom, 1, flaw(edit rng, percent), rng.below(360))
+      samples.warp(edit part.top, 1, flaw(edit rng, percent), rng.below(360))
+      continue
+    }
+
+    part.uncertainty = Uncertainty {
+      radius: i32(flaw(edit rng, percent)),
+      height: i32(flaw(edit rng, percent)),
+    }
+
+    mangle(edit part.bottom, edit rng)
+    mangle(edit part.top, edit rng)
+  }
+
+  made = plan(tower, 1)
+  expect covers(made.lean, build(tower.rings, made.turns, tower.parts).lean())
+  tighten(edit tower, made)
+  expect build_at_worst(tower, made, 50, edit rng).fits(tower, 0.0)
+}
+
+// What the shop would read from round rings that are welded at these turns, and stood level.
+fn measure(rings: [Ring], first: Int, last: Int, turns: [Int]) -> Part {
+  marks = rings[0].top.size
+  own_turns = turns[first..=last].map(turn => (turn - turns[first]).floor_mod(marks))
+  built = build(rings[first..=last], own_turns)
+  radius = rings[last].top[0].radius
+  top = List.filled_by(marks, mark => {
+    angle = tau * F64(mark + own_turns[last - first]) / F64(marks)
+    slope = -(built.up.x * angle.cos() + built.up.y * angle.sin()) / built.up.z
+    Reading { radius, height: toward_zero(built.top.z + slope * F64(radius)) }
+  })
+
+  Part {
+    first,
+    last,
+    bottom: List.filled(marks, Reading { radius: rings[first].bottom[0].radius, height: 0 }),
+    top,
+    uncertainty: Uncertainty { radius: 0, height: 1 },
+    shift: AxisShift { x: toward_zero(built.top.x), y: toward_zero(built.top.y), uncertainty: 2 },
+  }
+}
+
+// Here the model never stacks a part, so it can't share a mistake about how one turns.
+test "parts that are measured from solid rings lean as those rings do" (seed: u32) {
+  var rng = random.new(seed)
+  rings = samples.cones(edit rng, 4 + rng.below(20), any_marks(edit rng))
+  var tower = wedges(rings, rng.below(1000), rings.map(_ => rng.below(360)))
+  weld_parts(edit tower, 5, edit rng)
+  turns = plan(tower, 1).turns
+  tower.parts = tower.parts.map(part => measure(tower.rings, part.first, part.last, turns))
+
+  made = plan(tower, 1)
+  expect covers(made.lean, build(tower.rings, made.turns).lean())
+  expect made.lean.uncertainty < 1500
 }

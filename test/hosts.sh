@@ -23,9 +23,10 @@ dist/plan_tower < hosts/c/section.txt > dist/sheet.txt
 diff hosts/c/section.expected dist/sheet.txt
 
 # Makes an edit to the sample, and expects an exit code and a line of output.
+sample=hosts/c/section.txt
 check() {
   code=0
-  sed "$1" hosts/c/section.txt | dist/plan_tower > dist/sheet.txt 2>&1 || code=$?
+  sed "$1" "$sample" | dist/plan_tower > dist/sheet.txt 2>&1 || code=$?
   if [ "$code" != "$2" ] || ! grep -qxF "$3" dist/sheet.txt; then
     echo "After $1, expected exit code $2 and \"$3\", but got $code and:"
     cat dist/sheet.txt
@@ -62,6 +63,17 @@ check "$weld 5/" 1 'FAIL: no turning that keeps the welds passes'
 check "$weld 12/" 2 "No plan: joint 0: its welded offset isn't a mark of the circle."
 check "$weld 3/" 2 "No plan: joint 0: it's welded with two seams too close, so the weld must be cut."
 check "$weld/" 2 'Expected a whole number, but found "joint".'
+
+sample=hosts/c/welded.txt
+dist/plan_tower < "$sample" > dist/sheet.txt
+diff hosts/c/welded.expected dist/sheet.txt
+check 's/^shift_uncertainty 200/shift_uncertainty 7400/' 1 'Failed: the lean'
+check 's/^shift 1900/shift 58000/' 2 'No plan: part 0: its shift is more than 1% of its height.'
+check 's/ welded 6//' 2 "No plan: part 0: a joint inside it isn't welded."
+check 's/^last 2/last 4/' 2 "No plan: part 0: it has a ring that isn't there."
+check 's/^parts 1/parts 2/; /^first/,$H; $G' 2 'No plan: part 1: it shares a ring with an earlier part.'
+check 's/^parts 1/parts 2/' 2 'Expected first, but found "".'
+check '/^parts 1/d' 2 'Expected the end, but found "first".'
 
 # A sheet that can't be written is no plan, however the output is buffered.
 for buffering in 0 L 65536; do

@@ -1,5 +1,6 @@
-// Reads a tower's measurements from standard input, laid out as in section.txt, and prints a sheet
-// for the shop. It exits with 0 if the stack passes, 1 if it doesn't, and 2 if there's no plan.
+// Reads a tower's measurements from standard input, laid out as in section.txt or, if it's partly
+// welded, as in welded.txt. It prints a sheet for the shop, and exits with 0 if the stack passes, 1 if
+// it doesn't, and 2 if there's no plan.
 #include <inttypes.h>
 #include <stdio.h>
 #include <stdlib.h>
@@ -78,11 +79,16 @@ static ringfit_ReadingList read_rim(const char *label, size_t marks) {
   return (ringfit_ReadingList){.data = readings, .size = marks};
 }
 
-static ringfit_Ring read_ring(size_t marks) {
-  ringfit_Ring ring = {0};
+static ringfit_Uncertainty read_uncertainty(void) {
+  ringfit_Uncertainty uncertainty = {0};
   read_label("uncertainty");
-  ring.uncertainty.radius = read_number();
-  ring.uncertainty.height = read_number();
+  uncertainty.radius = read_number();
+  uncertainty.height = read_number();
+  return uncertainty;
+}
+
+static ringfit_Ring read_ring(size_t marks) {
+  ringfit_Ring ring = {.uncertainty = read_uncertainty()};
   ring.seams.size = read_count("seams");
   ring.seams.data = allocate(ring.seams.size, sizeof *ring.seams.data);
   for (size_t seam = 0; seam < ring.seams.size; seam++) ring.seams.data[seam] = read_number();
@@ -95,6 +101,23 @@ static ringfit_IntOrNone read_weld(void) {
   if (!is_next("welded")) return (ringfit_IntOrNone){0};
   read_label("welded");
   return (ringfit_IntOrNone){.is_some = true, .value = read_number()};
+}
+
+static ringfit_Part read_part(size_t marks) {
+  ringfit_Part part = {0};
+  read_label("first");
+  part.first = read_number();
+  read_label("last");
+  part.last = read_number();
+  read_label("shift");
+  part.shift.x = read_number();
+  part.shift.y = read_number();
+  read_label("shift_uncertainty");
+  part.shift.uncertainty = read_number();
+  part.uncertainty = read_uncertainty();
+  part.bottom = read_rim("bottom", marks);
+  part.top = read_rim("top", marks);
+  return part;
 }
 
 // What it allocates is kept until the program ends.
@@ -124,6 +147,10 @@ static ringfit_Tower read_tower(void) {
 
   tower.rings.data = allocate(ring_count, sizeof *tower.rings.data);
   while (tower.rings.size < ring_count) tower.rings.data[tower.rings.size++] = read_ring((size_t)tower.marks);
+
+  size_t part_count = is_next("parts") ? read_count("parts") : 0;
+  tower.parts.data = allocate(part_count, sizeof *tower.parts.data);
+  while (tower.parts.size < part_count) tower.parts.data[tower.parts.size++] = read_part((size_t)tower.marks);
 
   const char *extra = read_word();
   if (*extra) bad_input("the end", extra);

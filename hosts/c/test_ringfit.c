@@ -62,7 +62,41 @@ static ringfit_Tower rolled_tower(size_t ring_count, size_t marks) {
   };
 }
 
+// Welds the rings into parts of `length` each, at offsets that keep their seams apart. Each part is
+// listed before the one below it.
+static void weld_into_parts(ringfit_Tower *tower, size_t length) {
+  size_t marks = (size_t)tower->marks, count = tower->rings.size / length;
+  ringfit_PlanOrProblem answer = ringfit_plan(tower, 1);
+  EXPECT(answer.kind == ringfit_PlanOrProblem_ok);
+
+  tower->welds.size = tower->rings.size - 1;
+  tower->welds.data = calloc(tower->welds.size, sizeof *tower->welds.data);
+  tower->parts.size = count;
+  tower->parts.data = calloc(count, sizeof *tower->parts.data);
+  for (size_t number = 0; number < count; number++) {
+    size_t first = (count - 1 - number) * length, last = first + length - 1;
+    for (size_t at = first; at < last; at++) {
+      tower->welds.data[at] = (ringfit_IntOrNone){.is_some = true, .value = answer.ok.joints.data[at].offset};
+    }
+    tower->parts.data[number] = (ringfit_Part){
+      .first = (int64_t)first,
+      .last = (int64_t)last,
+      .bottom = rolled_rim(marks, 0, random_below(1000)),
+      .top = rolled_rim(marks, 2500000 * (int32_t)length, random_below(1000)),
+      .uncertainty = {.radius = 100, .height = 20},
+      .shift = {.x = random_below(20000) - 10000, .y = random_below(20000) - 10000, .uncertainty = 500},
+    };
+  }
+  ringfit_drop_Plan(&answer.ok);
+}
+
 static void free_tower(ringfit_Tower *tower) {
+  for (size_t number = 0; number < tower->parts.size; number++) {
+    free(tower->parts.data[number].bottom.data);
+    free(tower->parts.data[number].top.data);
+  }
+  free(tower->parts.data);
+  free(tower->welds.data);
   for (size_t at = 0; at < tower->rings.size; at++) {
     free(tower->rings.data[at].bottom.data);
     free(tower->rings.data[at].top.data);
@@ -76,8 +110,10 @@ static bool is_within(ringfit_Estimate estimate, int32_t tolerance) {
   return estimate.predicted + estimate.uncertainty <= tolerance;
 }
 
-static void test_a_whole_tower_passes(size_t ring_count, size_t marks) {
+// `part_length` is 0 for a tower that isn't welded at all.
+static void test_a_whole_tower_passes(size_t ring_count, size_t marks, size_t part_length) {
   ringfit_Tower tower = rolled_tower(ring_count, marks);
+  if (part_length) weld_into_parts(&tower, part_length);
   ringfit_PlanOrProblem answer = ringfit_plan(&tower, ringfit_default_search_width);
   EXPECT(answer.kind == ringfit_PlanOrProblem_ok);
 
@@ -91,6 +127,9 @@ static void test_a_whole_tower_passes(size_t ring_count, size_t marks) {
     double turns = 360.0 * (double)(plan->turns.data[at + 1] - plan->turns.data[at]) / (double)marks;
     EXPECT(fabs(remainder(seams + turns, 360)) >= 45);
   }
+  for (size_t at = 0; at < tower.welds.size; at++) {
+    EXPECT(!tower.welds.data[at].is_some || plan->joints.data[at].offset == tower.welds.data[at].value);
+  }
 
   ringfit_drop_Plan(plan);
   free_tower(&tower);
@@ -101,13 +140,42 @@ static void test_a_blank_tower_is_refused(void) {
   EXPECT(answer.kind == ringfit_PlanOrProblem_failed && answer.failed.kind == ringfit_Problem_too_few_marks);
 }
 
-// Whatever numbers it's given, it returns a plan or a refusal, and leaks nothing.
-static void test_wild_numbers(void) {
+static int32_t wild_number(void) {
   const int32_t wild[] = {INT32_MIN, -1, 0, 1, 2, 24000, 180000, 2600000, INT32_MAX - 1, INT32_MAX};
+  return wild[random_below(sizeof wild / sizeof *wild)];
+}
+
+static void spoil_a_weld_or_the_part(ringfit_Tower *tower) {
+  const int64_t wild[] = {INT64_MIN, -1, 0, 1, 2, 3, 8, INT64_MAX};
+  int64_t place = wild[random_below(sizeof wild / sizeof *wild)];
+  int32_t value = wild_number();
+  ringfit_Part *part = tower->parts.data;
+  ringfit_Reading *rim = random_below(2) ? part->top.data : part->bottom.data;
+  int32_t *fields[] = {
+    &part->shift.x, &part->shift.y, &part->shift.uncertainty, &part->uncertainty.radius, &part->uncertainty.height,
+    &rim->radius, &rim->height,
+  };
+  switch (random_below(7)) {
+    case 0: tower->welds.data[random_below(2)] = (ringfit_IntOrNone){.is_some = random_below(2), .value = place}; break;
+    case 1: *(random_below(2) ? &part->first : &part->last) = place; break;
+    case 2: for (int mark = 0; mark < 8; mark++) rim[mark].radius = value; break;
+    case 3: for (int mark = 0; mark < 8; mark++) rim[mark].height = value; break;
+    default: *fields[random_below(sizeof fields / sizeof *fields)] = value;
+  }
+}
+
+// Whatever numbers it's given, it returns a plan or a refusal, and leaks nothing.
+static void test_wild_numbers(bool has_part) {
   int plans = 0, refusals = 0;
   for (int run = 0; run < 20000; run++) {
     ringfit_Tower tower = rolled_tower(3, 8);
+    if (has_part) weld_into_parts(&tower, 2);
     for (int edits = 1 + random_below(3); edits > 0; edits--) {
+      if (has_part && random_below(4)) {
+        spoil_a_weld_or_the_part(&tower);
+        continue;
+      }
+
       ringfit_Ring *ring = &tower.rings.data[random_below(3)];
       ringfit_Reading *rim = random_below(2) ? ring->top.data : ring->bottom.data;
       ringfit_JointTolerance *joint = &tower.drawing.joints.data[random_below(2)];
@@ -115,7 +183,7 @@ static void test_wild_numbers(void) {
         &tower.marks, &tower.drawing.lean, &tower.drawing.seam_separation, &joint->step, &joint->gap,
         ring->seams.data, &ring->uncertainty.radius, &ring->uncertainty.height, &rim->radius, &rim->height,
       };
-      int32_t value = wild[random_below(sizeof wild / sizeof *wild)];
+      int32_t value = wild_number();
       switch (random_below(4)) {
         case 0: for (int mark = 0; mark < 8; mark++) rim[mark].radius = value; break;
         case 1: for (int mark = 0; mark < 8; mark++) rim[mark].height = value; break;
@@ -177,10 +245,12 @@ static void test_threads_get_the_same_plan(void) {
 }
 
 int main(void) {
-  test_a_whole_tower_passes(40, 360);
-  test_a_whole_tower_passes(60, 3600);
+  test_a_whole_tower_passes(40, 360, 0);
+  test_a_whole_tower_passes(60, 3600, 0);
+  test_a_whole_tower_passes(60, 3600, 10);
   test_a_blank_tower_is_refused();
-  test_wild_numbers();
+  test_wild_numbers(false);
+  test_wild_numbers(true);
   test_running_out_of_memory_returns();
   test_threads_get_the_same_plan();
 }

@@ -20,8 +20,25 @@ pub fn alone(ring: Int) -> Body { Body { first: ring, last: ring } }
 
 // Each measured part, and each other ring alone, from the bottom up.
 pub fn of_tower(tower: Tower) -> List<Body> {
+  proved require tower.is_valid()
+
+  // No ring is left out of the lean, and none is counted twice or apart from its part.
+  claim fill(result, tower.rings.size)
+  claim every part in tower.parts {
+    any body in result { body.spans(part) }
+  }
+
+  claim every body in result {
+    body.first == body.last or any part in tower.parts { body.spans(part) }
+  }
+
   var bodies = List<Body>(), ring = 0
   while ring < tower.rings.size {
+    invariant fill(bodies, ring) and 0 <= ring <= tower.rings.size
+    invariant every part in tower.parts {
+      ring <= part.first or (part.last < ring and any body in bodies { body.spans(part) })
+    }
+
     starting = tower.parts.first_where(part => part.first == ring)
     body = if starting is some(part) { of_part(part, tower) } else { alone(ring) }
     bodies.push(body)
@@ -30,6 +47,16 @@ pub fn of_tower(tower: Tower) -> List<Body> {
 
   bodies
 }
+
+// They hold the lowest `count` rings, once each and in order.
+spec fn fill(bodies: [Body], count: Int) -> Bool {
+  count == (if bodies.size == 0 { 0 } else { bodies[bodies.size - 1].last + 1 })
+    and every at, body in bodies {
+      body.first <= body.last and body.first == if at == 0 { 0 } else { bodies[at - 1].last + 1 }
+    }
+}
+
+spec fn Body.spans(self, part: Part) -> Bool { @first == part.first and @last == part.last }
 
 fn of_part(part: Part, tower: Tower) -> Body {
   steps = tower.welds[part.first..part.last].sum(weld => weld else panic("a part is welded"))

@@ -34,7 +34,6 @@ pub fn of_tower(tower: Tower) -> List<Body> {
 
   var bodies = List<Body>(), ring = 0
   while ring < tower.rings.size {
-    invariant fill(bodies, ring) and 0 <= ring <= tower.rings.size
     invariant every part in tower.parts {
       ring <= part.first or (part.last < ring and any body in bodies { body.spans(part) })
     }

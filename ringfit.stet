@@ -159,6 +159,8 @@ export fn plan(tower: Tower, search_width: Int = default_search_width) -> Plan f
       tower.drawing.seam_separation,
     )
   } by {
+    // This spares the prover a long search.
+    prove choices.is_allowed(tower, at, joints[at].offset)
     seams.only_the_offset_matters(
       tower.rings[at].seams,
       made.turns[at],

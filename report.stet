@@ -7,7 +7,7 @@ import ./lean { Lean, from_bottom }
 
 // `passes` isn't first, so that a C struct that was only zeroed doesn't say it.
 pub type Verdict =
-  // No way of turning these rings passes, as they were measured.
+  // No way of turning these rings that keeps their welds passes, as they were measured.
   | cannot_pass
   // The joints pass and the lean doesn't, but a turning that passes wasn't ruled out.
   | no_pass_found

@@ -16,8 +16,8 @@ import ./tower { Problem, Tower }
 // A good `search_width` to begin with.
 export const default_search_width = 2000
 
-// Chooses a turn for each ring, and predicts the stack that results. A stack that's out of
-// tolerance still gets a plan, so look at its verdict.
+// Chooses a turn for each ring that keeps any welds, and predicts the stack that results. A stack
+// that's out of tolerance still gets a plan, so look at its verdict.
 //
 // `search_width` is how many partial stacks to keep at each joint. Time and memory grow with it,
 // and a wider search may settle a verdict of `no_pass_found`.

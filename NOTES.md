@@ -1,7 +1,7 @@
 # Notes
 
 ## Open questions about the spec
-None.
+- Should a tack that fits be broken when the lean can't pass with it, and could without it? For now it's kept, as the ticket says, and the lean fails. The verdict is then `no_pass_found`, since `cannot_pass` would break rule 6.
 
 ## Rules that must always hold
 1. Every ring turns by a whole number of steps of the marking circle.
@@ -14,9 +14,10 @@ None.
 8. No joint that's still to be welded is planned further over its tolerances than another offset would be that keeps its seams apart and fails as few of them.
 9. No plan changes a welded joint's offset.
 10. A tower with measured parts passes only if its real lean is within tolerance, with every reading and shift as wrong as its uncertainty allows.
+11. The sheet says to leave a tacked joint exactly when the planned offset is the tacked one.
 
 ## Other rules
-- Among plans, the order of preference is: the fewest failures at joints; then the least excess at each joint; then the least lean over its tolerance; then the least sum of squares of the share of each tolerance that's used. So a joint that can pass may use all of its tolerance to help the lean, and one that can't is kept as near as it can be, even if the lean then fails.
+- Among plans that keep the welds and the tacks that fit, the order of preference is: the fewest failures at joints; then the least excess at each joint; then the least lean over its tolerance; then the least sum of squares of the share of each tolerance that's used. So a joint that can pass may use all of its tolerance to help the lean, and one that can't is kept as near as it can be, even if the lean then fails.
 - A joint's excess is how far its step is over tolerance plus how far its gap is, in micrometers, with their uncertainties. One that's within tolerance counts as 0.
 - A step or a gap is predicted as the largest at any mark, and reported at that mark. The prediction plus its uncertainty is the most that it could be at any mark, divided by the cosine of the angle from one mark to the next, and rounded up to a micrometer. The verdict, the failures and the choice of turns all go by that sum.
 - The gap is the widest opening when the two edges just touch. It doesn't include a root gap that the welder sets.
@@ -28,9 +29,13 @@ None.
 - If no turn keeps a joint's seams apart, there's no plan, and the refusal names the joint.
 - A welded joint is predicted, judged and listed among the failures like any other, though another offset would have been better.
 - A weld is refused, naming its joint, if its offset isn't a mark of the circle or leaves two seams too close. The second says that the weld must be cut, whether or not another offset would do.
+- A tack fits if its step and its gap both pass at its offset, with their uncertainties, and its seams are far enough apart there (rule 2). The plan keeps a tack that fits, and chooses the other joints around it as around a weld. Any other tacked joint is planned as though it weren't tacked, which may still leave it where it is.
+- With tacks, `cannot_pass` means that breaking them wouldn't help either (rule 6). If the verdict is `no_pass_found` and a tack is left, the sheet says that breaking tacks might help.
+- A tack is refused, naming its joint, if its offset isn't a mark of the circle, or if the joint is also given as welded, even at the same offset. A tacked joint doesn't count as welded inside a part.
 - For the lean, a measured part is one tall, rigid ring. Its figures replace those of its rings, in the prediction and the uncertainty, even where they disagree or are less certain. The joints at its ends use its rims, welded or not, and those inside it use the rings' own readings.
 - A part is refused, and named by its place in the list from 0, if it has fewer than two rings, a ring that isn't there, a joint inside that isn't welded, or a ring of an earlier part. So is one whose readings or their uncertainty would be refused in a ring, whose shift's uncertainty is negative, or whose shift or its uncertainty is over 1% of its height.
 - A part's height is the mean height of its highest rim less that of its lowest. Its rings still need all of their own readings, and can be refused for them, even at the two rims that the part replaces.
+- A part is refused if its height differs from the sum of its rings' heights by more than 1% of that sum. A ring's height is its own top rim's mean height less its own bottom rim's. Any other fault in the measurements, even in a later part, is reported first.
 - A ring is refused if it's too far out for small-angle geometry: a rim that's off center by over 1% of its radius, slopes by over 1 in 100, is uncertain by over 1% of its radius, or has a reading over 5% of its radius from the mean. So is a ring whose top isn't above its bottom at every mark, and a stack over 2,147 m, the most that a length can hold.
 - Even exact readings get a little uncertainty, for rounding and for what that geometry leaves out.
 - The lean's uncertainty includes an allowance for the planned stack's bow, which grows with how far it tips on its way up. That's about a millimeter on a tower of 40 rings whose rims each rise by 2 mm. It counts toward how far a plan's lean is over its tolerance, but not in the sum of squares. A lean that fails by it alone is `no_pass_found`, never `cannot_pass`, even with every joint welded.

@@ -22,7 +22,8 @@ fn with_parts(runs: [(Int, Int)]) -> Tower {
 }
 
 test "a part has to be two or more of the tower's rings, all welded together" {
-  expect refusal(with_parts([each((0, 1), (1, 2), (0, 2))])) is none
+  (first, last) = each((0, 1), (1, 2), (0, 2))
+  expect refusal(Tower { ..with_parts([]), parts: [perfect_part(first, last)] }) is none
   expect refusal(with_parts([(1, 3)])) == (0, :not_welded)
   expect refusal(Tower { ..with_parts([(0, 1)]), welds: [] }) == (0, :not_welded)
   expect refusal(with_parts([each((1, 1), (2, 1))])) == (0, :too_few_rings)
@@ -78,6 +79,56 @@ test "a shift and its uncertainty may each be 1% of the part's own height, and n
     part.shift = shift
     for edit reading in part.bottom { reading.height = 1 }
   }) == :bad_shift
+}
+
+// Rings 0 and 1 of three are a part, whose lowest rim is at height 0.
+fn with_top_at(height: i32) -> Tower {
+  var tower = Tower { ..welded_tower([0, none]), parts: [perfect_part(0, 1)] }
+  for edit reading in tower.parts[0].top { reading.height = height }
+  tower
+}
+
+test "a part's height may differ from its rings' by 1% of theirs, and no more" {
+  expect plan(with_top_at(each(5_940_000, 6_060_000))).verdict == :passes
+  expect refusal(with_top_at(each(5_939_000, 6_061_000, 3_000_000))) == (0, :wrong_height)
+}
+
+test "heights are compared by their rims' exact means" {
+  (limit, outward) = each((i32(5_940_000), i32(-1)), (i32(6_060_000), i32(1)))
+  var tower = with_top_at(limit)
+  tower.parts[0].top[0].height += 100 * outward
+  tower.parts[0].top[5].height -= 100 * outward
+  expect refusal(tower) is none
+  tower.parts[0].top[7].height += outward
+  expect refusal(tower) == (0, :wrong_height)
+}
+
+test "a part is compared with its own rings, whatever level each was read from" {
+  var tower = welded_tower([none, 0, 0, none])
+  for at, height in [9_000_000, 1_000_000, 2_000_000, 4_000_000, 8_000_000] {
+    tower.rings[at] = samples.cone(12, samples.radius, samples.radius, height, -700_000 * at)
+  }
+
+  (height, is_right) =
+    each((6_929_999, false), (6_930_000, true), (7_070_000, true), (7_070_001, false))
+  rims = samples.cone(12, samples.radius, samples.radius, height, level: 500_000)
+  tower.parts = [Part { ..perfect_part(1, 3), bottom: rims.bottom, top: rims.top }]
+  expect refusal(tower) == if is_right { none } else { (0, :wrong_height) }
+}
+
+test "a wrong height is named only if nothing else is wrong with the measurements" {
+  expect fault_after((edit part) => warp(edit part.top, 0, -3_000_000, 0)) == :wrong_height
+
+  var tower = with_top_at(3_000_000)
+  tower.parts[0].shift.x = 30_001
+  expect refusal(tower) == (0, :bad_shift)
+
+  tower = Tower { ..welded_tower([0, none, 0]), parts: with_top_at(3_000_000).parts }
+  tower.parts.push(perfect_part(2, 3))
+  expect refusal(tower) == (0, :wrong_height)
+  bulge(edit tower.parts[1].top, 1, 20_001, 0)
+  expect refusal(tower) == (1, :off_center)
+  expect plan(with_top_at(i32.max_value())) fails :too_tall
 }
 
 test "a message names the part" {
@@ -171,13 +222,18 @@ test "for the lean, a part is one tall ring, whatever its rings' own readings sa
     ring.uncertainty = Uncertainty { radius: i32(rng.below(200)), height: i32(rng.below(200)) }
   }
 
-  // The middle ring becomes a part of three rings that are nothing like it.
+  // The middle ring becomes a part of three rings that are only like it in their total height.
   var tower = samples.rolled_tower(edit rng, 5, 12)
   (tower.rings[0], tower.rings[4]) = (short.rings[0], short.rings[2])
   inner = rng.below(12)
   tower.welds = [short.welds[0], inner, (12 - inner) % 12, short.welds[1]]
   tower.drawing.seam_separation = 0
   tall = short.rings[1]
+  third = (tall.top[0].height - tall.bottom[0].height) / 3
+  for at in 1..=3 {
+    warp(edit tower.rings[at].top, 0, third - samples.ring_height, 0)
+  }
+
   tower.parts = [
     Part {
       ..perfect_part(1, 3),

@@ -56,7 +56,9 @@ pub fn of_tower(tower: Tower) -> Survey fails Problem {
   }
 
   claim if succeeds {
-    every part in tower.parts { part.as_ring().is_upright() }
+    every part in tower.parts {
+      part.as_ring().is_upright() and part.is_as_tall_as(tower.rings)
+    }
   }
 
   tower.validate()
@@ -64,6 +66,9 @@ pub fn of_tower(tower: Tower) -> Survey fails Problem {
   var shapes = fit_rings(tower, circle)
   use_parts(edit shapes, tower, circle)
   stack_lean = lean.of_stack(shapes, body.of_tower(tower), circle, tower.drawing.lean)
+
+  // This comes last, since another fault in the readings says more about what to measure again.
+  tower.check_part_heights()
   Survey { shapes, lean: stack_lean }
 }
 

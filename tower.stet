@@ -153,6 +153,7 @@ pub table Fault         | message: Str {
   upside_down           | "its top rim isn't above its bottom rim"
   bad_shift             | "its shift is more than 1% of its height"
   bad_shift_uncertainty | "its shift's uncertainty has to be from 0 to 1% of its height"
+  wrong_height          | "its height differs from the sum of its rings' by more than 1%"
 }
 
 pub fn Fault.in_part(self, number: Int) -> Problem { :bad_part(BadPart { number, fault: self }) }
@@ -240,6 +241,42 @@ fn Tower.fault_in_part(self, number: Int) -> Fault? {
 }
 
 fn has_bad_radius(rim: [Reading]) -> Bool { rim.any(reading => reading.radius <= 0) }
+
+// Refuses a part that isn't about as tall as its rings, as when one rim was read from the wrong
+// level. That could hide most of the lean.
+pub fn Tower.check_part_heights(self) fails Problem {
+  proved require @is_valid()
+  claim succeeds == every part in @parts { part.is_as_tall_as(@rings) }
+  claim if fails {
+    fails :bad_part(bad)
+      and bad.fault is :wrong_height
+      and 0 <= bad.number < @parts.size
+      and not @parts[bad.number].is_as_tall_as(@rings)
+  }
+
+  for number, part in @parts {
+    of_rings = @rings[part.first..=part.last].sum(ring => total_height(ring.bottom, ring.top))
+    if 100 * (total_height(part.bottom, part.top) - of_rings).abs() > of_rings {
+      fail Fault.wrong_height.in_part(number)
+    }
+  }
+}
+
+// The height from one rim's mean to the other's, times the number of marks so that it's exact.
+fn total_height(bottom: [Reading], top: [Reading]) -> i128 {
+  i128(top.sum(reading => reading.height)) - bottom.sum(reading => reading.height)
+}
+
+// Its height is within 1% of the sum of its rings'. Every rim has as many readings as the others,
+// so their totals stand for their means.
+pub spec fn Part.is_as_tall_as(self, rings: [Ring]) -> Bool {
+  if not 0 <= @first <= @last < rings.size { return false }
+  own = heights(@top) - heights(@bottom)
+  stacked = rings[@first..=@last].sum(ring => heights(ring.top) - heights(ring.bottom))
+  99 * stacked <= 100 * own <= 101 * stacked
+}
+
+spec fn heights(rim: [Reading]) -> Int { rim.sum(reading => reading.height) }
 
 pub spec fn Tower.is_valid(self) -> Bool {
   @marks >= 8

@@ -69,6 +69,8 @@ dist/plan_tower < "$sample" > dist/sheet.txt
 diff hosts/c/welded.expected dist/sheet.txt
 check 's/^shift_uncertainty 200/shift_uncertainty 7400/' 1 'Failed: the lean'
 check 's/^shift 1900/shift 58000/' 2 'No plan: part 0: its shift is more than 1% of its height.'
+check '$s/ 580/ 290/g' 2 \
+  "No plan: part 0: its height differs from the sum of its rings' by more than 1%."
 check 's/ welded 6//' 2 "No plan: part 0: a joint inside it isn't welded."
 check 's/^last 2/last 4/' 2 "No plan: part 0: it has a ring that isn't there."
 check 's/^parts 1/parts 2/; /^first/,$H; $G' 2 'No plan: part 1: it shares a ring with an earlier part.'

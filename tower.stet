@@ -85,6 +85,9 @@ pub data Tower {
   // In any order. Their figures replace their rings' for the lean, and for the joints at their
   // ends.
   parts: List<Part> = [],
+  // One for each joint, or empty if nothing is tacked. A joint that's only tacked has its offset,
+  // as for a weld.
+  tacks: List<Int?> = [],
 }
 
 // The offset at which joint `at` is already welded, if it is.
@@ -134,6 +137,12 @@ pub type Problem =
   // This joint is welded with two seams too close, so the weld must be cut.
   | welded_seams_clash(Int)
   | bad_part(BadPart)
+  // There has to be one entry in `tacks` for each joint, or none at all.
+  | wrong_tack_count
+  // This joint's tacked offset isn't a mark of the circle.
+  | bad_tack(Int)
+  // This joint is given as both tacked and welded.
+  | tacked_and_welded(Int)
 
 // `number` is the part's place in the tower's list, from 0.
 pub data BadPart { number: Int, fault: Fault }
@@ -184,6 +193,9 @@ export fn Problem.message(self) -> Text {
     :welded_seams_clash(joint) =>
       "joint {joint}: it's welded with two seams too close, so the weld must be cut"
     :bad_part(bad) => "part {bad.number}: {bad.fault.message}"
+    :wrong_tack_count => "the tacks need one entry for each joint, or none at all"
+    :bad_tack(joint) => "joint {joint}: its tacked offset isn't a mark of the circle"
+    :tacked_and_welded(joint) => "joint {joint}: it's given as both tacked and welded"
   }
 }
 
@@ -211,6 +223,12 @@ pub fn Tower.validate(self) fails Problem {
   if not @welds.is_empty() and @welds.size != @rings.size - 1 { fail :wrong_weld_count }
   for at, weld in @welds {
     if weld is some(offset) and not 0 <= offset < @marks { fail :bad_weld(at) }
+  }
+
+  if not @tacks.is_empty() and @tacks.size != @rings.size - 1 { fail :wrong_tack_count }
+  for at, tack in @tacks {
+    if tack is some(offset) and not 0 <= offset < @marks { fail :bad_tack(at) }
+    if tack is not none and @weld(at) is not none { fail :tacked_and_welded(at) }
   }
 
   for number in 0..@parts.size {
@@ -290,6 +308,12 @@ pub spec fn Tower.is_valid(self) -> Bool {
     and (@welds.size == 0 or @welds.size == @rings.size - 1)
     and (every weld in @welds {
       if weld is some(offset) { 0 <= offset < @marks }
+    })
+    and (@tacks.size == 0 or @tacks.size == @rings.size - 1)
+    and (every at, tack in @tacks {
+      if tack is some(offset) {
+        0 <= offset < @marks and (@welds.size == 0 or @welds[at] is none)
+      }
     })
     and every number in 0..@parts.size { @has_valid_part(number) }
 }

@@ -44,6 +44,12 @@ test "a weld has to be at a mark, and the welds have to match the joints" {
   expect problem_after((edit t) => { t.welds = each([0], [0, 0, none]) }) == :wrong_weld_count
 }
 
+test "a tack has to be at a mark, and the tacks have to match the joints" {
+  expect problem_after((edit t) => { t.tacks = each([0, 7], [none, 3], [none, none]) }) is none
+  expect problem_after((edit t) => { t.tacks = [none, each(-1, 8)] }) == :bad_tack(1)
+  expect problem_after((edit t) => { t.tacks = each([0], [0, 0, none]) }) == :wrong_tack_count
+}
+
 test "a message names the ring or the joint" {
   expect Problem.bad_radius(4).message() == "ring 4: every radius has to be above zero"
   expect Problem.seams_clash(2).message() == "joint 2: no turn keeps the seams far enough apart"

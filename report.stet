@@ -7,9 +7,11 @@ import ./lean { Lean, from_bottom }
 
 // `passes` isn't first, so that a C struct that was only zeroed doesn't say it.
 pub type Verdict =
-  // No way of turning these rings that keeps their welds passes, as they were measured.
+  // No way of turning these rings that keeps their welds passes, as they were measured. Breaking
+  // tacks wouldn't help.
   | cannot_pass
-  // The joints pass and the lean doesn't, but a turning that passes wasn't ruled out.
+  // The joints pass and the lean doesn't, but a turning that passes wasn't ruled out. It may be
+  // one that breaks a tack.
   | no_pass_found
   // Every step, every gap and the lean are within tolerance, including their uncertainty.
   | passes

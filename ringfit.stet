@@ -11,13 +11,14 @@ import ./seams
 import ./search
 import ./shape { Shape }
 import ./survey { Survey }
+import ./tacks { Chosen }
 import ./tower { Problem, Tower }
 
 // A good `search_width` to begin with.
 export const default_search_width = 2000
 
-// Chooses a turn for each ring that keeps any welds, and predicts the stack that results. A stack
-// that's out of tolerance still gets a plan, so look at its verdict.
+// Chooses a turn for each ring that keeps any welds and the tacks that fit, and predicts the stack
+// that results. A stack that's out of tolerance still gets a plan, so look at its verdict.
 //
 // `search_width` is how many partial stacks to keep at each joint. Time and memory grow with it,
 // and a wider search may settle a verdict of `no_pass_found`.
@@ -50,6 +51,17 @@ export fn plan(tower: Tower, search_width: Int = default_search_width) -> Plan f
       if weld is some(offset) {
         result.joints[at].offset == offset
           and result.turns[at + 1] == (result.turns[at] + offset).floor_mod(tower.marks)
+      }
+    }
+  }
+
+  // A tack is kept if its seams are apart and its step and gap pass, whatever the verdict.
+  claim if succeeds {
+    survey.of_tower(tower) returns rings and every at, tack in tower.tacks {
+      if tack is some(offset)
+          and choices.is_allowed(tower, at, offset)
+          and choices.failures_at(tower, rings.shapes, at, offset) == 0 {
+        result.joints[at].offset == offset
       }
     }
   }
@@ -114,6 +126,7 @@ export fn plan(tower: Tower, search_width: Int = default_search_width) -> Plan f
   }
 
   // The harm that mustn't happen: rings are sent back for rework, though some turning would pass.
+  // That includes a turning that breaks tacks.
   claim if succeeds and result.verdict is :cannot_pass {
     survey.of_tower(tower) returns rings
       and every turns: List<Int> { not rings.would_pass(tower, turns) }
@@ -144,11 +157,11 @@ export fn plan(tower: Tower, search_width: Int = default_search_width) -> Plan f
   // It's taken apart so that the shapes, which are large, are freed before the search.
   Survey { shapes, lean: stack_lean } = take measured
   options = options_for_joints(tower, shapes)
-  found = search.find(options, stack_lean, tower.marks, search_width)
-  joints = List.filled_by(options.size, at => options[at][found.picks[at]])
+  Chosen { joints, is_lean_hopeless } =
+    tacks.choose_around(tower, options, stack_lean, search_width)
 
   // With no door, the bottom ring stays as it is.
-  made = report.of_joints(joints, stack_lean, tower.marks, tower.door else 0, found.is_hopeless)
+  made = report.of_joints(joints, stack_lean, tower.marks, tower.door else 0, is_lean_hopeless)
   prove every at in 0..joints.size {
     seams.are_apart(
       tower.rings[at].seams,

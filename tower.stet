@@ -86,12 +86,15 @@ pub data Tower {
   // ends.
   parts: List<Part> = [],
   // One for each joint, or empty if nothing is tacked. A joint that's only tacked has its offset,
-  // as for a weld.
+  // as for a weld. The plan keeps it if the step, the gap and the seams all pass there.
   tacks: List<Int?> = [],
 }
 
 // The offset at which joint `at` is already welded, if it is.
 pub fn Tower.weld(self, at: Int) -> Int? { try @welds.get(at) }
+
+// The offset at which joint `at` is tacked, if it is.
+pub fn Tower.tack(self, at: Int) -> Int? { try @tacks.get(at) }
 
 // Why there's no plan. A case's number is that of the ring or the joint that's at fault.
 pub type Problem =

@@ -64,6 +64,46 @@ check "$weld 12/" 2 "No plan: joint 0: its welded offset isn't a mark of the cir
 check "$weld 3/" 2 "No plan: joint 0: it's welded with two seams too close, so the weld must be cut."
 check "$weld/" 2 'Expected a whole number, but found "joint".'
 
+# So does one that's tacked as it was planned.
+tack='s/^joint 3000 2000/& tacked'
+check "$tack 0/" 0 "Joint 0: leave it as tacked, with ring 1's mark 0 on ring 0's mark 0"
+sed 's/^Joint 0: set/Joint 0: leave it as tacked, with/' hosts/c/section.expected | diff - dist/sheet.txt
+check "$tack 12/" 2 "No plan: joint 0: its tacked offset isn't a mark of the circle."
+check "$tack -1/" 2 "No plan: joint 0: its tacked offset isn't a mark of the circle."
+check "$tack 0 welded 0/" 2 "No plan: joint 0: it's given as both tacked and welded."
+check "$weld 0 tacked 0/" 2 "No plan: joint 0: it's given as both tacked and welded."
+check "$tack/" 2 'Expected a whole number, but found "joint".'
+
+# A tack that fits at offset 1 fails the lean. That only condemns the rings if every offset would.
+check "$tack 1/" 1 'FAIL: a wider search, or a plan without the tacks, might find a turning that passes'
+check "$tack 1/; $tight" 1 'FAIL: no turning of these rings passes'
+
+# A tack that fails is left if no other offset is better.
+check 's/^joint 3000 2000/joint 400 2000 tacked 7/' 1 \
+  "Joint 0: leave it as tacked, with ring 1's mark 0 on ring 0's mark 7"
+
+# The sheet says to leave a joint exactly when it's planned at its tack. That's tried at every mark,
+# where any step passes and only the seams break a tack, where some pass, and where none does.
+for step in 9000 3000 400; do
+  for tacked in $(seq 0 11); do
+    sed "s/^joint 3000 2000/joint $step 2000 tacked $tacked/" "$sample" | dist/plan_tower > dist/sheet.txt || [ $? = 1 ]
+    planned=$(sed -n 's/^Ring 1: turn to mark //p' dist/sheet.txt)
+    if [ "$planned" = "$tacked" ]; then action='leave it as tacked, with'; else action='break the tacks, and set'; fi
+    if ! grep -qxF "Joint 0: $action ring 1's mark 0 on ring 0's mark $planned" dist/sheet.txt; then
+      echo "With a step of $step and a tack at $tacked, expected \"$action\", but got:"
+      cat dist/sheet.txt
+      exit 1
+    fi
+  done
+done
+
+sample=hosts/c/tacked.txt
+dist/plan_tower < "$sample" > dist/sheet.txt
+diff hosts/c/tacked.expected dist/sheet.txt
+check '0,/tacked 3/s//welded 3/; s/tacked 3/tacked 1/' 0 \
+  "Joint 1: leave it as tacked, with ring 2's mark 0 on ring 1's mark 1"
+grep -qxF "Joint 0: already welded, with ring 1's mark 0 on ring 0's mark 3" dist/sheet.txt
+
 sample=hosts/c/welded.txt
 dist/plan_tower < "$sample" > dist/sheet.txt
 diff hosts/c/welded.expected dist/sheet.txt
@@ -72,6 +112,7 @@ check 's/^shift 1900/shift 58000/' 2 'No plan: part 0: its shift is more than 1%
 check '$s/ 580/ 290/g' 2 \
   "No plan: part 0: its height differs from the sum of its rings' by more than 1%."
 check 's/ welded 6//' 2 "No plan: part 0: a joint inside it isn't welded."
+check 's/ welded 6/ tacked 6/' 2 "No plan: part 0: a joint inside it isn't welded."
 check 's/^last 2/last 4/' 2 "No plan: part 0: it has a ring that isn't there."
 check 's/^parts 1/parts 2/; /^first/,$H; $G' 2 'No plan: part 1: it shares a ring with an earlier part.'
 check 's/^parts 1/parts 2/' 2 'Expected first, but found "".'

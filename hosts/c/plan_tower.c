@@ -1,6 +1,6 @@
 // Reads a tower's measurements from standard input, laid out as in section.txt or, if it's partly
-// welded, as in welded.txt. It prints a sheet for the shop, and exits with 0 if the stack passes, 1 if
-// it doesn't, and 2 if there's no plan.
+// welded or tacked, as in welded.txt or tacked.txt. It prints a sheet for the shop, and exits with 0 if
+// the stack passes, 1 if it doesn't, and 2 if there's no plan.
 #include <inttypes.h>
 #include <stdio.h>
 #include <stdlib.h>
@@ -97,9 +97,9 @@ static ringfit_Ring read_ring(size_t marks) {
   return ring;
 }
 
-static ringfit_IntOrNone read_weld(void) {
-  if (!is_next("welded")) return (ringfit_IntOrNone){0};
-  read_label("welded");
+static ringfit_IntOrNone read_offset(const char *label) {
+  if (!is_next(label)) return (ringfit_IntOrNone){0};
+  read_label(label);
   return (ringfit_IntOrNone){.is_some = true, .value = read_number()};
 }
 
@@ -138,11 +138,16 @@ static ringfit_Tower read_tower(void) {
   ringfit_JointToleranceList *joints = &tower.drawing.joints;
   joints->data = allocate(ring_count, sizeof *joints->data);
   tower.welds.data = allocate(ring_count, sizeof *tower.welds.data);
+  tower.tacks.data = allocate(ring_count, sizeof *tower.tacks.data);
   for (; joints->size + 1 < ring_count; joints->size++) {
     read_label("joint");
     joints->data[joints->size].step = read_number();
     joints->data[joints->size].gap = read_number();
-    tower.welds.data[tower.welds.size++] = read_weld();
+
+    // Both are read, in either order, so that the library can name a joint that has both.
+    ringfit_IntOrNone weld = read_offset("welded");
+    tower.tacks.data[tower.tacks.size++] = read_offset("tacked");
+    tower.welds.data[tower.welds.size++] = weld.is_some ? weld : read_offset("welded");
   }
 
   tower.rings.data = allocate(ring_count, sizeof *tower.rings.data);
@@ -167,13 +172,19 @@ static void print_plan(const ringfit_Tower *tower, const ringfit_Plan *plan) {
     printf("Ring %zu: turn to mark %" PRId64 "\n", ring, plan->turns.data[ring]);
   }
 
-  bool has_weld = false;
+  bool has_weld = false, leaves_tack = false;
   for (size_t at = 0; at < plan->joints.size; at++) {
     const ringfit_Joint *joint = &plan->joints.data[at];
     bool is_welded = tower->welds.data[at].is_some;
+    ringfit_IntOrNone tack = tower->tacks.data[at];
+    bool is_left = tack.is_some && tack.value == joint->offset;
     has_weld |= is_welded;
-    printf("Joint %zu: %s ring %zu's mark 0 on ring %zu's mark %" PRId64 "\n", at,
-           is_welded ? "already welded, with" : "set", at + 1, at, joint->offset);
+    leaves_tack |= is_left;
+    const char *action = is_welded      ? "already welded, with"
+                         : is_left      ? "leave it as tacked, with"
+                         : tack.is_some ? "break the tacks, and set"
+                                        : "set";
+    printf("Joint %zu: %s ring %zu's mark 0 on ring %zu's mark %" PRId64 "\n", at, action, at + 1, at, joint->offset);
     print_estimate("  step", joint->step);
     printf(", at mark %" PRId64 "\n", joint->step_mark);
     print_estimate("  gap ", joint->gap);
@@ -197,7 +208,10 @@ static void print_plan(const ringfit_Tower *tower, const ringfit_Plan *plan) {
     case ringfit_Verdict_cannot_pass:
       puts(has_weld ? "FAIL: no turning that keeps the welds passes" : "FAIL: no turning of these rings passes");
       break;
-    case ringfit_Verdict_no_pass_found: puts("FAIL: a wider search might find a turning that passes"); break;
+    case ringfit_Verdict_no_pass_found:
+      puts(leaves_tack ? "FAIL: a wider search, or a plan without the tacks, might find a turning that passes"
+                       : "FAIL: a wider search might find a turning that passes");
+      break;
   }
 }
 

@@ -90,6 +90,12 @@ static void weld_into_parts(ringfit_Tower *tower, size_t length) {
   ringfit_drop_Plan(&answer.ok);
 }
 
+// Gives every joint an entry in `tacks`, with none tacked yet.
+static ringfit_IntOrNone *allow_tacks(ringfit_Tower *tower) {
+  tower->tacks.size = tower->rings.size - 1;
+  return tower->tacks.data = calloc(tower->tacks.size, sizeof *tower->tacks.data);
+}
+
 static void free_tower(ringfit_Tower *tower) {
   for (size_t number = 0; number < tower->parts.size; number++) {
     free(tower->parts.data[number].bottom.data);
@@ -97,6 +103,7 @@ static void free_tower(ringfit_Tower *tower) {
   }
   free(tower->parts.data);
   free(tower->welds.data);
+  free(tower->tacks.data);
   for (size_t at = 0; at < tower->rings.size; at++) {
     free(tower->rings.data[at].bottom.data);
     free(tower->rings.data[at].top.data);
@@ -135,6 +142,30 @@ static void test_a_whole_tower_passes(size_t ring_count, size_t marks, size_t pa
   free_tower(&tower);
 }
 
+// The lowest joints are tacked in turn a mark off the plan, which fits, and a quarter turn off, which
+// crosses the ovals.
+static void test_a_whole_tower_keeps_the_tacks_that_fit(void) {
+  enum { MARKS = 3600, TACKS = 10 };
+  ringfit_Tower tower = rolled_tower(60, MARKS);
+  tower.drawing.seam_separation = 0;
+  ringfit_PlanOrProblem before = ringfit_plan(&tower, 1);
+  EXPECT(before.kind == ringfit_PlanOrProblem_ok);
+
+  ringfit_IntOrNone *tacks = allow_tacks(&tower);
+  for (size_t at = 0; at < TACKS; at++) {
+    int64_t offset = (before.ok.joints.data[at].offset + (at % 2 ? MARKS / 4 : 1)) % MARKS;
+    tacks[at] = (ringfit_IntOrNone){.is_some = true, .value = offset};
+  }
+
+  ringfit_PlanOrProblem after = ringfit_plan(&tower, ringfit_default_search_width);
+  EXPECT(after.kind == ringfit_PlanOrProblem_ok && after.ok.verdict == ringfit_Verdict_passes);
+  for (size_t at = 0; at < TACKS; at++) EXPECT((after.ok.joints.data[at].offset == tacks[at].value) == (at % 2 == 0));
+
+  ringfit_drop_Plan(&before.ok);
+  ringfit_drop_Plan(&after.ok);
+  free_tower(&tower);
+}
+
 static void test_a_blank_tower_is_refused(void) {
   ringfit_PlanOrProblem answer = ringfit_plan(&(ringfit_Tower){0}, 1);
   EXPECT(answer.kind == ringfit_PlanOrProblem_failed && answer.failed.kind == ringfit_Problem_too_few_marks);
@@ -145,7 +176,7 @@ static int32_t wild_number(void) {
   return wild[random_below(sizeof wild / sizeof *wild)];
 }
 
-static void spoil_a_weld_or_the_part(ringfit_Tower *tower) {
+static void spoil_a_joint_or_the_part(ringfit_Tower *tower) {
   const int64_t wild[] = {INT64_MIN, -1, 0, 1, 2, 3, 8, INT64_MAX};
   int64_t place = wild[random_below(sizeof wild / sizeof *wild)];
   int32_t value = wild_number();
@@ -155,11 +186,12 @@ static void spoil_a_weld_or_the_part(ringfit_Tower *tower) {
     &part->shift.x, &part->shift.y, &part->shift.uncertainty, &part->uncertainty.radius, &part->uncertainty.height,
     &rim->radius, &rim->height,
   };
-  switch (random_below(7)) {
+  switch (random_below(8)) {
     case 0: tower->welds.data[random_below(2)] = (ringfit_IntOrNone){.is_some = random_below(2), .value = place}; break;
     case 1: *(random_below(2) ? &part->first : &part->last) = place; break;
     case 2: for (int mark = 0; mark < 8; mark++) rim[mark].radius = value; break;
     case 3: for (int mark = 0; mark < 8; mark++) rim[mark].height = value; break;
+    case 4: tower->tacks.data[random_below(2)] = (ringfit_IntOrNone){.is_some = random_below(2), .value = place}; break;
     default: *fields[random_below(sizeof fields / sizeof *fields)] = value;
   }
 }
@@ -169,10 +201,13 @@ static void test_wild_numbers(bool has_part) {
   int plans = 0, refusals = 0;
   for (int run = 0; run < 20000; run++) {
     ringfit_Tower tower = rolled_tower(3, 8);
-    if (has_part) weld_into_parts(&tower, 2);
+    if (has_part) {
+      weld_into_parts(&tower, 2);
+      allow_tacks(&tower);
+    }
     for (int edits = 1 + random_below(3); edits > 0; edits--) {
       if (has_part && random_below(4)) {
-        spoil_a_weld_or_the_part(&tower);
+        spoil_a_joint_or_the_part(&tower);
         continue;
       }
 
@@ -248,6 +283,7 @@ int main(void) {
   test_a_whole_tower_passes(40, 360, 0);
   test_a_whole_tower_passes(60, 3600, 0);
   test_a_whole_tower_passes(60, 3600, 10);
+  test_a_whole_tower_keeps_the_tacks_that_fit();
   test_a_blank_tower_is_refused();
   test_wild_numbers(false);
   test_wild_numbers(true);

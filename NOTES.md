@@ -35,7 +35,7 @@
 - For the lean, a measured part is one tall, rigid ring. Its figures replace those of its rings, in the prediction and the uncertainty, even where they disagree or are less certain. The joints at its ends use its rims, welded or not, and those inside it use the rings' own readings.
 - A part is refused, and named by its place in the list from 0, if it has fewer than two rings, a ring that isn't there, a joint inside that isn't welded, or a ring of an earlier part. So is one whose readings or their uncertainty would be refused in a ring, whose shift's uncertainty is negative, or whose shift or its uncertainty is over 1% of its height.
 - A part's height is the mean height of its highest rim less that of its lowest. Its rings still need all of their own readings, and can be refused for them, even at the two rims that the part replaces.
-- A part is refused if its height differs from the sum of its rings' heights by more than 1% of that sum. A ring's height is its own top rim's mean height less its own bottom rim's. Any other fault in the measurements, even in a later part, is reported first.
+- A part is refused if its height differs from the sum of its rings' heights by more than 1% of that sum. A ring's height is its own top rim's mean height less its own bottom rim's. Any other fault in the measurements, even in a later part, is reported first, and seams that are too close only afterward.
 - A ring is refused if it's too far out for small-angle geometry: a rim that's off center by over 1% of its radius, slopes by over 1 in 100, is uncertain by over 1% of its radius, or has a reading over 5% of its radius from the mean. So is a ring whose top isn't above its bottom at every mark, and a stack over 2,147 m, the most that a length can hold.
 - Even exact readings get a little uncertainty, for rounding and for what that geometry leaves out.
 - The lean's uncertainty includes an allowance for the planned stack's bow, which grows with how far it tips on its way up. That's about a millimeter on a tower of 40 rings whose rims each rise by 2 mm. It counts toward how far a plan's lean is over its tolerance, but not in the sum of squares. A lean that fails by it alone is `no_pass_found`, never `cannot_pass`, even with every joint welded.

@@ -1,12 +1,12 @@
 # Tower Ring Fit Planner
-A library for C that chooses how to turn the measured steel rings of a wind tower, so that their small errors cancel and their weld seams stay apart. It returns a turning mark for each ring, the predicted step and gap at each joint, the lean, and any failures. It can also plan the rest of a tower that's partly welded. It keeps no state and touches no files.
+A library for C that chooses how to turn the measured steel rings of a wind tower, so that their small errors cancel and their weld seams stay apart. It returns a turning mark for each ring, the predicted step and gap at each joint, the lean, and any failures. It can also plan the rest of a tower that's partly welded or tacked. It keeps no state and touches no files.
 
 ## Try it
     stet build --lib c ringfit.stet -o dist/c
     cc -O2 -iquote dist/c hosts/c/plan_tower.c dist/c/*.c dist/c/libringfit.a -pthread -o dist/plan_tower
     dist/plan_tower < hosts/c/section.txt
 
-That small caller reads four rings' measurements, and prints [a sheet for the shop](hosts/c/section.expected). [welded.txt](hosts/c/welded.txt) shows how to give it a welded joint and a measured part. For a build to ship, write `release` in place of `build`.
+That small caller reads four rings' measurements, and prints [a sheet for the shop](hosts/c/section.expected). [welded.txt](hosts/c/welded.txt) shows how to give it a welded joint and a measured part, and [tacked.txt](hosts/c/tacked.txt) shows tacks. For a build to ship, write `release` in place of `build`.
 
 ## Call it
 ```c
@@ -56,10 +56,10 @@ The generated ringfit.h describes every field.
 - **Units.** Lengths are micrometers, and angles are thousandths of a degree. Marks, angles and turns run counterclockwise as seen from above. Rings count from 0 at the bottom, and joint n is on top of ring n.
 - **Readings.** Each rim has one for every mark of the marking circle, which needs at least 8. Measure both rims of a ring from one upright axis near its center, with heights upward from one level, and every radius to the same surface of the plate. The predictions hold only for rigid rings that are fitted centered, with their rims' best-fit planes parallel, and not for one that's just set down on its high spots.
 - **Between the marks.** A pass covers the whole way round for rims that are round, oval or saddle-shaped (two lobes, in radius or in height). Anything finer, such as a dent or a peak at a seam, is only sure to be seen at the marks. The allowance for a peak between marks is part of each step's and gap's uncertainty. It raises the sum that's judged by about 41% on 8 marks, 15% on 12, 3.5% on 24 and 0.4% on 72. So a joint that narrowly fails on a coarse circle may pass on a finer one.
-- **The verdict** is `passes`, `cannot_pass`, or `no_pass_found`. The last means that the joints pass, but the search neither brought the lean within tolerance nor showed that it can't be. Try a larger `search_width`, though a lean that at best fails only by the allowance for its bow (see NOTES.md) gets this verdict at any width.
+- **The verdict** is `passes`, `cannot_pass`, or `no_pass_found`. The last means that the joints pass, but the search neither brought the lean within tolerance nor showed that it can't be. Try a larger `search_width`, though a lean that at best fails only by the allowance for its bow (see NOTES.md) gets this verdict at any width. So does one that could only pass by breaking a tack that fits.
 - **Memory.** Leave `capacity` 0 in your own lists, and zero any field that you don't set. `ringfit_plan` aborts if memory runs out, and `ringfit_try_plan`, which the small caller uses, returns instead.
 
-A tower of 60 rings with 3,600 marks takes a few seconds and about 30 MB if it passes easily. If its joints are loose and its lean can't pass, it takes about 50 seconds, or 5 with 360 marks. A smaller `search_width` is quicker.
+A tower of 60 rings with 3,600 marks takes a few seconds and about 30 MB if it passes easily. If its joints are loose and its lean can't pass, it takes about 50 seconds, or 5 with 360 marks. A smaller `search_width` is quicker. Keeping a tack adds about 15 MB, and if the lean then can't pass, a second search without the tacks may double the time.
 
 ## A tower that's partly welded
 **Welded joints.** Leave `tower.welds` empty, or give it one entry for each joint. A welded joint's entry has its offset, which is the lower ring's mark at which the upper ring's mark 0 sits. The plan keeps those offsets, chooses the others, and judges every joint alike. Rings that are welded together turn as one, and the door's ring still has a turn of 0. `cannot_pass` then means that no turning which keeps the welds would pass. With every joint welded, the plan just checks your own turns.
@@ -69,25 +69,33 @@ A tower of 60 rings with 3,600 marks takes a few seconds and about 30 MB if it p
 To measure a part:
 1. Note its `first` and `last` ring.
 2. Set up an upright axis near the center of its lowest rim, and another near the center of its highest. They have to be parallel, and each within 1% of the radius from its rim's center.
-3. Read the lowest rim at the first ring's marks, and the highest at the last ring's, with each rim's radii from its own axis. Take the heights of both from one level, so that they differ by the part's whole height. Give their `uncertainty` as for a ring.
+3. Read the lowest rim at the first ring's marks, and the highest at the last ring's, with each rim's radii from its own axis. Take the heights of both from one level, so that they differ by the part's whole height. The part is refused if that's further than 1% from the sum of its rings' heights. Give their `uncertainty` as for a ring.
 4. Measure the `shift` from the lower axis to the upper: `x` toward the first ring's mark 0, and `y` toward a quarter turn counterclockwise from that. Its `uncertainty` is the furthest that it may be wrong in any direction. Neither that nor the shift's length may be over 1% of the part's height.
 
 **Sag while a part is measured isn't allowed for.** If it bends under its own weight, as one that lies on rollers does, the plan takes that for its shape. Support it so that it doesn't, or count the most that sag could do in the uncertainties that you give.
+
+## Tacked joints
+Leave `tower.tacks` empty, or give it one entry for each joint. A tacked joint's entry has its offset, as for a weld. In the small caller's file, that's `joint 3000 2000 tacked 3`. A joint can't be both tacked and welded, and a tack doesn't count as a weld inside a part.
+- **A tack that fits is kept,** though another offset would fit better, and the other joints are chosen around it. It fits if the step and the gap both pass there, with their uncertainties, and its seams are far enough apart.
+- **Any other tacked joint is planned as though it weren't tacked.** That may still leave it where it is, if it fails and no other offset is better.
+- **Leave a tacked joint if its planned `offset` is the tacked one.** Otherwise break the tacks, and set the ring at the planned offset. [The sheet](hosts/c/tacked.expected) says which.
+- **A tack that fits is kept even if the lean then fails.** The verdict is `cannot_pass` only if breaking tacks wouldn't help either. If it's `no_pass_found`, plan again with some or all of the tacks left out, to see whether breaking them would pass.
 
 ## What's proved
 The proofs start from the *survey* (survey.stet), which is floating-point geometry and only tested. It refuses bad measurements, and gives each rim's fitted edge, each ring's or part's share of the lean at each turn, their uncertainties, and the cosine of the angle from one mark to the next. What's proved of it is that each rim is fitted from its own ring's readings, or from the part's where a part ends there, and that the shares are worked out from those fits. So is that the rings are grouped for the lean with each in just one group, which is its part if it has one.
 
 Whenever a plan is returned:
 - The circle has at least 8 marks, and each ring's top reading is above its bottom reading at every mark.
-- Each part is two or more of the tower's rings, welded throughout, and shares none with another. Its top reading is above its bottom reading at every mark.
+- Each part is two or more of the tower's rings, welded throughout, and shares none with another. Its top reading is above its bottom reading at every mark, and its height is within 1% of the sum of its rings' own.
 - Every welded joint keeps its offset, which is a mark of the circle, whatever the verdict.
+- Every tack is at a mark of the circle, on a joint that isn't welded. It's kept if its step and gap pass there and its seams are apart, whatever the verdict.
 - Every ring turns by a whole number of steps. The ring with the door doesn't turn, and with no door, the bottom ring doesn't.
 - Every seam is at least the required angle from every seam of the neighboring rings, whatever the verdict.
 - Each step and gap is the largest at any mark between the two fitted edges that meet there, turned as the plan says. With its uncertainty, it's that plus the fit's stated error, divided by the cosine and rounded up. If it passes, then at those marks any real edges within that error would use no more than the cosine's share of the tolerance.
 - No joint that's still to be welded fails needlessly: no other offset that keeps its seams apart would fail fewer of its tolerances. Nor would one that fails as few be less far over them, adding the step and the gap.
 - The lean is the length of the sum of the rings' and parts' shares, turned as the plan says. Its uncertainty is the survey's, plus the allowance for the bow that those turns make.
 - The verdict is `passes` exactly when every step and gap, and the lean, is within the drawing's tolerance with its uncertainty added. The failures name just the ones that aren't.
-- The verdict is `cannot_pass` only if no turning that keeps the welds, and keeps the seams apart, would pass by the survey's numbers, even with no allowance for a bow. That holds for any size of tower and any `search_width`.
+- The verdict is `cannot_pass` only if no turning that keeps the welds, and keeps the seams apart, would pass by the survey's numbers, even with its tacks broken and no allowance for a bow. That holds for any size of tower and any `search_width`.
 - The verdict is `no_pass_found` only if the lean is the one failure.
 
 If the survey accepts a tower and `search_width` is at least 1, only two refusals are left. `seams_clash` names a joint that isn't welded, and whose seams no turn keeps apart. `welded_seams_clash` names one whose seams are too close at its welded offset.
@@ -97,7 +105,9 @@ The proofs are about calls that return. They don't rule out a crash or running o
 ## What's only tested
 - That the survey and the allowance for a bow are true of solid rings, and so that a stack which passes on paper fits in steel. They're compared with a model that stacks solid rings in three dimensions, also with the readings as wrong as they may be. It meets straight and tapered stacks, towers of 30 to 40 rings, bowed ones of up to 60, and short stacks of rings that are nearly bad enough to refuse. Nothing has been compared with a real tower.
 - That a tower with measured parts which passes really leans within tolerance. The same model stacks parts as solid bodies, with every reading and shift as wrong as it may be, including parts that are nearly bad enough to refuse. It also measures parts from solid rings, and compares the plan with those rings.
-- The limits on a part's rims and its shift, and which part or weld the survey names when it refuses one.
+- The limits on a part's rims and its shift, and which part, weld or tack the survey names when it refuses one.
+- That the other joints are chosen around a kept tack just as around a weld, and that any other tack changes nothing. Such plans are compared with plans that have welds in place of the tacks that fit.
+- That the sheet says to leave a tacked joint exactly when it's planned at its tack, since the sheet is written in C. A sample's joint is tacked at every mark in turn, under three tolerances.
 - That dividing by the cosine covers an oval or a saddle wherever it peaks. The same model stacks such rims at 16 points for each mark.
 - Which mark the stack leans toward.
 - That the search finds a passing stack when there is one, prefers plans as NOTES.md says, and says `cannot_pass` for a hopeless lean when it has room to try everything. It's compared with trying every turning of small stacks, with their bows counted. On a large one it may miss the best, or say `no_pass_found`.

@@ -82,25 +82,34 @@ Leave `tower.tacks` empty, or give it one entry for each joint. A tacked joint's
 - **A tack that fits is kept even if the lean then fails.** The verdict is `cannot_pass` only if breaking tacks wouldn't help either. If it's `no_pass_found`, plan again with some or all of the tacks left out, to see whether breaking them would pass.
 
 ## What's proved
-The proofs start from the *survey* (survey.stet), which is floating-point geometry and only tested. It refuses bad measurements, and gives each rim's fitted edge, each ring's or part's share of the lean at each turn, their uncertainties, and the cosine of the angle from one mark to the next. What's proved of it is that each rim is fitted from its own ring's readings, or from the part's where a part ends there, and that the shares are worked out from those fits. So is that the rings are grouped for the lean with each in just one group, which is its part if it has one.
+A plan starts with the *survey* (survey.stet). It refuses bad measurements, fits an edge to each rim, and works out how much each ring or part adds to the lean, and how uncertain those numbers are. **The survey's geometry is only tested, and the rules below take its numbers as given.** So it's proved that a stack which passes is within tolerance by those numbers, and only tested that it fits in steel. The proofs cover the library's answer, and not the sheet that the small caller prints. They don't rule out a crash or running out of memory.
 
-Whenever a plan is returned:
-- The circle has at least 8 marks, and each ring's top reading is above its bottom reading at every mark.
-- Each part is two or more of the tower's rings, welded throughout, and shares none with another. Its top reading is above its bottom reading at every mark, and its height is within 1% of the sum of its rings' own.
-- Every welded joint keeps its offset, which is a mark of the circle, whatever the verdict.
-- Every tack is at a mark of the circle, on a joint that isn't welded. It's kept if its step and gap pass there and its seams are apart, whatever the verdict.
+**What's accepted.** There's a plan only if:
+- The circle has at least 8 marks.
+- Each ring's and each part's top reading is above its bottom reading at every mark.
+- Each part is two or more of the tower's rings, welded throughout, and shares no ring with another part. Its height is within 1% of the sum of its rings' heights.
+- Every weld and tack is at a mark of the circle, and no joint has both.
+
+Once the survey accepts a tower, and `search_width` is at least 1, only seams can stop a plan. The refusal names a joint whose seams no turn keeps apart (`seams_clash`), or one that's welded with its seams too close (`welded_seams_clash`).
+
+**The turns,** whatever the verdict:
 - Every ring turns by a whole number of steps. The ring with the door doesn't turn, and with no door, the bottom ring doesn't.
-- Every seam is at least the required angle from every seam of the neighboring rings, whatever the verdict.
-- Each step and gap is the largest at any mark between the two fitted edges that meet there, turned as the plan says. With its uncertainty, it's that plus the fit's stated error, divided by the cosine and rounded up. If it passes, then at those marks any real edges within that error would use no more than the cosine's share of the tolerance.
-- No joint that's still to be welded fails needlessly: no other offset that keeps its seams apart would fail fewer of its tolerances. Nor would one that fails as few be less far over them, adding the step and the gap.
-- The lean is the length of the sum of the rings' and parts' shares, turned as the plan says. Its uncertainty is the survey's, plus the allowance for the bow that those turns make.
-- The verdict is `passes` exactly when every step and gap, and the lean, is within the drawing's tolerance with its uncertainty added. The failures name just the ones that aren't.
-- The verdict is `cannot_pass` only if no turning that keeps the welds, and keeps the seams apart, would pass by the survey's numbers, even with its tacks broken and no allowance for a bow. That holds for any size of tower and any `search_width`.
-- The verdict is `no_pass_found` only if the lean is the one failure.
+- Every seam is at least the required angle from every seam of the neighboring rings.
+- Every welded joint keeps its offset.
+- A tack is kept if its step and gap pass there and its seams are apart.
+- No joint that's still to be welded fails needlessly. Of the offsets that keep its seams apart, it gets one that fails the fewest tolerances. Of those, it gets one that's least far over, adding the step and the gap.
 
-If the survey accepts a tower and `search_width` is at least 1, only two refusals are left. `seams_clash` names a joint that isn't welded, and whose seams no turn keeps apart. `welded_seams_clash` names one whose seams are too close at its welded offset.
+**The predictions:**
+- Each rim's edge is fitted from its own ring's readings, or from the part's where a part ends there.
+- Each step and gap is the largest at any mark between the two edges that meet there, turned as the plan says.
+- The size that's judged is that prediction plus the survey's error for the two edges, raised by the allowance for a peak between marks, and rounded up. So at the marks, a joint that passes has that allowance to spare, even with its edges as wrong as the survey says they may be.
+- The lean is the sum of what the survey says each ring or part adds, turned as the plan says. Its uncertainty is the survey's, plus the allowance for the stack's bow.
+- For the lean, no ring is left out or listed twice: each stands alone, or in its part if it has one. How much each then adds is only tested.
 
-The proofs are about calls that return. They don't rule out a crash or running out of memory.
+**The verdict,** for any size of tower and any `search_width`:
+- It's `passes` exactly when every step, every gap and the lean are within the drawing's tolerance, with their uncertainties added. The failures name just the ones that aren't.
+- It's `cannot_pass` only if no turning that keeps the welds, and keeps the seams apart, would pass. That's so even with every tack broken and no allowance for a bow.
+- It's `no_pass_found` only if the lean is the one failure. A turning that passes may still exist.
 
 ## What's only tested
 - That the survey and the allowance for a bow are true of solid rings, and so that a stack which passes on paper fits in steel. They're compared with a model that stacks solid rings in three dimensions, also with the readings as wrong as they may be. It meets straight and tapered stacks, towers of 30 to 40 rings, bowed ones of up to 60, and short stacks of rings that are nearly bad enough to refuse. Nothing has been compared with a real tower.
@@ -108,7 +117,7 @@ The proofs are about calls that return. They don't rule out a crash or running o
 - The limits on a part's rims and its shift, and which part, weld or tack the survey names when it refuses one.
 - That the other joints are chosen around a kept tack just as around a weld, and that any other tack changes nothing. Such plans are compared with plans that have welds in place of the tacks that fit.
 - That the sheet says to leave a tacked joint exactly when it's planned at its tack, since the sheet is written in C. A sample's joint is tacked at every mark in turn, under three tolerances.
-- That dividing by the cosine covers an oval or a saddle wherever it peaks. The same model stacks such rims at 16 points for each mark.
+- That the allowance for a peak between marks covers an oval or a saddle wherever it peaks. The same model stacks such rims at 16 points for each mark.
 - Which mark the stack leans toward.
 - That the search finds a passing stack when there is one, prefers plans as NOTES.md says, and says `cannot_pass` for a hopeless lean when it has room to try everything. It's compared with trying every turning of small stacks, with their bows counted. On a large one it may miss the best, or say `no_pass_found`.
 - That the survey accepts good measurements, that none cause a crash, and the C caller. Indexes and sums are checked at run time.

@@ -1,7 +1,7 @@
 # Notes
 
 ## Open questions about the spec
-- Should a tack that fits be broken when the lean can't pass with it, and could without it? For now it's kept, as the ticket says, and the lean fails. The verdict is then `no_pass_found`, since `cannot_pass` would break rule 6.
+None.
 
 ## Rules that must always hold
 1. Every ring turns by a whole number of steps of the marking circle.
@@ -15,6 +15,7 @@
 9. No plan changes a welded joint's offset.
 10. A tower with measured parts passes only if its real lean is within tolerance, with every reading and shift as wrong as its uncertainty allows.
 11. The sheet says to leave a tacked joint exactly when the planned offset is the tacked one.
+12. The bow that's given is that of the stack as planned, whichever ring has the door.
 
 ## Other rules
 - Among plans that keep the welds and the tacks that fit, the order of preference is: the fewest failures at joints; then the least excess at each joint; then the least lean over its tolerance; then the least sum of squares of the share of each tolerance that's used. So a joint that can pass may use all of its tolerance to help the lean, and one that can't is kept as near as it can be, even if the lean then fails.
@@ -22,14 +23,16 @@
 - A step or a gap is predicted as the largest at any mark, and reported at that mark. The prediction plus its uncertainty is the most that it could be at any mark, divided by the cosine of the angle from one mark to the next, and rounded up to a micrometer. The verdict, the failures and the choice of turns all go by that sum.
 - The gap is the widest opening when the two edges just touch. It doesn't include a root gap that the welder sets.
 - Uncertainties are hard limits on each reading's error, and add up in the worst way.
-- The lean is the sideways distance from the lowest rim's center to the highest's. The lowest rim is taken to stand level. A bow partway up isn't judged.
+- The lean is the sideways distance from the lowest rim's center to the highest's. The lowest rim is taken to stand level.
+- The bow is the furthest that any joint's center lies sideways from the straight line between the lowest rim's center and the highest's. It's measured level, so a joint that's below or above both ends of that line, in a stack that curls right over, is measured from the nearer end. If joints tie, any of them may be named.
+- Joints inside a measured part don't count toward the bow. With no joint to count, there's no bow, and the sheet has no line for it. The bow has no uncertainty, and changes no turn, failure or verdict. The sheet says that it isn't judged.
 - Rings are rigid, and are fitted centered, with their rims' best-fit planes parallel. Sag, jacking, weld shrinkage and any error in lining up the marks aren't counted in the uncertainty. A measured part's figures show what welding did to it, and it's taken to be rigid from then on.
 - A size that's exactly at its tolerance passes, and seams may be exactly the separation apart.
 - One ring at most has the door. With none, the bottom ring stays unturned.
 - If no turn keeps a joint's seams apart, there's no plan, and the refusal names the joint.
 - A welded joint is predicted, judged and listed among the failures like any other, though another offset would have been better.
 - A weld is refused, naming its joint, if its offset isn't a mark of the circle or leaves two seams too close. The second says that the weld must be cut, whether or not another offset would do.
-- A tack fits if its step and its gap both pass at its offset, with their uncertainties, and its seams are far enough apart there (rule 2). The plan keeps a tack that fits, and chooses the other joints around it as around a weld. Any other tacked joint is planned as though it weren't tacked, which may still leave it where it is.
+- A tack fits if its step and its gap both pass at its offset, with their uncertainties, and its seams are far enough apart there (rule 2). The plan keeps a tack that fits, even if the lean then fails, and chooses the other joints around it as around a weld. Any other tacked joint is planned as though it weren't tacked, which may still leave it where it is.
 - With tacks, `cannot_pass` means that breaking them wouldn't help either (rule 6). If the verdict is `no_pass_found` and a tack is left, the sheet says that breaking tacks might help.
 - A tack is refused, naming its joint, if its offset isn't a mark of the circle, or if the joint is also given as welded, even at the same offset. A tacked joint doesn't count as welded inside a part.
 - For the lean, a measured part is one tall, rigid ring. Its figures replace those of its rings, in the prediction and the uncertainty, even where they disagree or are less certain. The joints at its ends use its rims, welded or not, and those inside it use the rings' own readings.

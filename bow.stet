@@ -1,4 +1,5 @@
-// Bounds the error in adding up the rings' shares of the lean.
+// Works out how far a stack bows, and bounds the error that this makes in adding up the rings'
+// shares of the lean.
 //
 // That sum treats each ring as if it stood upright. Where the stack has tipped, a ring's slopes
 // act in a tipped plane, so the sum goes wrong by about the cube of the tilt, times the height.
@@ -7,17 +8,21 @@
 // rings.
 
 import ./body { Body }
-import ./shape { Rim, Shape, Vector, harmonic_gain }
+import ./shape { Rim, Shape, Vector, harmonic_gain, nearest }
 
 // A rim's rise over its radius, and the most by which that may be wrong.
 data Slope { measured: Vector, error: F64 }
 
-// What one body does to the stack's tilt.
+// What one body does to the stack's tilt, and to where its center is.
 pub type Wedge {
-  // The ring that it turns with, by whose marks both slopes are given.
+  // The ring that it turns with, by whose marks both slopes and the span are given.
   ring: Int,
+  // Its highest ring, and so the joint that's on top of it.
+  pub readonly last: Int,
   bottom: Slope,
   top: Slope,
+  // From its bottom rim's center to its top rim's, as it stood to be measured.
+  span: Point,
   // The most that its height may be.
   height: F64,
   // The most that its shift and its two centers' distances from their axes may add up to.
@@ -28,10 +33,17 @@ pub fn wedge(body: Body, shapes: [Shape], circle: [Vector]) -> Wedge {
   bottom = shapes[body.first].bottom
   top = shapes[body.last].top
   top_slope = slope(top, -1.0)
+  top_center = top.center.turned(circle[body.twist])
   Wedge {
     ring: body.first,
+    last: body.last,
     bottom: slope(bottom, 1.0),
     top: Slope { ..top_slope, measured: top_slope.measured.turned(circle[body.twist]) },
+    span: Point {
+      x: body.shift.x + top_center.x - bottom.center.x,
+      y: body.shift.y + top_center.y - bottom.center.y,
+      z: top.level - bottom.level,
+    },
     height: top.level - bottom.level + bottom.height_error + top.height_error,
     off_center: off_center(bottom) + off_center(top) + body.shift.length() + body.shift_error,
   }
@@ -91,4 +103,68 @@ pub fn error(wedges: [Wedge], circle: [Vector], turns: [Int]) -> F64 {
   }
 
   total
+}
+
+// The furthest that any joint's center lies sideways from the straight line between the lowest
+// rim's center and the highest's. It has no uncertainty, and isn't judged.
+pub data Bow {
+  // In micrometers.
+  distance: Int,
+  // The joint that's that far out.
+  joint: Int,
+}
+
+// The bow with each ring turned as given. Only the joints between two bodies count.
+pub fn of_stack(wedges: [Wedge], circle: [Vector], turns: [Int]) -> Bow? {
+  centers = top_centers(wedges, circle, turns)
+  top = try centers.last()
+  bows = List.filled_by(wedges.size - 1, at => {
+    Bow { distance: nearest(off_line(centers[at], top)), joint: wedges[at].last }
+  })
+
+  bows.max_by(bow => bow.distance)
+}
+
+// How far a point is to one side of the line from the origin to `end`, measured level.
+fn off_line(point: Point, end: Point) -> F64 {
+  // A stack that curls right over has joints above or below the whole line.
+  along = if point.z <= 0.0 { 0.0 } else if point.z >= end.z { 1.0 } else { point.z / end.z }
+  (point.x - along * end.x).hypot(point.y - along * end.y)
+}
+
+// Where each body's top rim is centered, if the lowest rim stands level at the origin. Since the
+// bow has no uncertainty to cover small-angle geometry, the bodies are stacked in three dimensions.
+fn top_centers(wedges: [Wedge], circle: [Vector], turns: [Int]) -> List<Point> {
+  var centers = List<Point>(), center = Point { x: 0.0, y: 0.0, z: 0.0 }, axes = Axes {}
+  for body in wedges {
+    direction = circle[turns[body.ring]]
+    axes.tip(body.bottom.measured.turned(direction))
+    across = Vector { x: body.span.x, y: body.span.y }.turned(direction)
+    center = center + axes.place(Point { x: across.x, y: across.y, z: body.span.z })
+    centers.push(center)
+    axes.tip(body.top.measured.turned(direction))
+  }
+
+  centers
+}
+
+// z points up.
+data Point { x: F64, y: F64, z: F64 }
+
+Point is vector
+
+// The directions in which a tipped body's own x, y and z point.
+data Axes {
+  x: Point = Point { x: 1.0, y: 0.0, z: 0.0 },
+  y: Point = Point { x: 0.0, y: 1.0, z: 0.0 },
+  z: Point = Point { x: 0.0, y: 0.0, z: 1.0 },
+}
+
+fn Axes.place(self, own: Point) -> Point { @x * own.x + @y * own.y + @z * own.z }
+
+// Tips them toward `slope`, about the line that's square to it, so that they don't twist.
+fn Axes.tip(edit self, slope: Vector) {
+  up = Point { x: slope.x, y: slope.y, z: 1.0 } * (1.0 / slope.length().hypot(1.0))
+  halfway = (@place(up) + @z) * (1.0 / (1.0 + up.z))
+  self = Axes { x: @x - halfway * up.x, y: @y - halfway * up.y, z: @place(up) }
 }

@@ -54,7 +54,7 @@ pub data Lean {
   // The part of the uncertainty that's the same however the rings are turned.
   uncertainty: Int,
   tolerance: Int,
-  // For the part that depends on how the stack bows.
+  // For the stack's bow, and the part of the uncertainty that depends on it.
   wedges: List<Wedge>,
   circle: List<Vector>,
 }

@@ -94,14 +94,23 @@ fn highest_rim(part: Part, turns: [Int]) -> List<Point> {
   turned(part.top, turns[part.last]).map(point => point + shift)
 }
 
-// `top` is the highest rim's center, and `up` is square to its plane.
-data Built { steps: List<F64>, gaps: List<F64>, top: Point, up: Point }
+// `top` is the highest rim's center, and `up` is square to its plane. `centers` has each joint that
+// isn't inside a part.
+data Built { steps: List<F64>, gaps: List<F64>, centers: Map<Int, Point>, top: Point, up: Point }
 
 fn Built.lean(self) -> F64 { @top.x.hypot(@top.y) }
+
+// How far a joint's center is to one side of the line from the base to the top.
+fn Built.bow_at(self, joint: Int) -> F64? {
+  center = try @centers.get(joint)
+  away = center - @top * (center.z / @top.z)
+  away.x.hypot(away.y)
+}
 
 fn build(rings: [Ring], turns: [Int], parts: [Part] = []) -> Built {
   var base = frame(Point { x: 0.0, y: 0.0, z: 0.0 }, Point { x: 0.0, y: 0.0, z: 1.0 })
   var steps = List<F64>(), gaps = List<F64>(), below = List<Point>()
+  var centers = Map<Int, Point>()
   for at, ring in rings {
     holder = parts.first_where(part => part.first <= at <= part.last)
     bottom = turned(
@@ -135,10 +144,17 @@ fn build(rings: [Ring], turns: [Int], parts: [Part] = []) -> Built {
     if holder is some(part) and at < part.last { continue }
     foot = if holder is some(part) { seat(turned(part.bottom, turns[part.first])) } else { own }
     center = base.world(foot.local(next.origin))
-    base = frame(center, unit(base.world(foot.local(next.origin + next.up * 1e6)) - center))
+
+    // The whole frame is carried up, so that no ring slips round on the one below.
+    [east, north, up] = [next.east, next.north, next.up].map(axis => {
+      unit(base.world(foot.local(next.origin + axis * 1e6)) - center)
+    }) else panic("there are three axes")
+
+    base = Frame { origin: center, east, north, up }
+    if at < rings.size - 1 { centers[at] = center }
   }
 
-  Built { steps, gaps, top: base.origin, up: base.up }
+  Built { steps, gaps, centers, top: base.origin, up: base.up }
 }
 
 // The share of a tolerance that a step or a gap may use at the marks. The rest is for between them.
@@ -206,7 +222,17 @@ fn whole_tower(edit rng: Rng, is_pinned: Bool) -> Tower {
   tower
 }
 
-// `margin` is how far the predicted lean may be from the model's.
+// The plan's bow is the model's largest, and the joint that it names is that far out.
+fn expect_true_bow(made: Plan, built: Built, margin: F64) {
+  largest = built.centers.keys().filter_map(joint => built.bow_at(joint)).max()
+  expect (made.bow is none) == (largest is none)
+  if made.bow is some(bow) and largest is some(real) {
+    expect (F64(bow.distance) - real).abs() <= margin
+    expect built.bow_at(bow.joint) is some(there) and (F64(bow.distance) - there).abs() <= margin
+  }
+}
+
+// `margin` is how far the predicted lean and bow may be from the model's.
 fn expect_true_predictions(tower: Tower, search_width: Int, margin: F64) {
   made = plan(tower, search_width)
   built = build(tower.rings, made.turns, tower.parts)
@@ -217,6 +243,7 @@ fn expect_true_predictions(tower: Tower, search_width: Int, margin: F64) {
     expect (F64(joint.gap.predicted) - built.gaps[at]).abs() < 10.0
   }
 
+  expect_true_bow(made, built, margin)
   expect (F64(made.lean.predicted) - built.lean()).abs() < margin
   if built.lean() > 50.0 * margin {
     toward = built.top.y.atan2(built.top.x) / tau
@@ -392,24 +419,38 @@ test "a stack that bows out and back isn't passed on the strength of small-angle
   expect plan(tower).verdict == :no_pass_found and plan(tower).failures == [:lean]
 }
 
-test "however wedges bend a tower, its lean is within the uncertainty of the prediction" (
-  seed: u32,
-) {
-  var rng = random.new(seed)
+// It bends in long arcs or in a spiral, with a few sudden changes of direction.
+fn bent_tower(edit rng: Rng, steepest: Int) -> Tower {
   rings = samples.cones(edit rng, 30 + rng.below(31), 8 + rng.below(17))
-
-  // It bends in long arcs or in a spiral, with a few sudden changes of direction.
   var angles: List<Int> = [rng.below(360)]
   spiral = rng.below(2) * rng.below(30)
   for at in 1..rings.size {
     angles.push(if rng.below(15) == 0 { rng.below(360) } else { angles[at - 1] + spiral })
   }
 
-  var tower = wedges(rings, rng.below(each(2000, 9000)), angles)
+  var tower = wedges(rings, rng.below(steepest), angles)
   pin(edit tower)
+  tower
+}
+
+test "however wedges bend a tower, its lean is within the uncertainty of the prediction" (
+  seed: u32,
+) {
+  var rng = random.new(seed)
+  tower = bent_tower(edit rng, each(2000, 9000))
   made = plan(tower, 1)
   miss = build(tower.rings, made.turns).lean() - F64(made.lean.predicted)
   expect miss.abs() <= F64(made.lean.uncertainty)
+}
+
+test "however wedges bend a tower, its bow is that of solid rings" (seed: u32) {
+  var rng = random.new(seed)
+  var tower = bent_tower(edit rng, each(2000, 9000))
+  if rng.below(2) == 0 { tower.drawing.seam_separation = 0 }
+  tower.door = rng.below(tower.rings.size)
+  made = plan(tower, 1)
+  bow = made.bow else panic("it has joints")
+  expect_true_bow(made, build(tower.rings, made.turns), 5.0 + F64(bow.distance) / 1000.0)
 }
 
 test "wedges that are turned to cancel aren't charged for the bow that they might have made" {

@@ -1,6 +1,7 @@
 // Turns a choice for each joint into what the caller gets: turning marks, predictions and a
 // verdict.
 
+import ./bow { Bow }
 import ./estimate { Estimate }
 import ./joint { Joint }
 import ./lean { Lean, from_bottom }
@@ -30,6 +31,8 @@ pub data Plan {
   lean_mark: Int,
   // From the bottom joint up, and then the lean.
   failures: List<Failure>,
+  // Joints inside a measured part don't count toward it, and it's none if no joint does.
+  bow: Bow?,
 }
 
 // The plan that makes these joints without turning the ring `held`.
@@ -79,6 +82,7 @@ pub fn of_joints(
     lean: estimate,
     lean_mark: (top.mark(marks) + turns[0]) % marks,
     failures: failures_of(joints, estimate),
+    bow: bow.of_stack(lean.wedges, lean.circle, relative),
   }
 }
 

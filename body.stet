@@ -32,11 +32,15 @@ pub fn of_tower(tower: Tower) -> List<Body> {
     body.first == body.last or any part in tower.parts { body.spans(part) }
   }
 
+  claim end_outside_parts(result, tower, tower.rings.size)
+
   var bodies = List<Body>(), ring = 0
   while ring < tower.rings.size {
     invariant every part in tower.parts {
       ring <= part.first or (part.last < ring and any body in bodies { body.spans(part) })
     }
+
+    invariant end_outside_parts(bodies, tower, ring)
 
     starting = tower.parts.first_where(part => part.first == ring)
     body = if starting is some(part) { of_part(part, tower) } else { alone(ring) }
@@ -52,6 +56,16 @@ spec fn fill(bodies: [Body], count: Int) -> Bool {
   count == (if bodies.size == 0 { 0 } else { bodies[bodies.size - 1].last + 1 })
     and every at, body in bodies {
       body.first <= body.last and body.first == if at == 0 { 0 } else { bodies[at - 1].last + 1 }
+    }
+}
+
+// Each of the lowest `count` rings ends a body, unless the joint on top of it is inside a part.
+spec fn end_outside_parts(bodies: [Body], tower: Tower, count: Int) -> Bool {
+  (every at, body in bodies {
+    at <= body.last <= count - bodies.size + at and not tower.is_inside_part(body.last)
+  })
+    and every ring in 0..count {
+      tower.is_inside_part(ring) or any body in bodies { body.last == ring }
     }
 }
 

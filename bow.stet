@@ -116,6 +116,11 @@ pub data Bow {
 
 // The bow with each ring turned as given. Only the joints between two bodies count.
 pub fn of_stack(wedges: [Wedge], circle: [Vector], turns: [Int]) -> Bow? {
+  claim (result is none) == (wedges.size <= 1)
+  claim if result is some(bow) {
+    any at in 0..wedges.size - 1 { bow.joint == wedges[at].last }
+  }
+
   centers = top_centers(wedges, circle, turns)
   top = try centers.last()
   bows = List.filled_by(wedges.size - 1, at => {
@@ -135,6 +140,8 @@ fn off_line(point: Point, end: Point) -> F64 {
 // Where each body's top rim is centered, if the lowest rim stands level at the origin. Since the
 // bow has no uncertainty to cover small-angle geometry, the bodies are stacked in three dimensions.
 fn top_centers(wedges: [Wedge], circle: [Vector], turns: [Int]) -> List<Point> {
+  claim result.size == wedges.size
+
   var centers = List<Point>(), center = Point { x: 0.0, y: 0.0, z: 0.0 }, axes = Axes {}
   for body in wedges {
     direction = circle[turns[body.ring]]

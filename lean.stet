@@ -10,7 +10,7 @@
 
 import math { tau }
 import ./body { Body }
-import ./bow { Wedge }
+import ./bow { Bow, Wedge }
 import ./estimate { Estimate }
 import ./shape { Rim, Shape, Vector, harmonic_gain, nearest, round_up }
 import ./tower { Problem }
@@ -68,6 +68,11 @@ pub fn of_stack(shapes: [Shape], bodies: [Body], circle: [Vector], tolerance: In
   claim if succeeds { result.tolerance == tolerance }
   claim if succeeds {
     result.shares.size == shapes.size and every ring in result.shares { ring.size == circle.size }
+  }
+
+  claim if succeeds {
+    result.wedges.size == bodies.size
+      and every at, body in bodies { result.wedges[at].last == body.last }
   }
 
   var shares = List.filled(shapes.size, List.filled(circle.size, Shift {})), uncertainty = 0
@@ -170,6 +175,9 @@ pub fn Lean.top(self, turns: [Int]) -> Shift {
   for ring, turn in turns { top = top.plus(@shares[ring][turn]) }
   top
 }
+
+// How far the stack bows, with each ring turned as given.
+pub fn Lean.bow(self, turns: [Int]) -> Bow? { bow.of_stack(@wedges, @circle, turns) }
 
 // What the stack's bow adds to the uncertainty, with each ring turned as given.
 pub fn Lean.bow_error(self, turns: [Int]) -> Int {

@@ -50,6 +50,8 @@ pub fn of_joints(
   claim lean.gives(from_bottom(result.turns, marks), result.lean)
   claim result.lean.uncertainty
     == lean.uncertainty + lean.bow_error(from_bottom(result.turns, marks))
+  claim result.bow == lean.bow(from_bottom(result.turns, marks))
+  claim (result.bow is none) == (lean.wedges.size <= 1)
   claim 0 <= result.lean_mark < marks
   claim are_failures_of(result.failures, joints, result.lean)
   claim (result.verdict is :passes)
@@ -82,7 +84,7 @@ pub fn of_joints(
     lean: estimate,
     lean_mark: (top.mark(marks) + turns[0]) % marks,
     failures: failures_of(joints, estimate),
-    bow: bow.of_stack(lean.wedges, lean.circle, relative),
+    bow: lean.bow(relative),
   }
 }
 

@@ -125,6 +125,21 @@ export fn plan(tower: Tower, search_width: Int = default_search_width) -> Plan f
       and 0 <= result.lean_mark < tower.marks
   }
 
+  // So is the bow. The turns are counted from the bottom ring's, so the door makes no difference.
+  claim if succeeds {
+    survey.of_tower(tower) returns rings
+      and result.bow == rings.lean.bow(lean.from_bottom(result.turns, tower.marks))
+  }
+
+  // There's a bow exactly when some joint isn't inside a measured part, and it's at such a joint.
+  claim if succeeds {
+    (result.bow is none) == every at in 0..result.joints.size { tower.is_inside_part(at) }
+  }
+
+  claim if succeeds and result.bow is some(bow) {
+    0 <= bow.joint < result.joints.size and not tower.is_inside_part(bow.joint)
+  }
+
   // The harm that mustn't happen: rings are sent back for rework, though some turning would pass.
   // That includes a turning that breaks tacks.
   claim if succeeds and result.verdict is :cannot_pass {
@@ -192,6 +207,10 @@ export fn plan(tower: Tower, search_width: Int = default_search_width) -> Plan f
 
   prove if made.verdict is :passes { surveyed.would_pass(tower, made.turns) } by {
     prove every at, joint in joints { choices.failures_at(tower, shapes, at, joint.offset) == 0 }
+  }
+
+  prove if made.bow is none {
+    every at in 0..joints.size { tower.is_inside_part(at) }
   }
 
   made

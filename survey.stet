@@ -50,6 +50,17 @@ pub fn of_tower(tower: Tower) -> Survey fails Problem {
       )
   }
 
+  // The joints between two of its bodies are just those that aren't inside a part.
+  claim if succeeds {
+    wedges = result.lean.wedges
+    (every at in 0..wedges.size - 1 {
+      0 <= wedges[at].last < tower.rings.size - 1 and not tower.is_inside_part(wedges[at].last)
+    })
+      and if wedges.size <= 1 {
+        every at in 0..tower.rings.size - 1 { tower.is_inside_part(at) }
+      }
+  }
+
   claim if succeeds { result.lean.tolerance == tower.drawing.lean }
   claim if succeeds {
     every ring in tower.rings { ring.is_upright() }

@@ -96,6 +96,11 @@ pub fn Tower.weld(self, at: Int) -> Int? { try @welds.get(at) }
 // The offset at which joint `at` is tacked, if it is.
 pub fn Tower.tack(self, at: Int) -> Int? { try @tacks.get(at) }
 
+// Both rings of joint `at` are in one measured part.
+pub spec fn Tower.is_inside_part(self, at: Int) -> Bool {
+  any part in @parts { part.first <= at < part.last }
+}
+
 // Why there's no plan. A case's number is that of the ring or the joint that's at fault.
 pub type Problem =
   // The marking circle has fewer than 8 steps.

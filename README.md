@@ -1,5 +1,5 @@
 # Tower Ring Fit Planner
-A library for C that chooses how to turn the measured steel rings of a wind tower, so that their small errors cancel and their weld seams stay apart. It returns a turning mark for each ring, the predicted step and gap at each joint, the lean, and any failures. It can also plan the rest of a tower that's partly welded or tacked. It keeps no state and touches no files.
+A library for C that chooses how to turn the measured steel rings of a wind tower, so that their small errors cancel and their weld seams stay apart. It returns a turning mark for each ring, the predicted step and gap at each joint, the lean, the bow, and any failures. It can also plan the rest of a tower that's partly welded or tacked. It keeps no state and touches no files.
 
 ## Try it
     stet build --lib c ringfit.stet -o dist/c
@@ -56,6 +56,7 @@ The generated ringfit.h describes every field.
 - **Units.** Lengths are micrometers, and angles are thousandths of a degree. Marks, angles and turns run counterclockwise as seen from above. Rings count from 0 at the bottom, and joint n is on top of ring n.
 - **Readings.** Each rim has one for every mark of the marking circle, which needs at least 8. Measure both rims of a ring from one upright axis near its center, with heights upward from one level, and every radius to the same surface of the plate. The predictions hold only for rigid rings that are fitted centered, with their rims' best-fit planes parallel, and not for one that's just set down on its high spots.
 - **Between the marks.** A pass covers the whole way round for rims that are round, oval or saddle-shaped (two lobes, in radius or in height). Anything finer, such as a dent or a peak at a seam, is only sure to be seen at the marks. The allowance for a peak between marks is part of each step's and gap's uncertainty. It raises the sum that's judged by about 41% on 8 marks, 15% on 12, 3.5% on 24 and 0.4% on 72. So a joint that narrowly fails on a coarse circle may pass on a finer one.
+- **The bow** is the furthest that any joint's center lies sideways from the straight line between the lowest rim's center and the highest's. `plan.bow` has that distance and its joint, and the sheet prints both. **It isn't judged, and the plan doesn't try to keep it small,** so a tower that passes may be far out partway up. Look at it before you weld. It has no uncertainty. Joints inside a measured part are skipped, and with no joint to count there's no bow.
 - **The verdict** is `passes`, `cannot_pass`, or `no_pass_found`. The last means that the joints pass, but the search neither brought the lean within tolerance nor showed that it can't be. Try a larger `search_width`, though a lean that at best fails only by the allowance for its bow (see NOTES.md) gets this verdict at any width. So does one that could only pass by breaking a tack that fits.
 - **Memory.** Leave `capacity` 0 in your own lists, and zero any field that you don't set. `ringfit_plan` aborts if memory runs out, and `ringfit_try_plan`, which the small caller uses, returns instead.
 
@@ -105,6 +106,7 @@ Once the survey accepts a tower, and `search_width` is at least 1, only seams ca
 - The size that's judged is that prediction plus the survey's error for the two edges, raised by the allowance for a peak between marks, and rounded up. So at the marks, a joint that passes has that allowance to spare, even with its edges as wrong as the survey says they may be.
 - The lean is the sum of what the survey says each ring or part adds, turned as the plan says. Its uncertainty is the survey's, plus the allowance for the stack's bow.
 - For the lean, no ring is left out or listed twice: each stands alone, or in its part if it has one. How much each then adds is only tested.
+- There's a bow exactly when some joint isn't inside a measured part, and it names such a joint. It's worked out from the plan's own turns, counted from the bottom ring's. Its size, and that its joint is the furthest out, are only tested.
 
 **The verdict,** for any size of tower and any `search_width`:
 - It's `passes` exactly when every step, every gap and the lean are within the drawing's tolerance, with their uncertainties added. The failures name just the ones that aren't.
@@ -119,6 +121,7 @@ Once the survey accepts a tower, and `search_width` is at least 1, only seams ca
 - That the sheet says to leave a tacked joint exactly when it's planned at its tack, since the sheet is written in C. A sample's joint is tacked at every mark in turn, under three tolerances.
 - That the allowance for a peak between marks covers an oval or a saddle wherever it peaks. The same model stacks such rims at 16 points for each mark.
 - Which mark the stack leans toward.
+- The bow's size, and which joint has it. They're compared with the solid model, with and without parts, and with the door in any ring.
 - That the search finds a passing stack when there is one, prefers plans as NOTES.md says, and says `cannot_pass` for a hopeless lean when it has room to try everything. It's compared with trying every turning of small stacks, with their bows counted. On a large one it may miss the best, or say `no_pass_found`.
 - That the survey accepts good measurements, that none cause a crash, and the C caller. Indexes and sums are checked at run time.
 

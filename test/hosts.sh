@@ -118,6 +118,36 @@ check 's/^parts 1/parts 2/; /^first/,$H; $G' 2 'No plan: part 1: it shares a rin
 check 's/^parts 1/parts 2/' 2 'Expected first, but found "".'
 check '/^parts 1/d' 2 'Expected the end, but found "first".'
 
+# These print the pieces of a tower of round rings on 12 marks. `drawing` takes the lean that's
+# allowed, and then how each joint is held. `ring` takes how high its top rim is at mark 0.
+drawing() {
+  echo "marks 12 rings $# door 0 lean $1 seam_separation 45000"
+  shift
+  for held; do echo "joint 3000 2000 $held"; done
+}
+ring() {
+  awk -v high="$1" 'BEGIN {
+    printf "uncertainty 0 0 seams 0"
+    for (top = 0; top <= 1; top++) {
+      printf "\n%s radii", top ? "top" : "bottom"
+      for (mark = 0; mark < 12; mark++) printf " %d", 2000000
+      printf " heights"
+      for (mark = 0; mark < 12; mark++) printf " %.0f", top * (3000000 + high * cos(mark * atan2(0, -1) / 6))
+    }
+    print ""
+  }'
+}
+
+# The sheet gives the bow, even one of 0, unless there's no joint to count.
+sample=dist/tower.txt
+{ drawing 1000 'welded 0' 'welded 0'; ring 2000; ring -4000; ring 0; } > "$sample"
+check '' 0 "Bow 3.000 mm, at joint 1 (the bow isn't judged)"
+{ drawing 1000 ''; ring 0; ring 0; } > "$sample"
+check '' 0 "Bow 0.000 mm, at joint 0 (the bow isn't judged)"
+{ drawing 1000; ring 0; } > "$sample"
+check '' 0 PASS
+if grep -i bow dist/sheet.txt; then exit 1; fi
+
 # A sheet that can't be written is no plan, however the output is buffered.
 for buffering in 0 L 65536; do
   code=0

@@ -193,6 +193,10 @@ static void print_plan(const ringfit_Tower *tower, const ringfit_Plan *plan) {
 
   print_estimate("Lean", plan->lean);
   printf(", toward mark %" PRId64 "\n", plan->lean_mark);
+  if (plan->bow.is_some) {
+    printf("Bow %.3f mm, at joint %" PRId64 " (the bow isn't judged)\n", (double)plan->bow.value.distance / 1000,
+           plan->bow.value.joint);
+  }
 
   for (size_t at = 0; at < plan->failures.size; at++) {
     ringfit_Failure failure = plan->failures.data[at];

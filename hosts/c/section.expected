@@ -12,4 +12,5 @@ Joint 2: set ring 3's mark 0 on ring 2's mark 3
   step 0.344 +/- 0.617 of 2.500 mm, at mark 10
   gap  1.197 +/- 0.534 of 2.000 mm, at mark 3
 Lean 5.191 +/- 2.113 of 7.400 mm, toward mark 2
+Bow 2.608 mm, at joint 1 (the bow isn't judged)
 PASS

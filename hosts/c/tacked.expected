@@ -8,4 +8,5 @@ Joint 1: break the tacks, and set ring 2's mark 0 on ring 1's mark 0
   step 0.000 +/- 0.003 of 3.000 mm, at mark 0
   gap  0.000 +/- 0.005 of 2.000 mm, at mark 0
 Lean 0.000 +/- 0.006 of 1.000 mm, toward mark 0
+Bow 0.000 mm, at joint 0 (the bow isn't judged)
 PASS

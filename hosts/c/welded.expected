@@ -12,4 +12,5 @@ Joint 2: set ring 3's mark 0 on ring 2's mark 3
   step 0.374 +/- 0.622 of 2.500 mm, at mark 10
   gap  1.202 +/- 0.535 of 2.000 mm, at mark 3
 Lean 0.948 +/- 1.781 of 7.400 mm, toward mark 3
+Bow 1.299 mm, at joint 0 (the bow isn't judged)
 PASS

@@ -122,7 +122,7 @@ Once the survey accepts a tower, and `search_width` is at least 1, only seams ca
 - That the allowance for a peak between marks covers an oval or a saddle wherever it peaks. The same model stacks such rims at 16 points for each mark.
 - Which mark the stack leans toward.
 - The bow's size, and which joint has it. They're compared with the solid model, with and without parts, and with the door in any ring.
-- That the search finds a passing stack when there is one, prefers plans as NOTES.md says, and says `cannot_pass` for a hopeless lean when it has room to try everything. It's compared with trying every turning of small stacks, with their bows counted. On a large one it may miss the best, or say `no_pass_found`.
+- That the search finds a passing stack when there is one, prefers plans as NOTES.md says, and says `cannot_pass` for a hopeless lean when it has room to try everything. It's compared with trying every turning of small stacks, with their bows counted. It's also given towers that were built around a turning that passes, with a few rings out of square among perfect or nearly perfect ones, and has to pass them. On a large stack it may still miss the best, or miss a hard pass and say `no_pass_found`.
 - That the survey accepts good measurements, that none cause a crash, and the C caller. Indexes and sums are checked at run time.
 
 [NOTES.md](NOTES.md) has what was assumed about the rings, and how a plan is chosen.

@@ -10,10 +10,14 @@
 //
 // On a fine marking circle, near copies of one stack would crowd all the others out of the beam. So
 // the first sweeps only try choices that are far apart, and later ones fill in between.
+//
+// If the sweeps neither find a pass nor rule one out, they may be stuck on a stack that no small
+// change improves. They then start again from largest_first's best stack, if that's better.
 
 part search_proofs
 
 import ./joint { Joint }
+import ./largest_first
 import ./lean { Lean, Shift, is_within }
 
 // How many times finer each early sweep is than the one before.
@@ -73,18 +77,14 @@ pub fn find(choices: [List<Joint>], lean: Lean, marks: Int, width: Int) -> Found
   claim not (result.is_hopeless and can_pass(choices, lean, marks))
 
   search = Search { choices, lean, marks, width }
-  var best = search.cheapest_joints(), is_hopeless = false
-  var spacing = marks / refinement
-  while spacing > 1 {
-    _ = search.sweep(spacing, edit best)
-    spacing /= refinement
-  }
-
-  for _ in 0..max_full_sweeps {
-    before = best.score
-    bound = search.sweep(1, edit best)
-    if best.score.excess > 0 and bound.excess > 0 { is_hopeless = true }
-    if not best.score.beats(before) or not bound.beats(best.score) { break }
+  var best = search.cheapest_joints()
+  var is_hopeless = search.improve(edit best)
+  if best.score.excess > 0 and not is_hopeless {
+    fresh = search.fresh_start()
+    if fresh.score.beats(best.score) {
+      best = fresh
+      is_hopeless = search.improve(edit best)
+    }
   }
 
   Found { picks: best.picks, is_hopeless }
@@ -151,6 +151,36 @@ fn Search.stack(self, take picks: List<Int>, joints_cost: F64) -> Stack {
 fn Search.cheapest_joints(self) -> Stack {
   picks = List.filled(@choices.size, 0)
   @stack(picks, @rests(picks)[0].cost)
+}
+
+// The best of the stacks that come from turning the largest shares first.
+fn Search.fresh_start(self) -> Stack {
+  stacks = largest_first.stacks(@choices, @lean, @marks, @width).map(picks => {
+    @stack(picks, List.filled_by(picks.size, at => @choices[at][picks[at]].cost()).sum())
+  })
+
+  stacks.min_by(stack => (stack.score.excess, stack.score.cost)) else panic("a beam isn't empty")
+}
+
+// Sweeps from coarse to fine, and replaces `best` with any better stack. Returns true if that shows
+// that no stack passes.
+fn Search.improve(self, edit best: Stack) -> Bool {
+  claim not (result and can_pass(@choices, @lean, @marks))
+
+  var spacing = @marks / refinement, is_hopeless = false
+  while spacing > 1 {
+    _ = @sweep(spacing, edit best)
+    spacing /= refinement
+  }
+
+  for _ in 0..max_full_sweeps {
+    before = best.score
+    bound = @sweep(1, edit best)
+    if best.score.excess > 0 and bound.excess > 0 { is_hopeless = true }
+    if not best.score.beats(before) or not bound.beats(best.score) { break }
+  }
+
+  is_hopeless
 }
 
 // For each ring, what's above it if these picks are made.

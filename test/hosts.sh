@@ -119,18 +119,19 @@ check 's/^parts 1/parts 2/' 2 'Expected first, but found "".'
 check '/^parts 1/d' 2 'Expected the end, but found "first".'
 
 # These print the pieces of a tower of round rings on 12 marks. `drawing` takes the lean that's
-# allowed, and then how each joint is held. `ring` takes how high its top rim is at mark 0.
+# allowed, and then how each joint is held. `ring` takes how high its top rim is at mark 0, and
+# perhaps a mark at which that rim bulges by 5 mm.
 drawing() {
   echo "marks 12 rings $# door 0 lean $1 seam_separation 45000"
   shift
   for held; do echo "joint 3000 2000 $held"; done
 }
 ring() {
-  awk -v high="$1" 'BEGIN {
+  awk -v high="$1" -v bulge="${2:--1}" 'BEGIN {
     printf "uncertainty 0 0 seams 0"
     for (top = 0; top <= 1; top++) {
       printf "\n%s radii", top ? "top" : "bottom"
-      for (mark = 0; mark < 12; mark++) printf " %d", 2000000
+      for (mark = 0; mark < 12; mark++) printf " %d", 2000000 + 5000 * (top && mark == bulge)
       printf " heights"
       for (mark = 0; mark < 12; mark++) printf " %.0f", top * (3000000 + high * cos(mark * atan2(0, -1) / 6))
     }
@@ -147,6 +148,15 @@ check '' 0 "Bow 0.000 mm, at joint 0 (the bow isn't judged)"
 { drawing 1000; ring 0; } > "$sample"
 check '' 0 PASS
 if grep -i bow dist/sheet.txt; then exit 1; fi
+
+# One bulge makes a step at a mark of its own ring, and a lean toward a mark of the shop's.
+{ drawing 5000 'welded 4' ''; ring 0; ring 0 2; ring 0; } > "$sample"
+check '' 1 "Ring 1: turn to the shop's mark 4"
+for door_and_lean in '0 6' '1 2'; do
+  set -- $door_and_lean
+  check "s/door 0/door $1/" 1 "  step 4.167 +/- 0.653 of 3.000 mm, at ring 1's mark 2"
+  check "s/door 0/door $1/" 1 "Lean 0.833 +/- 0.006 of 5.000 mm, toward the shop's mark $2"
+done
 
 # A sheet that can't be written is no plan, however the output is buffered.
 for buffering in 0 L 65536; do

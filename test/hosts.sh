@@ -22,6 +22,18 @@ compile hosts/c/plan_tower.c
 dist/plan_tower < hosts/c/section.txt > dist/sheet.txt
 diff hosts/c/section.expected dist/sheet.txt
 
+# Every numbered mark on the sheet says whose it is. A step's or a gap's is its joint's lower ring's,
+# a joint is set by two rings' marks, and any other is the shop's.
+expect_owned_marks() {
+  awk '
+    { rest = $0 }
+    /^Joint / { joint = $2 + 0; gsub(/ring [0-9]+.s mark/, "", rest) }
+    /^  / { gsub("ring " joint ".s mark", "", rest) }
+    !/^(Joint |  )/ { gsub(/the shop.s mark/, "", rest) }
+    rest ~ /mark [0-9]/ { print "This line has a mark with no owner, or the wrong one: " $0; exit 1 }
+  ' dist/sheet.txt
+}
+
 # Makes an edit to the sample, and expects an exit code and a line of output.
 sample=hosts/c/section.txt
 check() {
@@ -32,6 +44,7 @@ check() {
     cat dist/sheet.txt
     exit 1
   fi
+  expect_owned_marks
 }
 
 check 's/^door 0/door 2/' 0 'Ring 2: turn to mark 0'
@@ -156,6 +169,19 @@ for door_and_lean in '0 6' '1 2'; do
   set -- $door_and_lean
   check "s/door 0/door $1/" 1 "  step 4.167 +/- 0.653 of 3.000 mm, at ring 1's mark 2"
   check "s/door 0/door $1/" 1 "Lean 0.833 +/- 0.006 of 5.000 mm, toward the shop's mark $2"
+done
+
+# Wherever the bulge is and however its ring is turned, both of those marks lead to it.
+for bulge in 0 5 11; do
+  for weld in 0 3 7; do
+    { drawing 5000 "welded $weld" 'welded 2'; ring 0; ring 0 "$bulge"; ring 0; } > "$sample"
+    for door_and_turn in "0 $weld" '1 0' '2 10'; do
+      set -- $door_and_turn
+      check "s/door 0/door $1/" 1 "Ring 1: turn to the shop's mark $2"
+      grep -q "^  step 4.167 .*, at ring 1's mark $bulge\$" dist/sheet.txt
+      grep -q "^Lean .*, toward the shop's mark $((($2 + bulge) % 12))\$" dist/sheet.txt
+    done
+  done
 done
 
 # A sheet that can't be written is no plan, however the output is buffered.

@@ -54,6 +54,7 @@ int main(void) {
 ```
 The generated ringfit.h describes every field.
 - **Units.** Lengths are micrometers, and angles are thousandths of a degree. Marks, angles and turns run counterclockwise as seen from above. Rings count from 0 at the bottom, and joint n is on top of ring n.
+- **Two circles of marks.** Each ring has its own marks, which its readings and seams are given by, and which turn with it. The shop's circle has as many, and stays put. A ring's turn is the shop's mark that its own mark 0 goes to, so its mark 2 is at the shop's mark 6 after a turn of 4. A turn and the lean's direction are the shop's marks. A joint's offset, step and gap are at marks of its lower ring, so find them on that ring. The sheet says which it means, as in "ring 1's mark 2" or "the shop's mark 6".
 - **Readings.** Each rim has one for every mark of the marking circle, which needs at least 8. Measure both rims of a ring from one upright axis near its center, with heights upward from one level, and every radius to the same surface of the plate. The predictions hold only for rigid rings that are fitted centered, with their rims' best-fit planes parallel, and not for one that's just set down on its high spots.
 - **Between the marks.** A pass covers the whole way round for rims that are round, oval or saddle-shaped (two lobes, in radius or in height). Anything finer, such as a dent or a peak at a seam, is only sure to be seen at the marks. The allowance for a peak between marks is part of each step's and gap's uncertainty. It raises the sum that's judged by about 41% on 8 marks, 15% on 12, 3.5% on 24 and 0.4% on 72. So a joint that narrowly fails on a coarse circle may pass on a finer one.
 - **The bow** is the furthest that any joint's center lies sideways from the straight line between the lowest rim's center and the highest's. `plan.bow` has that distance and its joint, and the sheet prints both. **It isn't judged, and the plan doesn't try to keep it small,** so a tower that passes may be far out partway up. Look at it before you weld. It has no uncertainty. Joints inside a measured part are skipped, and with no joint to count there's no bow.
@@ -119,6 +120,7 @@ Once the survey accepts a tower, and `search_width` is at least 1, only seams ca
 - The limits on a part's rims and its shift, and which part, weld or tack the survey names when it refuses one.
 - That the other joints are chosen around a kept tack just as around a weld, and that any other tack changes nothing. Such plans are compared with plans that have welds in place of the tacks that fit.
 - That the sheet says to leave a tacked joint exactly when it's planned at its tack, since the sheet is written in C. A sample's joint is tacked at every mark in turn, under three tolerances.
+- That every mark on the sheet says whose it is, and leads to the right place.
 - That the allowance for a peak between marks covers an oval or a saddle wherever it peaks. The same model stacks such rims at 16 points for each mark.
 - Which mark the stack leans toward.
 - The bow's size, and which joint has it. They're compared with the solid model, with and without parts, and with the door in any ring.

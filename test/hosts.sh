@@ -47,8 +47,8 @@ check() {
   expect_owned_marks
 }
 
-check 's/^door 0/door 2/' 0 'Ring 2: turn to mark 0'
-check 's/^door 0/door none/' 0 'Ring 0: turn to mark 0'
+check 's/^door 0/door 2/' 0 "Ring 2: turn to the shop's mark 0"
+check 's/^door 0/door none/' 0 "Ring 0: turn to the shop's mark 0"
 check 's/^lean 7400/lean 3000/' 1 'Failed: the lean'
 check 's/^joint 3000 2000/joint 400 2000/' 1 'Failed: the step at joint 0'
 check 's/^joint 3000 2000/joint 3000 200/' 1 'Failed: the gap at joint 0'
@@ -65,7 +65,7 @@ check "$tight" 1 'FAIL: no turning of these rings passes'
 sed 's/of 7.400 mm/of 6.000 mm/; s/^PASS$/Failed: the lean\nFAIL: no turning of these rings passes/' \
   hosts/c/section.expected | diff - dist/sheet.txt
 check "$tight; s/^joint 2500/joint 2801/" 1 'Failed: the lean'
-check "$tight; s/^joint 2500/joint 2802/" 0 '  step 1.936 +/- 0.866 of 2.802 mm, at mark 0'
+check "$tight; s/^joint 2500/joint 2802/" 0 "  step 1.936 +/- 0.866 of 2.802 mm, at ring 1's mark 0"
 
 # A joint that's welded as it was planned changes just its own line of the sheet.
 weld='s/^joint 3000 2000/& welded'
@@ -100,7 +100,7 @@ check 's/^joint 3000 2000/joint 400 2000 tacked 7/' 1 \
 for step in 9000 3000 400; do
   for tacked in $(seq 0 11); do
     sed "s/^joint 3000 2000/joint $step 2000 tacked $tacked/" "$sample" | dist/plan_tower > dist/sheet.txt || [ $? = 1 ]
-    planned=$(sed -n 's/^Ring 1: turn to mark //p' dist/sheet.txt)
+    planned=$(sed -n "s/^Ring 1: turn to the shop's mark //p" dist/sheet.txt)
     if [ "$planned" = "$tacked" ]; then action='leave it as tacked, with'; else action='break the tacks, and set'; fi
     if ! grep -qxF "Joint 0: $action ring 1's mark 0 on ring 0's mark $planned" dist/sheet.txt; then
       echo "With a step of $step and a tack at $tacked, expected \"$action\", but got:"

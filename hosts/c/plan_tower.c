@@ -169,7 +169,7 @@ static void print_estimate(const char *name, ringfit_Estimate estimate) {
 
 static void print_plan(const ringfit_Tower *tower, const ringfit_Plan *plan) {
   for (size_t ring = 0; ring < plan->turns.size; ring++) {
-    printf("Ring %zu: turn to mark %" PRId64 "\n", ring, plan->turns.data[ring]);
+    printf("Ring %zu: turn to the shop's mark %" PRId64 "\n", ring, plan->turns.data[ring]);
   }
 
   bool has_weld = false, leaves_tack = false;
@@ -186,13 +186,13 @@ static void print_plan(const ringfit_Tower *tower, const ringfit_Plan *plan) {
                                         : "set";
     printf("Joint %zu: %s ring %zu's mark 0 on ring %zu's mark %" PRId64 "\n", at, action, at + 1, at, joint->offset);
     print_estimate("  step", joint->step);
-    printf(", at mark %" PRId64 "\n", joint->step_mark);
+    printf(", at ring %zu's mark %" PRId64 "\n", at, joint->step_mark);
     print_estimate("  gap ", joint->gap);
-    printf(", at mark %" PRId64 "\n", joint->gap_mark);
+    printf(", at ring %zu's mark %" PRId64 "\n", at, joint->gap_mark);
   }
 
   print_estimate("Lean", plan->lean);
-  printf(", toward mark %" PRId64 "\n", plan->lean_mark);
+  printf(", toward the shop's mark %" PRId64 "\n", plan->lean_mark);
   if (plan->bow.is_some) {
     printf("Bow %.3f mm, at joint %" PRId64 " (the bow isn't judged)\n", (double)plan->bow.value.distance / 1000,
            plan->bow.value.joint);

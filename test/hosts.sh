@@ -184,6 +184,15 @@ for bulge in 0 5 11; do
   done
 done
 
+# These rings fail only by the allowance for their bow. With nothing left to turn, a wider search is
+# no use.
+only_the_bow='FAIL: the lean fails only by the allowance for its bow'
+only_the_tacks='FAIL: a plan without the tacks might find a turning that passes'
+{ drawing 81705 'welded 0' 'welded 0'; ring 18000; ring 18000; ring 18000; } > "$sample"
+check '' 1 "Lean 80.999 +/- 0.714 of 81.705 mm, toward the shop's mark 6"
+check '' 1 "$only_the_bow"
+check '3s/welded/tacked/' 1 "$only_the_tacks"
+
 # A sheet that can't be written is no plan, however the output is buffered.
 for buffering in 0 L 65536; do
   code=0

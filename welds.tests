@@ -3,6 +3,7 @@
 import random
 import ./ringfit { plan }
 import ./samples { bulge, warp, welded_tower }
+import ./survey
 import ./tower { Problem, Tower }
 
 fn ovals(weld: Int) -> Tower {
@@ -127,4 +128,24 @@ test "a small stack passes just when some way to finish welding it does" (seed: 
   verdicts = ways.map(welds => plan(Tower { ..tower, welds }).verdict)
   expect (made.verdict == :passes) == verdicts.has(:passes)
   expect (made.verdict == :cannot_pass) == verdicts.all(verdict => verdict == :cannot_pass)
+}
+
+// The sheet relies on this when it blames that allowance.
+test "with every joint welded, `no_pass_found` means that just the bow's allowance is over" (
+  seed: u32,
+) {
+  var rng = random.new(seed), welds = List<Int?>()
+  for _ in 0..rng.below(12) { welds.push(rng.below(12)) }
+  var tower = welded_tower(welds)
+  for edit ring in tower.rings { warp(edit ring.top, 1, rng.below(18_000), rng.below(360)) }
+
+  width = each(1, 2000)
+  lean = plan(tower).lean
+  unbowed = lean.predicted + survey.of_tower(tower).lean.uncertainty
+  bowed = lean.predicted + lean.uncertainty
+  for tolerance in [1, unbowed - 1, unbowed, bowed - 1, bowed] {
+    if tolerance == 0 { continue }  // A drawing can't ask for that.
+    tower.drawing.lean = i32(tolerance)
+    expect (plan(tower, width).verdict == :no_pass_found) == (unbowed <= tolerance < bowed)
+  }
 }

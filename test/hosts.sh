@@ -193,6 +193,28 @@ check '' 1 "Lean 80.999 +/- 0.714 of 81.705 mm, toward the shop's mark 6"
 check '' 1 "$only_the_bow"
 check '3s/welded/tacked/' 1 "$only_the_tacks"
 
+# The advice follows from the sheet's own lines for the joints, in every mix of them. The seams only
+# allow offset 0, so the stack is the same each time, and a tack at 3 is broken.
+for lower in '' 'welded 0' 'tacked 0' 'tacked 3'; do
+  for upper in '' 'welded 0' 'tacked 0' 'tacked 3'; do
+    { drawing 81705 "$lower" "$upper"; ring 18000; ring 18000; ring 18000; } |
+      sed 's/separation 45000/separation 180000/; 7s/seams 0/seams 1 180000/; s/seams 0/seams 1 0/' > "$sample"
+    check '' 1 'Failed: the lean'
+    case "$(grep -c ' set ring' dist/sheet.txt || true) to set, $(grep -c 'leave it' dist/sheet.txt || true) left" in
+      '0 to set, 0 left') advice=$only_the_bow ;;
+      '0 to set,'*) advice=$only_the_tacks ;;
+      *', 0 left') advice='FAIL: a wider search might find a turning that passes' ;;
+      *) advice='FAIL: a wider search, or a plan without the tacks, might find a turning that passes' ;;
+    esac
+    check '' 1 "$advice"
+  done
+done
+
+# One ring has no joint to turn either.
+{ drawing 27235; ring 0; } |
+  sed '/^bottom/s/heights.*/heights 18000 15588 9000 0 -9000 -15588 -18000 -15588 -9000 0 9000 15588/' > "$sample"
+check '' 1 "$only_the_bow"
+
 # A sheet that can't be written is no plan, however the output is buffered.
 for buffering in 0 L 65536; do
   code=0

@@ -16,6 +16,7 @@ None.
 10. A tower with measured parts passes only if its real lean is within tolerance, with every reading and shift as wrong as its uncertainty allows.
 11. The sheet says to leave a tacked joint exactly when the planned offset is the tacked one.
 12. The bow that's given is that of the stack as planned, whichever ring has the door.
+13. The sheet never suggests a wider search when every joint is welded or left as tacked.
 
 ## Other rules
 - Among plans that keep the welds and the tacks that fit, the order of preference is: the fewest failures at joints; then the least excess at each joint; then the least lean over its tolerance; then the least sum of squares of the share of each tolerance that's used. So a joint that can pass may use all of its tolerance to help the lean, and one that can't is kept as near as it can be, even if the lean then fails.
@@ -35,7 +36,8 @@ None.
 - A welded joint is predicted, judged and listed among the failures like any other, though another offset would have been better.
 - A weld is refused, naming its joint, if its offset isn't a mark of the circle or leaves two seams too close. The second says that the weld must be cut, whether or not another offset would do.
 - A tack fits if its step and its gap both pass at its offset, with their uncertainties, and its seams are far enough apart there (rule 2). The plan keeps a tack that fits, even if the lean then fails, and chooses the other joints around it as around a weld. Any other tacked joint is planned as though it weren't tacked, which may still leave it where it is.
-- With tacks, `cannot_pass` means that breaking them wouldn't help either (rule 6). If the verdict is `no_pass_found` and a tack is left, the sheet says that breaking tacks might help.
+- With tacks, `cannot_pass` means that breaking them wouldn't help either (rule 6).
+- For `no_pass_found`, the sheet suggests a wider search if some joint is neither welded nor left as tacked, and a plan without the tacks if some tack is left. If every joint is welded, or there's only one ring, it says instead that the lean fails only by the allowance for its bow.
 - A tack is refused, naming its joint, if its offset isn't a mark of the circle, or if the joint is also given as welded, even at the same offset. A tacked joint doesn't count as welded inside a part.
 - For the lean, a measured part is one tall, rigid ring. Its figures replace those of its rings, in the prediction and the uncertainty, even where they disagree or are less certain. The joints at its ends use its rims, welded or not, and those inside it use the rings' own readings.
 - A part is refused, and named by its place in the list from 0, if it has fewer than two rings, a ring that isn't there, a joint inside that isn't welded, or a ring of an earlier part. So is one whose readings or their uncertainty would be refused in a ring, whose shift's uncertainty is negative, or whose shift or its uncertainty is over 1% of its height.

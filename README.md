@@ -58,7 +58,7 @@ The generated ringfit.h describes every field.
 - **Readings.** Each rim has one for every mark of the marking circle, which needs at least 8. Measure both rims of a ring from one upright axis near its center, with heights upward from one level, and every radius to the same surface of the plate. The predictions hold only for rigid rings that are fitted centered, with their rims' best-fit planes parallel, and not for one that's just set down on its high spots.
 - **Between the marks.** A pass covers the whole way round for rims that are round, oval or saddle-shaped (two lobes, in radius or in height). Anything finer, such as a dent or a peak at a seam, is only sure to be seen at the marks. The allowance for a peak between marks is part of each step's and gap's uncertainty. It raises the sum that's judged by about 41% on 8 marks, 15% on 12, 3.5% on 24 and 0.4% on 72. So a joint that narrowly fails on a coarse circle may pass on a finer one.
 - **The bow** is the furthest that any joint's center lies sideways from the straight line between the lowest rim's center and the highest's. `plan.bow` has that distance and its joint, and the sheet prints both. **It isn't judged, and the plan doesn't try to keep it small,** so a tower that passes may be far out partway up. Look at it before you weld. It has no uncertainty. Joints inside a measured part are skipped, and with no joint to count there's no bow.
-- **The verdict** is `passes`, `cannot_pass`, or `no_pass_found`. The last means that the joints pass, but the search neither brought the lean within tolerance nor showed that it can't be. Try a larger `search_width`, though a lean that at best fails only by the allowance for its bow (see NOTES.md) gets this verdict at any width. So does one that could only pass by breaking a tack that fits.
+- **The verdict** is `passes`, `cannot_pass`, or `no_pass_found`. The last means that the joints pass, but the search neither brought the lean within tolerance nor showed that it can't be. Try a larger `search_width`, though a lean that at best fails only by the allowance for its bow (see NOTES.md) gets this verdict at any width. So does one that could only pass by breaking a tack that fits. No width helps when every joint is welded or left as tacked, and the sheet then blames that allowance, or suggests a plan without the tacks.
 - **Memory.** Leave `capacity` 0 in your own lists, and zero any field that you don't set. `ringfit_plan` aborts if memory runs out, and `ringfit_try_plan`, which the small caller uses, returns instead.
 
 A tower of 60 rings with 3,600 marks takes a few seconds and about 30 MB if it passes easily. If its joints are loose and its lean can't pass, it takes about 50 seconds, or 5 with 360 marks. A smaller `search_width` is quicker. Keeping a tack adds about 15 MB, and if the lean then can't pass, a second search without the tacks may double the time.
@@ -120,6 +120,7 @@ Once the survey accepts a tower, and `search_width` is at least 1, only seams ca
 - The limits on a part's rims and its shift, and which part, weld or tack the survey names when it refuses one.
 - That the other joints are chosen around a kept tack just as around a weld, and that any other tack changes nothing. Such plans are compared with plans that have welds in place of the tacks that fit.
 - That the sheet says to leave a tacked joint exactly when it's planned at its tack, since the sheet is written in C. A sample's joint is tacked at every mark in turn, under three tolerances.
+- The sheet's advice for `no_pass_found`, in every mix of free, welded and tacked joints on three rings, and that with every joint welded that verdict means that only the allowance for the bow is over.
 - That every mark on the sheet says whose it is, and leads to the right place.
 - That the allowance for a peak between marks covers an oval or a saddle wherever it peaks. The same model stacks such rims at 16 points for each mark.
 - Which mark the stack leans toward.

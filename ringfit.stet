@@ -21,7 +21,7 @@ export const default_search_width = 2000
 // that results. A stack that's out of tolerance still gets a plan, so look at its verdict.
 //
 // `search_width` is how many partial stacks to keep at each joint. Time and memory grow with it,
-// and a wider search may settle a verdict of `no_pass_found`.
+// and a wider search may settle a verdict of `no_pass_found`, if some joint is still free to turn.
 export fn plan(tower: Tower, search_width: Int = default_search_width) -> Plan fails Problem {
   // Every ring turns by whole steps, and the joints are the ones that those turns make.
   claim if succeeds {

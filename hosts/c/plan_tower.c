@@ -172,7 +172,7 @@ static void print_plan(const ringfit_Tower *tower, const ringfit_Plan *plan) {
     printf("Ring %zu: turn to the shop's mark %" PRId64 "\n", ring, plan->turns.data[ring]);
   }
 
-  bool has_weld = false, leaves_tack = false;
+  bool has_weld = false, leaves_tack = false, has_free_joint = false;
   for (size_t at = 0; at < plan->joints.size; at++) {
     const ringfit_Joint *joint = &plan->joints.data[at];
     bool is_welded = tower->welds.data[at].is_some;
@@ -180,6 +180,7 @@ static void print_plan(const ringfit_Tower *tower, const ringfit_Plan *plan) {
     bool is_left = tack.is_some && tack.value == joint->offset;
     has_weld |= is_welded;
     leaves_tack |= is_left;
+    has_free_joint |= !is_welded && !is_left;
     const char *action = is_welded      ? "already welded, with"
                          : is_left      ? "leave it as tacked, with"
                          : tack.is_some ? "break the tacks, and set"
@@ -213,8 +214,13 @@ static void print_plan(const ringfit_Tower *tower, const ringfit_Plan *plan) {
       puts(has_weld ? "FAIL: no turning that keeps the welds passes" : "FAIL: no turning of these rings passes");
       break;
     case ringfit_Verdict_no_pass_found:
-      puts(leaves_tack ? "FAIL: a wider search, or a plan without the tacks, might find a turning that passes"
-                       : "FAIL: a wider search might find a turning that passes");
+      if (has_free_joint) {
+        puts(leaves_tack ? "FAIL: a wider search, or a plan without the tacks, might find a turning that passes"
+                         : "FAIL: a wider search might find a turning that passes");
+      } else {
+        puts(leaves_tack ? "FAIL: a plan without the tacks might find a turning that passes"
+                         : "FAIL: the lean fails only by the allowance for its bow");
+      }
       break;
   }
 }

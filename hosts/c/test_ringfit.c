@@ -4,6 +4,7 @@
 #include <stdio.h>
 #include <stdlib.h>
 #include <string.h>
+#include <time.h>
 
 #include "ringfit.h"
 
@@ -166,6 +167,50 @@ static void test_a_whole_tower_keeps_the_tacks_that_fit(void) {
   free_tower(&tower);
 }
 
+// Makes a rim round and flat, with its heights `rise` above `level` at the angle `high_side`.
+static void cut(ringfit_ReadingList rim, int32_t level, double rise, double high_side) {
+  for (size_t mark = 0; mark < rim.size; mark++) {
+    double angle = 2 * M_PI * (double)mark / (double)rim.size;
+    int32_t height = level + (int32_t)lround(rise * cos(angle - high_side));
+    rim.data[mark] = (ringfit_Reading){.radius = 2000000, .height = height};
+  }
+}
+
+// The largest tower, of exactly measured rings that fit at every offset. Each has a seam at 0.
+static ringfit_Tower largest_round_tower(int32_t lean) {
+  ringfit_Tower tower = rolled_tower(60, 3600);
+  tower.door.value = 0;
+  tower.drawing.lean = lean;
+  for (size_t at = 0; at < tower.rings.size; at++) {
+    ringfit_Ring *ring = &tower.rings.data[at];
+    cut(ring->bottom, 0, 0, 0);
+    cut(ring->top, 3000000, 0, 0);
+    ring->seams.data[0] = 0;
+    ring->uncertainty = (ringfit_Uncertainty){0};
+  }
+  return tower;
+}
+
+// Returns its lean. It counts the processor's time, so that other jobs on the machine don't fail it.
+static int64_t expect_a_quick_pass(const ringfit_Tower *tower) {
+  clock_t start = clock();
+  ringfit_PlanOrProblem answer = ringfit_plan(tower, ringfit_default_search_width);
+  EXPECT(clock() - start < 5 * CLOCKS_PER_SEC);
+  EXPECT(answer.kind == ringfit_PlanOrProblem_ok && answer.ok.verdict == ringfit_Verdict_passes);
+
+  int64_t lean = answer.ok.lean.predicted;
+  ringfit_drop_Plan(&answer.ok);
+  return lean;
+}
+
+static void test_the_largest_tower_passes_quickly_on_a_sloping_base(void) {
+  ringfit_Tower tower = largest_round_tower(200000);
+  for (size_t at = 0; at < tower.rings.size; at++) cut(tower.rings.data[at].top, 3000000, 20, 0);
+  cut(tower.rings.data[0].bottom, 0, 1000, 0);
+  EXPECT(expect_a_quick_pass(&tower) < 50000);
+  free_tower(&tower);
+}
+
 static void test_a_blank_tower_is_refused(void) {
   ringfit_PlanOrProblem answer = ringfit_plan(&(ringfit_Tower){0}, 1);
   EXPECT(answer.kind == ringfit_PlanOrProblem_failed && answer.failed.kind == ringfit_Problem_too_few_marks);
@@ -284,6 +329,7 @@ int main(void) {
   test_a_whole_tower_passes(60, 3600, 0);
   test_a_whole_tower_passes(60, 3600, 10);
   test_a_whole_tower_keeps_the_tacks_that_fit();
+  test_the_largest_tower_passes_quickly_on_a_sloping_base();
   test_a_blank_tower_is_refused();
   test_wild_numbers(false);
   test_wild_numbers(true);

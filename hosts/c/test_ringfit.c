@@ -211,6 +211,37 @@ static void test_the_largest_tower_passes_quickly_on_a_sloping_base(void) {
   free_tower(&tower);
 }
 
+// However the search has to work for it, a lean with room to spare passes quickly. The rings are
+// nearly square, apart from a few.
+static void test_drawn_easy_towers_pass_quickly(void) {
+  for (int run = 0; run < 6; run++) {
+    ringfit_Tower tower = largest_round_tower(0);
+    ringfit_Ring *rings = tower.rings.data;
+    if (random_below(2)) tower.drawing.seam_separation = 0;
+    for (size_t at = 0; at < tower.rings.size; at++) {
+      cut(rings[at].top, 3000000, random_below(20), random_below(1000));
+      rings[at].seams.data[0] = random_below(ringfit_full_circle);
+    }
+
+    if (run % 2) {
+      // Nothing can cancel the base's slope, which moves the top by 90 times its rise.
+      int32_t rise = 1000 + random_below(2000);
+      cut(rings[0].bottom, 0, rise, random_below(1000));
+      tower.drawing.lean = 90 * rise + random_below(100000);
+    } else {
+      // Three rings each move the top by 15 mm, and a fourth by as much as all of them.
+      for (int ring = 0; ring < 4; ring++) {
+        int at = 12 * ring + random_below(10);
+        cut(rings[at].bottom, 0, (ring == 0 ? 30000.0 : 10000.0) / (60 - at), random_below(1000));
+      }
+      tower.drawing.lean = 2000 + random_below(4000);
+    }
+
+    expect_a_quick_pass(&tower);
+    free_tower(&tower);
+  }
+}
+
 static void test_a_blank_tower_is_refused(void) {
   ringfit_PlanOrProblem answer = ringfit_plan(&(ringfit_Tower){0}, 1);
   EXPECT(answer.kind == ringfit_PlanOrProblem_failed && answer.failed.kind == ringfit_Problem_too_few_marks);
@@ -330,6 +361,7 @@ int main(void) {
   test_a_whole_tower_passes(60, 3600, 10);
   test_a_whole_tower_keeps_the_tacks_that_fit();
   test_the_largest_tower_passes_quickly_on_a_sloping_base();
+  test_drawn_easy_towers_pass_quickly();
   test_a_blank_tower_is_refused();
   test_wild_numbers(false);
   test_wild_numbers(true);

@@ -21,6 +21,7 @@ None.
 ## Other rules
 - Among plans that keep the welds and the tacks that fit, the order of preference is: the fewest failures at joints; then the least excess at each joint; then the least lean over its tolerance; then the least sum of squares of the share of each tolerance that's used. So a joint that can pass may use all of its tolerance to help the lean, and one that can't is kept as near as it can be, even if the lean then fails.
 - A tower that can pass, with a few rings out of square among perfect or nearly perfect ones, should pass at the default search width. The search may still miss a hard pass.
+- A large tower that passes easily should pass within 5 seconds at the default width, though not necessarily with the very least lean. So a narrower search goes first, and its plan is used if its lean passes.
 - A joint's excess is how far its step is over tolerance plus how far its gap is, in micrometers, with their uncertainties. One that's within tolerance counts as 0.
 - Every mark on the sheet says whose it is: the lower ring's for a step or a gap, and the shop's for a turn or the lean.
 - A step or a gap is predicted as the largest at any mark, and reported at that mark. The prediction plus its uncertainty is the most that it could be at any mark, divided by the cosine of the angle from one mark to the next, and rounded up to a micrometer. The verdict, the failures and the choice of turns all go by that sum.

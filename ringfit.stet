@@ -20,7 +20,7 @@ export const default_search_width = 2000
 // Chooses a turn for each ring that keeps any welds and the tacks that fit, and predicts the stack
 // that results. A stack that's out of tolerance still gets a plan, so look at its verdict.
 //
-// `search_width` is how many partial stacks to keep at each joint. Time and memory grow with it,
+// `search_width` is the most partial stacks to keep at each joint. Time and memory grow with it,
 // and a wider search may settle a verdict of `no_pass_found`, if some joint is still free to turn.
 export fn plan(tower: Tower, search_width: Int = default_search_width) -> Plan fails Problem {
   // Every ring turns by whole steps, and the joints are the ones that those turns make.

@@ -13,6 +13,10 @@
 //
 // If the sweeps neither find a pass nor rule one out, they may be stuck on a stack that no small
 // change improves. They then start again from largest_first's best stack, if that's better.
+//
+// Loose joints on a fine circle have so many choices that the full width takes minutes, mostly to
+// shave micrometers from a lean that already passes. So a quick search with narrower beams goes
+// first, and the full one only runs if that doesn't pass.
 
 part search_proofs
 
@@ -25,6 +29,9 @@ const refinement = 3
 
 // Each sweep of all the choices starts from a better stack, but few gain anything after these.
 const max_full_sweeps = 4
+
+// A quick search narrows its beam by the number of times that a sweep has this many choices in all.
+const quick_choices = 2000
 
 // Lower is better. No saving in cost makes up for a lean that's further over its tolerance.
 data Score { excess: Int, cost: F64 }
@@ -70,27 +77,57 @@ pub spec fn can_pass(choices: [List<Joint>], lean: Lean, marks: Int) -> Bool {
   can_finish(choices, lean, marks, 0, 0, lean.share(0, 0).x, lean.share(0, 0).y)
 }
 
-// `width` is how many partial stacks to keep at each joint. Each joint's cheapest choice has to be
+// `width` is the most partial stacks to keep at each joint. Each joint's cheapest choice has to be
 // its first.
 pub fn find(choices: [List<Joint>], lean: Lean, marks: Int, width: Int) -> Found {
   require lean.shares.size == choices.size + 1, width > 0
   claim not (result.is_hopeless and can_pass(choices, lean, marks))
 
   search = Search { choices, lean, marks, width }
-  var best = search.cheapest_joints()
-  var is_hopeless = search.improve(edit best)
+  quick = search.quick()
+  if quick.width_at(1) < width {
+    stack = quick.run().best
+    if stack.score.excess <= 0 { return Found { picks: stack.picks, is_hopeless: false } }
+  }
+
+  outcome = search.run()
+  Found { picks: outcome.best.picks, is_hopeless: outcome.is_hopeless }
+}
+
+type Search {
+  choices: [List<Joint>],
+  lean: read Lean,
+  marks: Int,
+  width: Int,
+  is_quick: Bool = false,
+}
+
+fn Search.quick(self) -> Search { Search { ..self, is_quick: true } }
+
+// How many partial stacks to keep when the choices that are tried are `spacing` marks apart.
+fn Search.width_at(self, spacing: Int) -> Int {
+  if not @is_quick { return @width }
+  tried = @choices.sum(joints => min(joints.size, @marks / spacing))
+  @width.ceil_div(max(tried / quick_choices, 1))
+}
+
+data Outcome { best: Stack, is_hopeless: Bool }
+
+fn Search.run(self) -> Outcome {
+  claim not (result.is_hopeless and can_pass(@choices, @lean, @marks))
+
+  var best = @cheapest_joints()
+  var is_hopeless = @improve(edit best)
   if best.score.excess > 0 and not is_hopeless {
-    fresh = search.fresh_start()
+    fresh = @fresh_start()
     if fresh.score.beats(best.score) {
       best = fresh
-      is_hopeless = search.improve(edit best)
+      is_hopeless = @quick().improve(edit best)
     }
   }
 
-  Found { picks: best.picks, is_hopeless }
+  Outcome { best, is_hopeless }
 }
-
-type Search { choices: [List<Joint>], lean: read Lean, marks: Int, width: Int }
 
 data Stack { picks: List<Int>, bow: Int, score: Score }
 
@@ -155,7 +192,7 @@ fn Search.cheapest_joints(self) -> Stack {
 
 // The best of the stacks that come from turning the largest shares first.
 fn Search.fresh_start(self) -> Stack {
-  stacks = largest_first.stacks(@choices, @lean, @marks, @width).map(picks => {
+  stacks = largest_first.stacks(@choices, @lean, @marks, @width_at(1)).map(picks => {
     @stack(picks, List.filled_by(picks.size, at => @choices[at][picks[at]].cost()).sum())
   })
 
@@ -224,7 +261,7 @@ fn Search.sweep(self, spacing: Int, edit best: Stack) -> Score {
   rests = @rests(guide)
   var partials: List<Partial> = [Partial { turn: 0, shift: @lean.shares[0][0], cost: 0.0 }]
   var links = List<List<Link>>()
-  var beam = Beam { width: @width }
+  var beam = Beam { width: @width_at(spacing) }
 
   // If a stack passes, then one has been found, or the beam holds its lower part or admits that it
   // may have dropped it.

@@ -87,3 +87,15 @@ test "near copies don't crowd out the stacks that pass" {
   tight.stack_lean.tolerance = 1000
   expect tight.rate(tight.solve(200).picks).0 == 0
 }
+
+test "a stack that the quick search doesn't pass gets the full one" {
+  var rng = random.new(each(0..3))
+  var tight = job(edit rng, 5, 1200, 9000)
+  search = Search { choices: tight.options, lean: tight.stack_lean, marks: 1200, width: 4 }
+  expect search.quick().width_at(1) == 2
+
+  // No lean is within this, so the plan is whatever the full search makes.
+  tight.stack_lean.tolerance = 1
+  full = Search { choices: tight.options, lean: tight.stack_lean, marks: 1200, width: 4 }.run()
+  expect tight.solve(4) == Found { picks: full.best.picks, is_hopeless: full.is_hopeless }
+}

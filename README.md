@@ -61,7 +61,7 @@ The generated ringfit.h describes every field.
 - **The verdict** is `passes`, `cannot_pass`, or `no_pass_found`. The last means that the joints pass, but the search neither brought the lean within tolerance nor showed that it can't be. Try a larger `search_width`, though a lean that at best fails only by the allowance for its bow (see NOTES.md) gets this verdict at any width. So does one that could only pass by breaking a tack that fits. No width helps when every joint is welded or left as tacked, and the sheet then blames that allowance, or suggests a plan without the tacks.
 - **Memory.** Leave `capacity` 0 in your own lists, and zero any field that you don't set. `ringfit_plan` aborts if memory runs out, and `ringfit_try_plan`, which the small caller uses, returns instead.
 
-A tower of 60 rings with 3,600 marks takes a few seconds and about 30 MB if it passes easily. If its joints are loose and its lean can't pass, it takes about 50 seconds, or 5 with 360 marks. A smaller `search_width` is quicker. Keeping a tack adds about 15 MB, and if the lean then can't pass, a second search without the tacks may double the time.
+A tower of 60 rings with 3,600 marks takes 1 to 3 seconds and about 30 MB if it passes easily. Where joints have that many offsets to choose from, a narrower search goes first, and its plan is used if the lean passes, though it may not be the very least lean. Otherwise the full search follows. If the joints are loose and the lean doesn't pass, that often takes about 50 seconds and has taken 80, or about 5 with 360 marks. A smaller `search_width` is quicker. Keeping a tack adds 10 to 15 MB, and if the lean then can't pass, a second search without the tacks can bring the whole to about 2 minutes.
 
 ## A tower that's partly welded
 **Welded joints.** Leave `tower.welds` empty, or give it one entry for each joint. A welded joint's entry has its offset, which is the lower ring's mark at which the upper ring's mark 0 sits. The plan keeps those offsets, chooses the others, and judges every joint alike. Rings that are welded together turn as one, and the door's ring still has a turn of 0. `cannot_pass` then means that no turning which keeps the welds would pass. With every joint welded, the plan just checks your own turns.
@@ -126,6 +126,7 @@ Once the survey accepts a tower, and `search_width` is at least 1, only seams ca
 - Which mark the stack leans toward.
 - The bow's size, and which joint has it. They're compared with the solid model, with and without parts, and with the door in any ring.
 - That the search finds a passing stack when there is one, prefers plans as NOTES.md says, and says `cannot_pass` for a hopeless lean when it has room to try everything. It's compared with trying every turning of small stacks, with their bows counted. It's also given towers that were built around a turning that passes, with a few rings out of square among perfect or nearly perfect ones, and has to pass them. On a large stack it may still miss the best, or miss a hard pass and say `no_pass_found`.
+- That the largest tower passes within 5 seconds if it has lean to spare. The other times above were measured by hand.
 - That the survey accepts good measurements, that none cause a crash, and the C caller. Indexes and sums are checked at run time.
 
 [NOTES.md](NOTES.md) has what was assumed about the rings, and how a plan is chosen.

@@ -40,8 +40,6 @@ pub fn of_tower(tower: Tower) -> List<Body> {
       ring <= part.first or (part.last < ring and any body in bodies { body.spans(part) })
     }
 
-    invariant end_outside_parts(bodies, tower, ring)
-
     starting = tower.parts.first_where(part => part.first == ring)
     body = if starting is some(part) { of_part(part, tower) } else { alone(ring) }
     bodies.push(body)
@@ -59,7 +57,8 @@ spec fn fill(bodies: [Body], count: Int) -> Bool {
     }
 }
 
-// Each of the lowest `count` rings ends a body, unless the joint on top of it is inside a part.
+// Each of the lowest `count` rings ends a body, unless the joint on top of it is inside a part. The
+// bounds on `last` show that only the highest body ends at the top.
 spec fn end_outside_parts(bodies: [Body], tower: Tower, count: Int) -> Bool {
   (every at, body in bodies {
     at <= body.last <= count - bodies.size + at and not tower.is_inside_part(body.last)

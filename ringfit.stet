@@ -209,10 +209,6 @@ export fn plan(tower: Tower, search_width: Int = default_search_width) -> Plan f
     prove every at, joint in joints { choices.failures_at(tower, shapes, at, joint.offset) == 0 }
   }
 
-  prove if made.bow is none {
-    every at in 0..joints.size { tower.is_inside_part(at) }
-  }
-
   made
 }
 

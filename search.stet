@@ -14,7 +14,7 @@
 // If the sweeps neither find a pass nor rule one out, they may be stuck on a stack that no small
 // change improves. They then start again from largest_first's best stack, if that's better.
 //
-// Loose joints on a fine circle have so many choices that the full width takes minutes, mostly to
+// Loose joints on a fine circle have so many choices that the full width can take a minute, just to
 // shave micrometers from a lean that already passes. So a quick search with narrower beams goes
 // first, and the full one only runs if that doesn't pass.
 

@@ -79,3 +79,28 @@ test "a stack that curls right over bows by no more than the width of its curl" 
   tower = Tower { ..welded_tower(List.filled(count - 1, 0)), rings: List.filled(count, ring) }
   expect plan(tower).bow is some(bow) and 1_000_000 < bow.distance < 10_530_000
 }
+
+test "a stack that's tacked together has its bow too" {
+  made = plan(Tower { ..kinked(4000), welds: [], tacks: [0, 5] })
+  expect made.turns == [0, 0, 5] and made.verdict == :passes
+  expect is_near(made.lean.predicted, 0) and has_bow(made, 3000, [1])
+}
+
+test "a part's shift bows the stack at the joint on top of it" {
+  var tower = Tower { ..welded_tower([2, none]), parts: [perfect_part(0, 1)] }
+  tower.parts[0].shift.y = 3000
+  warp(edit tower.rings[2].bottom, 1, 2000, 0)
+  made = plan(tower)
+  expect made.turns == [0, 2, 9] and has_bow(made, 3000, [1])
+}
+
+test "a part's figures replace its rings' lean and bow, however much they disagree" {
+  var tower = welded_tower([0])
+  for edit ring in tower.rings { warp(edit ring.bottom, 1, 2000, 0) }
+  by_rings = plan(tower)
+  expect is_near(by_rings.lean.predicted, 9000) and has_bow(by_rings, 1500, [0])
+  expect by_rings.verdict == :cannot_pass
+
+  by_part = plan(Tower { ..tower, parts: [perfect_part(0, 1)] })
+  expect is_near(by_part.lean.predicted, 0) and by_part.bow is none and by_part.verdict == :passes
+}

@@ -69,3 +69,10 @@ test "a tower that's built around a turning with half a millimeter to spare pass
 
   expect plan(tower).verdict == :passes
 }
+
+test "a tall tower whose upper joints are all welded is passed by turning its lowest" {
+  var tower = welded_tower(List.filled_by(34, at => if at >= 8 { some(0) } else { none }))
+  for at in 0..35 { warp(edit tower.rings[at].top, 1, 2000, at * at % 12 * 30) }
+  tower.drawing.lean = 10_000
+  expect plan(tower).verdict == :passes
+}

@@ -1,109 +1,8 @@
-// Works out how far a stack bows, and bounds the error that this makes in adding up the rings'
-// shares of the lean.
-//
-// That sum treats each ring as if it stood upright. Where the stack has tipped, a ring's slopes
-// act in a tipped plane, so the sum goes wrong by about the cube of the tilt, times the height.
-// That's next to nothing in a straight stack, and may be centimeters in one that bows out and
-// back. So it's worked out for the planned turns, since a bound for any turns would fail good
-// rings.
+// Works out the bow, which a plan reports and never judges. What a bowed stack adds to the lean's
+// uncertainty is another figure, which is in bow_allowance.stet.
 
-import ./body { Body }
-import ./shape { Rim, Shape, Vector, harmonic_gain, nearest }
-
-// A rim's rise over its radius, and the most by which that may be wrong.
-data Slope { measured: Vector, error: F64 }
-
-// What one body does to the stack's tilt, and to where its center is.
-pub type Wedge {
-  // The ring that it turns with, by whose marks both slopes and the span are given.
-  ring: Int,
-  // Its highest ring, and so the joint that's on top of it.
-  pub readonly last: Int,
-  bottom: Slope,
-  top: Slope,
-  // From its bottom rim's center to its top rim's, as it stood to be measured.
-  span: Point,
-  // The most that its height may be.
-  height: F64,
-  // The most that its shift and its two centers' distances from their axes may add up to.
-  off_center: F64,
-}
-
-pub fn wedge(body: Body, shapes: [Shape], circle: [Vector]) -> Wedge {
-  bottom = shapes[body.first].bottom
-  top = shapes[body.last].top
-  top_slope = slope(top, -1.0)
-  top_center = top.center.turned(circle[body.twist])
-  Wedge {
-    ring: body.first,
-    last: body.last,
-    bottom: slope(bottom, 1.0),
-    top: Slope { ..top_slope, measured: top_slope.measured.turned(circle[body.twist]) },
-    span: Point {
-      x: body.shift.x + top_center.x - bottom.center.x,
-      y: body.shift.y + top_center.y - bottom.center.y,
-      z: top.level - bottom.level,
-    },
-    height: top.level - bottom.level + bottom.height_error + top.height_error,
-    off_center: off_center(bottom) + off_center(top) + body.shift.length() + body.shift_error,
-  }
-}
-
-// `sign` is 1 if the rim tips the stack toward its high side, and -1 if away from it.
-fn slope(rim: Rim, sign: F64) -> Slope {
-  rise = rim.rise.length()
-  steepest = (rise + harmonic_gain * rim.height_error) / (rim.radius - rim.radius_error)
-  Slope {
-    measured: Vector { x: sign * rim.rise.x / rim.radius, y: sign * rim.rise.y / rim.radius },
-    error: steepest - rise / rim.radius,
-  }
-}
-
-fn off_center(rim: Rim) -> F64 { rim.center.length() + harmonic_gain * rim.radius_error }
-
-// How the stack is tipped at some rim.
-data Tilt {
-  // The sum of the slopes so far, which is what the lean's shares suppose.
-  sum: Vector = Vector { x: 0.0, y: 0.0 },
-  // The most by which wrong readings could change that sum.
-  doubt: F64 = 0.0,
-  // The most by which the real tilt differs from the sum of the real slopes.
-  drift: F64 = 0.0,
-  // The most by which a unit of length in the rim's plane is shortened or twisted, seen from above.
-  skew: F64 = 0.0,
-}
-
-// Tipping a plane skews it in proportion to how far it's tipped already, and the slope that's
-// added is distorted by that skew.
-fn Tilt.add(edit self, slope: Slope, direction: Vector) {
-  angle = slope.measured.length() + slope.error
-  @skew += angle * (@sum.length() + @doubt + @drift + angle)
-  @drift += angle * @skew
-  @doubt += slope.error
-
-  turned = slope.measured.turned(direction)
-  @sum = Vector { x: @sum.x + turned.x, y: @sum.y + turned.y }
-}
-
-// The most by which the top of the stack is away from the sum of the shares, in micrometers.
-pub fn error(wedges: [Wedge], circle: [Vector], turns: [Int]) -> F64 {
-  var tilt = Tilt {}, total = 0.0
-  for body in wedges {
-    direction = circle[turns[body.ring]]
-    tilt.add(body.bottom, direction)
-    total += body.height * tilt.drift
-    tilt.add(body.top, direction)
-
-    // A center's offset is skewed, and so is the height that it gains on a sloping rim.
-    total += 2.0 * body.off_center * tilt.skew
-
-    // No real tilt or skew can be out by more than this, which keeps the bounds finite.
-    tilt.drift = min(tilt.drift, 1.0 + tilt.sum.length() + tilt.doubt)
-    tilt.skew = min(tilt.skew, 2.0)
-  }
-
-  total
-}
+import ./shape { Vector, nearest }
+import ./wedge { Wedge }
 
 // The furthest that any joint's center lies sideways from the straight line between the lowest
 // rim's center and the highest's. It has no uncertainty, and isn't judged.
@@ -143,13 +42,13 @@ fn top_centers(wedges: [Wedge], circle: [Vector], turns: [Int]) -> List<Point> {
   claim result.size == wedges.size
 
   var centers = List<Point>(), center = Point { x: 0.0, y: 0.0, z: 0.0 }, axes = Axes {}
-  for body in wedges {
-    direction = circle[turns[body.ring]]
-    axes.tip(body.bottom.measured.turned(direction))
-    across = Vector { x: body.span.x, y: body.span.y }.turned(direction)
-    center = center + axes.place(Point { x: across.x, y: across.y, z: body.span.z })
+  for wedge in wedges {
+    direction = circle[turns[wedge.ring]]
+    axes.tip(wedge.bottom.measured.turned(direction))
+    across = wedge.across.turned(direction)
+    center = center + axes.place(Point { x: across.x, y: across.y, z: wedge.height })
     centers.push(center)
-    axes.tip(body.top.measured.turned(direction))
+    axes.tip(wedge.top.measured.turned(direction))
   }
 
   centers

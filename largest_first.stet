@@ -4,7 +4,7 @@
 // A sweep of the main search gets stuck where a few large shares only cancel if they all turn at
 // once, since the good rings between them fill its beam with near copies of the best stack so far.
 // This beam search settles the large shares first, wherever they are in the tower, and leaves the
-// small ones to trim what remains. It ignores the joints' costs and the bow.
+// small ones to trim what remains. It ignores the joints' costs and the bow allowance.
 
 import ./joint { Joint }
 import ./lean { Lean, Shift }

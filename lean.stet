@@ -10,10 +10,12 @@
 
 import math { tau }
 import ./body { Body }
-import ./bow { Bow, Wedge }
+import ./bow { Bow }
+import ./bow_allowance
 import ./estimate { Estimate }
 import ./shape { Rim, Shape, Vector, harmonic_gain, nearest, round_up }
 import ./tower { Problem }
+import ./wedge { Wedge }
 
 // A sideways move, in whole micrometers so that sums are the same in any order.
 pub data Shift { x: Int = 0, y: Int = 0 }
@@ -54,7 +56,7 @@ pub data Lean {
   // The part of the uncertainty that's the same however the rings are turned.
   uncertainty: Int,
   tolerance: Int,
-  // For the stack's bow, and the part of the uncertainty that depends on it.
+  // For the bow and the bow allowance, which depend on how the rings are turned.
   wedges: List<Wedge>,
   circle: List<Vector>,
 }
@@ -100,7 +102,7 @@ pub fn of_stack(shapes: [Shape], bodies: [Body], circle: [Vector], tolerance: In
     above_top = above_bottom
   }
 
-  wedges = bodies.map(body => bow.wedge(body, shapes, circle))
+  wedges = bodies.map(body => wedge.of_body(body, shapes, circle))
   Lean { shares, uncertainty, tolerance, wedges, circle }
 }
 
@@ -176,19 +178,19 @@ pub fn Lean.top(self, turns: [Int]) -> Shift {
   top
 }
 
-// How far the stack bows, with each ring turned as given.
+// How far the stack bows, with each ring turned as given. It's reported, and never judged.
 pub fn Lean.bow(self, turns: [Int]) -> Bow? { bow.of_stack(@wedges, @circle, turns) }
 
-// What the stack's bow adds to the uncertainty, with each ring turned as given.
-pub fn Lean.bow_error(self, turns: [Int]) -> Int {
+// What's added to the uncertainty because the stack may bow, with each ring turned as given.
+pub fn Lean.bow_allowance(self, turns: [Int]) -> Int {
   claim result >= 0
 
   // Rounding a share uses under 0.71 of the micrometer that each body is allowed for it.
   spare = 0.29 * F64(@wedges.size)
-  max(round_up(bow.error(@wedges, @circle, turns) - spare), 0)
+  max(round_up(bow_allowance.of_stack(@wedges, @circle, turns) - spare), 0)
 }
 
-// The lean of a stack whose top is `distance` to one side, and whose `bow_error` is `bow`.
-pub fn Lean.estimate(self, distance: Int, bow: Int) -> Estimate {
-  Estimate { predicted: distance, uncertainty: @uncertainty + bow, tolerance: @tolerance }
+// The lean of a stack whose top is `distance` to one side.
+pub fn Lean.estimate(self, distance: Int, bow_allowance: Int) -> Estimate {
+  Estimate { predicted: distance, uncertainty: @uncertainty + bow_allowance, tolerance: @tolerance }
 }

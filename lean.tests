@@ -11,17 +11,17 @@ fn lean_as(bodies: [Body], rings: [Ring]) -> Lean {
 }
 
 // Its top is 1 mm high at mark 0, which is a slope of 1 in 2,000.
-fn wedge() -> Ring {
+fn wedge_ring() -> Ring {
   var ring = perfect_ring(8)
   warp(edit ring.top, 1, 1000, 0)
   ring
 }
 
 test "a sloping top rim tips the rings above it away from its high side" {
-  lean = lean_of([wedge(), perfect_ring(8), perfect_ring(8)])
+  lean = lean_of([wedge_ring(), perfect_ring(8), perfect_ring(8)])
   expect lean.top([0, 0, 0]) == Shift { x: -3000 }
   expect lean.top([2, 0, 0]) == Shift { y: -3000 }
-  expect lean_of([perfect_ring(8), wedge()]).top([0, 0]) == Shift {}
+  expect lean_of([perfect_ring(8), wedge_ring()]).top([0, 0]) == Shift {}
 }
 
 test "a sloping bottom rim tips its own ring too" {
@@ -31,7 +31,7 @@ test "a sloping bottom rim tips its own ring too" {
 }
 
 test "two wedges add up or partly cancel, as they're turned" {
-  lean = lean_of([wedge(), wedge(), perfect_ring(8)])
+  lean = lean_of([wedge_ring(), wedge_ring(), perfect_ring(8)])
   expect lean.top([0, 0, 0]) == Shift { x: -4500 } and lean.top([0, 4, 0]) == Shift { x: -1500 }
 }
 
@@ -123,12 +123,12 @@ test "a stack that curls right round still gets an uncertainty" {
   var ring = cone(8, 2_000_000, 2_000_000, 100_000)
   warp(edit ring.bottom, 1, 19_000, 0)
   warp(edit ring.top, 1, -19_000, 0)
-  expect lean_of(List.filled(20_000, ring)).bow_error(List.filled(20_000, 0)) > 2_000_000_000
+  expect lean_of(List.filled(20_000, ring)).bow_allowance(List.filled(20_000, 0)) > 2_000_000_000
 }
 
 test "a body's shift and its twisted top rim turn with its first ring" {
   // The wedge inside the body doesn't count, and the body is only as tall as its end rims say.
-  rings = [wedge(), wedge(), perfect_ring(8)]
+  rings = [wedge_ring(), wedge_ring(), perfect_ring(8)]
   body = Body { first: 0, last: 1, twist: 2, shift: Vector { x: 400.0, y: 0.0 } }
   lean = lean_as([body, alone(2)], rings)
   expect lean.top([0, 2, 0]) == Shift { x: 400, y: -1500 }

@@ -414,7 +414,7 @@ test "a stack that bows out and back isn't passed on the strength of small-angle
   tighten(edit tower, made)
   expect plan(tower).verdict == :passes and build(tower.rings, made.turns).fits(tower, 0.0)
 
-  // It now fails only by the allowance for its bow, which is no reason to condemn the rings.
+  // It now fails only by its bow allowance, which is no reason to condemn the rings.
   tower.drawing.lean -= 1
   expect plan(tower).verdict == :no_pass_found and plan(tower).failures == [:lean]
 }
@@ -453,7 +453,7 @@ test "however wedges bend a tower, its bow is that of solid rings" (seed: u32) {
   expect_true_bow(made, build(tower.rings, made.turns), 5.0 + F64(bow.distance) / 1000.0)
 }
 
-test "wedges that are turned to cancel aren't charged for the bow that they might have made" {
+test "wedges that are turned to cancel aren't given the bow allowance of ones that don't" {
   var tower = wedges(List.filled(40, samples.perfect_ring(24)), 2000, [0; 40])
   tower.drawing.lean = 2000
   made = plan(tower, 20)

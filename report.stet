@@ -49,7 +49,7 @@ pub fn of_joints(
   claim make(result.turns, joints, marks) and result.turns[held] == 0
   claim lean.gives(from_bottom(result.turns, marks), result.lean)
   claim result.lean.uncertainty
-    == lean.uncertainty + lean.bow_error(from_bottom(result.turns, marks))
+    == lean.uncertainty + lean.bow_allowance(from_bottom(result.turns, marks))
   claim result.bow == lean.bow(from_bottom(result.turns, marks))
   claim (result.bow is none) == (lean.wedges.size <= 1)
   claim 0 <= result.lean_mark < marks
@@ -65,7 +65,7 @@ pub fn of_joints(
   turns = relative.map(turn => steps_between(relative[held], turn, marks))
   prove from_bottom(turns, marks) == relative
   top = lean.top(relative)
-  estimate = lean.estimate(top.length(), lean.bow_error(relative))
+  estimate = lean.estimate(top.length(), lean.bow_allowance(relative))
 
   verdict: Verdict = if joints.any(joint => joint.failure_count() > 0) {
     :cannot_pass

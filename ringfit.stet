@@ -121,7 +121,7 @@ export fn plan(tower: Tower, search_width: Int = default_search_width) -> Plan f
       and rings.lean.gives(lean.from_bottom(result.turns, tower.marks), result.lean)
       and result.lean.uncertainty
         == rings.lean.uncertainty
-          + rings.lean.bow_error(lean.from_bottom(result.turns, tower.marks))
+          + rings.lean.bow_allowance(lean.from_bottom(result.turns, tower.marks))
       and 0 <= result.lean_mark < tower.marks
   }
 

@@ -122,8 +122,8 @@ test "rings that pass a drawing also pass one that allows more lean" {
   expect plan(tower).verdict == :passes
 }
 
-// Steep wedges that are much alike, so that many turnings lean about the same, and differ in how
-// they bow. The joints fit however they're turned.
+// Steep wedges that are much alike, so that many turnings lean about the same, and differ in their
+// bow allowance. The joints fit however they're turned.
 fn wedged_tower(edit rng: Rng, ring_count: Size, marks: Size) -> Tower {
   var tower = perfect_tower(ring_count, marks)
   for edit ring in tower.rings {

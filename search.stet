@@ -5,7 +5,7 @@
 // promising partial stacks. It rates a partial stack by finishing it with the joints of the best
 // stack so far, and so each one that it keeps is also a candidate for the answer.
 //
-// The allowance for a stack's bow is slow to work out. So a partial stack is rated as if it had the
+// A stack's bow allowance is slow to work out. So a partial stack is rated as if it had the
 // best stack's, and only gets its own when it may replace that stack.
 //
 // On a fine marking circle, near copies of one stack would crowd all the others out of the beam. So
@@ -43,7 +43,7 @@ fn Score.beats(self, other: Score) -> Bool {
 pub data Found {
   // For each joint, a position in its choices.
   picks: List<Int>,
-  // No picks at all bring the lean within tolerance, even with no allowance for a bow.
+  // No picks at all bring the lean within tolerance, even with no bow allowance.
   is_hopeless: Bool,
 }
 
@@ -129,7 +129,7 @@ fn Search.run(self) -> Outcome {
   Outcome { best, is_hopeless }
 }
 
-data Stack { picks: List<Int>, bow: Int, score: Score }
+data Stack { picks: List<Int>, bow_allowance: Int, score: Score }
 
 // The lowest rings of a stack.
 data Partial {
@@ -147,7 +147,7 @@ data Link { parent: Int, pick: Int }
 data Candidate {
   partial: Partial,
   link: Link,
-  // What it scores when it's finished like the best stack, if it bows as much as that does.
+  // What it scores when it's finished like the best stack, if it has the same bow allowance.
   score: Score,
   // No way of finishing it beats this.
   bound: Score,
@@ -165,13 +165,13 @@ data Rest {
   least_cost: F64,
 }
 
-// The bow is left out of the cost. A bound can't count it, and so would never rule out a stack that
-// only ties with the best.
-fn Search.score(self, distance: Int, joints_cost: F64, bow: Int = 0) -> Score {
-  claim (result.excess <= 0) == (distance + bow <= @lean.tolerance - @lean.uncertainty)
+// The bow allowance is left out of the cost. A bound can't count it, and so would never rule out a
+// stack that only ties with the best.
+fn Search.score(self, distance: Int, joints_cost: F64, bow_allowance: Int = 0) -> Score {
+  claim (result.excess <= 0) == (distance + bow_allowance <= @lean.tolerance - @lean.uncertainty)
 
   Score {
-    excess: @lean.estimate(distance, bow).excess(),
+    excess: @lean.estimate(distance, bow_allowance).excess(),
     cost: joints_cost + @lean.estimate(distance, 0).cost(),
   }
 }
@@ -181,8 +181,12 @@ fn Search.stack(self, take picks: List<Int>, joints_cost: F64) -> Stack {
   var turns: List<Int> = [0]
   for at, pick in picks { turns.push(@choices[at][pick].turn_above(turns[at], @marks)) }
 
-  bow = @lean.bow_error(turns)
-  Stack { picks, bow, score: @score(@lean.top(turns).length(), joints_cost, bow) }
+  bow_allowance = @lean.bow_allowance(turns)
+  Stack {
+    picks,
+    bow_allowance,
+    score: @score(@lean.top(turns).length(), joints_cost, bow_allowance),
+  }
 }
 
 fn Search.cheapest_joints(self) -> Stack {
@@ -248,7 +252,7 @@ fn Search.rests(self, picks: [Int]) -> List<Rest> {
 
 // Goes up the tower once, and replaces `best` with any better stack that it finds. It tries
 // choices that are `spacing` marks apart, and returns a score that can't be beaten by any stack of
-// those which it didn't rule out, even with no allowance for a bow.
+// those which it didn't rule out, even with no bow allowance.
 fn Search.sweep(self, spacing: Int, edit best: Stack) -> Score {
   claim if (old best).score.excess <= 0 { best.score.excess <= 0 }
 
@@ -306,12 +310,12 @@ fn Search.sweep(self, spacing: Int, edit best: Stack) -> Score {
         if not bound.beats(best.score) { continue }
 
         link = Link { parent, pick }
-        score = @score(shift.plus(rest.shifts[turn]).length(), cost + rest.cost, best.bow)
+        score = @score(shift.plus(rest.shifts[turn]).length(), cost + rest.cost, best.bow_allowance)
         beam.offer(Candidate { partial: Partial { turn, shift, cost }, link, score, bound })
       }
     }
 
-    // A whole stack won't be seen again, so it's tried if it could win by bowing less.
+    // A whole stack won't be seen again, so it's tried if it could win by a smaller allowance.
     is_top = at == @choices.size - 1
     for candidate in beam.kept.unordered() {
       hoped_for = if is_top { candidate.bound } else { candidate.score }
@@ -327,11 +331,11 @@ fn Search.sweep(self, spacing: Int, edit best: Stack) -> Score {
     beam.kept.clear()
   }
 
-  @best_unbowed(partials, beam.dropped)
+  @best_without_allowance(partials, beam.dropped)
 }
 
-// The best of `others` and of what these whole stacks would score with no bow.
-fn Search.best_unbowed(self, wholes: [Partial], others: Score) -> Score {
+// The best of `others` and of what these whole stacks would score with no bow allowance.
+fn Search.best_without_allowance(self, wholes: [Partial], others: Score) -> Score {
   claim result.excess <= others.excess
   claim every whole in wholes {
     if @lean.allows(whole.shift.x, whole.shift.y) { result.excess <= 0 }

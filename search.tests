@@ -33,7 +33,7 @@ fn Job.rate(self, picks: [Int]) -> (Int, F64) {
   distance = @top(picks).length()
   var cost = @stack_lean.estimate(distance, 0).cost()
   for at, pick in picks { cost += @options[at][pick].cost() }
-  (@stack_lean.estimate(distance, @stack_lean.bow_error(@turns(picks))).excess(), cost)
+  (@stack_lean.estimate(distance, @stack_lean.bow_allowance(@turns(picks))).excess(), cost)
 }
 
 fn Job.all_picks(self) -> List<List<Int>> {
@@ -49,7 +49,7 @@ fn Job.best_by_trying_all(self) -> (Int, F64) {
   @all_picks().map(picks => @rate(picks)).min() else panic("every joint has a choice")
 }
 
-// No stack would pass, even with no allowance for a bow.
+// No stack would pass, even with no bow allowance.
 fn Job.is_hopeless(self) -> Bool {
   not @all_picks().any(picks => @stack_lean.estimate(@top(picks).length(), 0).passes())
 }

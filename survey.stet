@@ -14,8 +14,8 @@ import ./tower { Problem, Tower }
 pub data Survey { shapes: List<Shape>, lean: Lean }
 
 // With the rings turned like this, the welds are kept, the seams are apart, and every step, every
-// gap and the lean are within tolerance. It leaves out the uncertainty that a bow adds, so it errs
-// toward passing.
+// gap and the lean are within tolerance. It leaves out the bow allowance, so it errs toward
+// passing.
 pub spec fn Survey.would_pass(self, tower: Tower, turns: [Int]) -> Bool {
   tower.marks > 0
     and turns.size == tower.rings.size

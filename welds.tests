@@ -131,7 +131,7 @@ test "a small stack passes just when some way to finish welding it does" (seed: 
 }
 
 // The sheet relies on this when it blames that allowance.
-test "with every joint welded, `no_pass_found` means that just the bow's allowance is over" (
+test "with every joint welded, `no_pass_found` means that just the bow allowance is over" (
   seed: u32,
 ) {
   var rng = random.new(seed), welds = List<Int?>()
@@ -141,11 +141,18 @@ test "with every joint welded, `no_pass_found` means that just the bow's allowan
 
   width = each(1, 2000)
   lean = plan(tower).lean
-  unbowed = lean.predicted + survey.of_tower(tower).lean.uncertainty
-  bowed = lean.predicted + lean.uncertainty
-  for tolerance in [1, unbowed - 1, unbowed, bowed - 1, bowed] {
+  without_allowance = lean.predicted + survey.of_tower(tower).lean.uncertainty
+  with_allowance = lean.predicted + lean.uncertainty
+  for tolerance in [
+    1,
+    without_allowance - 1,
+    without_allowance,
+    with_allowance - 1,
+    with_allowance,
+  ] {
     if tolerance == 0 { continue }  // A drawing can't ask for that.
     tower.drawing.lean = i32(tolerance)
-    expect (plan(tower, width).verdict == :no_pass_found) == (unbowed <= tolerance < bowed)
+    expect (plan(tower, width).verdict == :no_pass_found)
+      == (without_allowance <= tolerance < with_allowance)
   }
 }

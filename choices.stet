@@ -1,4 +1,4 @@
-// Lists the ways in which each joint may be made.
+// Lists each joint's choices, which are the ways in which it may be made.
 //
 // A joint only depends on the difference between its two rings' turns, so each can be chosen
 // without harming another. That's why no joint is any further over its tolerances to help the lean.
@@ -78,6 +78,37 @@ pub spec fn has_every_pass(joints: [Joint], tower: Tower, shapes: [Shape], at: I
       any joint in joints { joint.offset == offset }
     }
   }
+}
+
+// It's one of the tower's joints, and there's no way to make it.
+pub spec fn is_stuck(tower: Tower, at: Int) -> Bool {
+  0 <= at < tower.rings.size - 1 and seams_clash(tower, at)
+}
+
+// Each joint has all of its choices that pass, and none that fails needlessly or by more than it
+// must.
+pub spec fn are_choices(choices: [List<Joint>], tower: Tower, shapes: [Shape]) -> Bool {
+  choices.size == tower.rings.size - 1 and every at, joints in choices {
+    has_every_pass(joints, tower, shapes, at) and every joint in joints {
+      is_sound(joint, tower, shapes, at)
+        and fails_least(joint, tower, shapes, at)
+        and is_least_over(joint, tower, shapes, at)
+    }
+  }
+}
+
+// The choices for each joint, from the bottom up.
+pub fn for_tower(tower: Tower, shapes: [Shape]) -> List<List<Joint>> fails Problem {
+  proved require are_shapes_of(shapes, tower)
+  claim if succeeds { are_choices(result, tower, shapes) }
+  claim if fails {
+    (fails :seams_clash(at) and is_stuck(tower, at) and tower.weld(at) is none)
+      or (fails :welded_seams_clash(at) and is_stuck(tower, at) and tower.weld(at) is not none)
+  }
+
+  var choices = List<List<Joint>>()
+  for at in 0..shapes.size - 1 { choices.push(for_joint(tower, shapes, at)) }
+  choices
 }
 
 // The ways to make joint `at` that are allowed, and fail as few tolerances as any that are.

@@ -3,7 +3,7 @@
 
 part ringfit_proofs
 
-import ./choices
+import ./choices { are_choices }
 import ./joint { Joint }
 import ./lean
 import ./report { Plan }
@@ -161,8 +161,10 @@ export fn plan(tower: Tower, search_width: Int = default_search_width) -> Plan f
   // refusal names such a joint, and says whether it's welded.
   claim if search_width >= 1 and survey.of_tower(tower) succeeds {
     succeeds
-      or (fails :seams_clash(at) and is_stuck(tower, at) and tower.weld(at) is none)
-      or (fails :welded_seams_clash(at) and is_stuck(tower, at) and tower.weld(at) is not none)
+      or (fails :seams_clash(at) and choices.is_stuck(tower, at) and tower.weld(at) is none)
+      or (fails :welded_seams_clash(at)
+        and choices.is_stuck(tower, at)
+        and tower.weld(at) is not none)
   }
 
   if search_width < 1 { fail :bad_search_width }
@@ -171,9 +173,9 @@ export fn plan(tower: Tower, search_width: Int = default_search_width) -> Plan f
 
   // It's taken apart so that the shapes, which are large, are freed before the search.
   Survey { shapes, lean: stack_lean } = take measured
-  options = options_for_joints(tower, shapes)
+  all_choices = choices.for_tower(tower, shapes)
   Chosen { joints, is_lean_hopeless } =
-    tacks.choose_around(tower, options, stack_lean, search_width)
+    tacks.choose_around(tower, all_choices, stack_lean, search_width)
 
   // With no door, the bottom ring stays as it is.
   made = report.of_joints(joints, stack_lean, tower.marks, tower.door else 0, is_lean_hopeless)
@@ -202,7 +204,7 @@ export fn plan(tower: Tower, search_width: Int = default_search_width) -> Plan f
   prove every turns: List<Int> {
     if surveyed.would_pass(tower, turns) { made.verdict is not :cannot_pass }
   } by {
-    a_pass_is_offered(tower, surveyed, options, turns)
+    a_pass_is_offered(tower, surveyed, all_choices, turns)
   }
 
   prove if made.verdict is :passes { surveyed.would_pass(tower, made.turns) } by {
@@ -210,34 +212,4 @@ export fn plan(tower: Tower, search_width: Int = default_search_width) -> Plan f
   }
 
   made
-}
-
-// It's one of the tower's joints, and there's no way to make it.
-spec fn is_stuck(tower: Tower, at: Int) -> Bool {
-  0 <= at < tower.rings.size - 1 and choices.seams_clash(tower, at)
-}
-
-// Each joint has all of its choices that pass, and none that fails needlessly or by more than it
-// must.
-spec fn are_options(options: [List<Joint>], tower: Tower, shapes: [Shape]) -> Bool {
-  options.size == tower.rings.size - 1 and every at, joints in options {
-    choices.has_every_pass(joints, tower, shapes, at) and every joint in joints {
-      choices.is_sound(joint, tower, shapes, at)
-        and choices.fails_least(joint, tower, shapes, at)
-        and choices.is_least_over(joint, tower, shapes, at)
-    }
-  }
-}
-
-fn options_for_joints(tower: Tower, shapes: [Shape]) -> List<List<Joint>> fails Problem {
-  proved require choices.are_shapes_of(shapes, tower)
-  claim if succeeds { are_options(result, tower, shapes) }
-  claim if fails {
-    (fails :seams_clash(at) and is_stuck(tower, at) and tower.weld(at) is none)
-      or (fails :welded_seams_clash(at) and is_stuck(tower, at) and tower.weld(at) is not none)
-  }
-
-  var options = List<List<Joint>>()
-  for at in 0..shapes.size - 1 { options.push(choices.for_joint(tower, shapes, at)) }
-  options
 }

@@ -6,23 +6,22 @@ import ./samples
 import ./shape
 
 // What a search is given.
-data Job { options: List<List<Joint>>, stack_lean: Lean, marks: Int }
+data Job { choices: List<List<Joint>>, stack_lean: Lean, marks: Int }
 
 fn job(edit rng: Rng, ring_count: Size, marks: Size, step_tolerance: i32) -> Job {
   var tower = samples.rolled_tower(edit rng, ring_count, marks)
   for edit tolerance in tower.drawing.joints { tolerance.step = step_tolerance }
   circle = shape.directions(marks)
   shapes = tower.rings.map(ring => shape.fit(ring, 0, circle))
-  options = List.filled_by(ring_count - 1, at => choices.for_joint(tower, shapes, at))
   stack_lean = lean.of_stack(shapes, body.of_tower(tower), circle, 1 + rng.below(8000))
-  Job { options, stack_lean, marks }
+  Job { choices: choices.for_tower(tower, shapes), stack_lean, marks }
 }
 
-fn Job.solve(self, width: Int) -> Found { find(@options, @stack_lean, @marks, width) }
+fn Job.solve(self, width: Int) -> Found { find(@choices, @stack_lean, @marks, width) }
 
 fn Job.turns(self, picks: [Int]) -> List<Int> {
   var turns: List<Int> = [0]
-  for at, pick in picks { turns.push((turns[at] + @options[at][pick].offset) % @marks) }
+  for at, pick in picks { turns.push((turns[at] + @choices[at][pick].offset) % @marks) }
   turns
 }
 
@@ -32,13 +31,13 @@ fn Job.top(self, picks: [Int]) -> Shift { @stack_lean.top(@turns(picks)) }
 fn Job.rate(self, picks: [Int]) -> (Int, F64) {
   distance = @top(picks).length()
   var cost = @stack_lean.estimate(distance, 0).cost()
-  for at, pick in picks { cost += @options[at][pick].cost() }
+  for at, pick in picks { cost += @choices[at][pick].cost() }
   (@stack_lean.estimate(distance, @stack_lean.bow_allowance(@turns(picks))).excess(), cost)
 }
 
 fn Job.all_picks(self) -> List<List<Int>> {
   var all: List<List<Int>> = [[]]
-  for joints in @options {
+  for joints in @choices {
     all = all.flat_map(picks => List.filled_by(joints.size, pick => picks + [pick]))
   }
 
@@ -82,7 +81,7 @@ test "near copies don't crowd out the stacks that pass" {
 
   // The bottom ring is given just the share that cancels the others in one stack.
   tight.stack_lean.shares[0][0] = Shift {}
-  top = tight.top(tight.options.map(joints => rng.below(joints.size)))
+  top = tight.top(tight.choices.map(joints => rng.below(joints.size)))
   tight.stack_lean.shares[0][0] = Shift { x: -top.x, y: -top.y }
   tight.stack_lean.tolerance = 1000
   expect tight.rate(tight.solve(200).picks).0 == 0
@@ -91,11 +90,11 @@ test "near copies don't crowd out the stacks that pass" {
 test "a stack that the quick search doesn't pass gets the full one" {
   var rng = random.new(each(0..3))
   var tight = job(edit rng, 5, 1200, 9000)
-  search = Search { choices: tight.options, lean: tight.stack_lean, marks: 1200, width: 4 }
+  search = Search { choices: tight.choices, lean: tight.stack_lean, marks: 1200, width: 4 }
   expect search.quick().width_at(1) == 2
 
   // No lean is within this, so the plan is whatever the full search makes.
   tight.stack_lean.tolerance = 1
-  full = Search { choices: tight.options, lean: tight.stack_lean, marks: 1200, width: 4 }.run()
+  full = Search { choices: tight.choices, lean: tight.stack_lean, marks: 1200, width: 4 }.run()
   expect tight.solve(4) == Found { picks: full.best.picks, is_hopeless: full.is_hopeless }
 }

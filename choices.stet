@@ -111,6 +111,11 @@ pub fn for_tower(tower: Tower, shapes: [Shape]) -> List<List<Joint>> fails Probl
   choices
 }
 
+// `picks` has a position in its choices for each joint.
+pub fn picked(choices: [List<Joint>], picks: [Int]) -> List<Joint> {
+  List.filled_by(choices.size, at => choices[at][picks[at]])
+}
+
 // The ways to make joint `at` that are allowed, and fail as few tolerances as any that are.
 // Of those, it's just the ones with the least excess. They're in order of cost, cheapest first.
 pub fn for_joint(tower: Tower, shapes: [Shape], at: Int) -> List<Joint> fails Problem {

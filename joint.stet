@@ -54,6 +54,26 @@ pub fn Joint.turn_above(self, turn_below: Int, marks: Int) -> Int {
   if turn < marks { turn } else { turn - marks }
 }
 
+// These turns are marks of the circle, and make these joints.
+pub spec fn make(turns: [Int], joints: [Joint], marks: Int) -> Bool {
+  turns.size == joints.size + 1
+    and (every turn in turns { 0 <= turn < marks })
+    and every at, joint in joints {
+      turns[at + 1] == turns[at] + joint.offset or turns[at + 1] == turns[at] + joint.offset - marks
+    }
+}
+
+// The turn of each ring that these joints give, if the bottom ring doesn't turn.
+pub fn turns_from_bottom(joints: [Joint], marks: Int) -> List<Int> {
+  claim if marks > 0 and every joint in joints { 0 <= joint.offset < marks } {
+    make(result, joints, marks) and result[0] == 0
+  }
+
+  var turns = List.filled(joints.size + 1, 0)
+  for at, joint in joints { turns[at + 1] = joint.turn_above(turns[at], marks) }
+  turns
+}
+
 // How much larger the upper edge's value is than the lower edge's, at one of the lower ring's
 // marks.
 pub spec fn difference(lower: [Int], upper: [Int], offset: Int, mark: Int) -> Int {

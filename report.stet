@@ -3,7 +3,7 @@
 
 import ./bow { Bow }
 import ./estimate { Estimate }
-import ./joint { Joint }
+import ./joint { Joint, make, turns_from_bottom }
 import ./lean { Lean, from_bottom }
 
 // `passes` isn't first, so that a C struct that was only zeroed doesn't say it.
@@ -86,25 +86,6 @@ pub fn of_joints(
     failures: failures_of(joints, estimate),
     bow: lean.bow(relative),
   }
-}
-
-// These turns are marks of the circle, and make these joints.
-pub spec fn make(turns: [Int], joints: [Joint], marks: Int) -> Bool {
-  turns.size == joints.size + 1
-    and (every turn in turns { 0 <= turn < marks })
-    and every at, joint in joints {
-      turns[at + 1] == turns[at] + joint.offset or turns[at + 1] == turns[at] + joint.offset - marks
-    }
-}
-
-fn turns_from_bottom(joints: [Joint], marks: Int) -> List<Int> {
-  proved require marks > 0 and every joint in joints { 0 <= joint.offset < marks }
-  claim make(result, joints, marks) and result[0] == 0
-
-  var turns: List<Int> = [0]
-  for at, joint in joints { turns.push(joint.turn_above(turns[at], marks)) }
-
-  turns
 }
 
 // How many steps counterclockwise it is from one mark to another.

@@ -20,7 +20,8 @@
 
 part search_proofs
 
-import ./joint { Joint }
+import ./choices { picked }
+import ./joint { Joint, turns_from_bottom }
 import ./largest_first
 import ./lean { Lean, Shift, is_within }
 
@@ -178,9 +179,7 @@ fn Search.score(self, distance: Int, joints_cost: F64, bow_allowance: Int = 0) -
 
 // The stack that these picks make, with the lean that a plan of it would report.
 fn Search.stack(self, take picks: List<Int>, joints_cost: F64) -> Stack {
-  var turns: List<Int> = [0]
-  for at, pick in picks { turns.push(@choices[at][pick].turn_above(turns[at], @marks)) }
-
+  turns = turns_from_bottom(picked(@choices, picks), @marks)
   bow_allowance = @lean.bow_allowance(turns)
   Stack {
     picks,
@@ -197,7 +196,7 @@ fn Search.cheapest_joints(self) -> Stack {
 // The best of the stacks that come from turning the largest shares first.
 fn Search.fresh_start(self) -> Stack {
   stacks = largest_first.stacks(@choices, @lean, @marks, @width_at(1)).map(picks => {
-    @stack(picks, List.filled_by(picks.size, at => @choices[at][picks[at]].cost()).sum())
+    @stack(picks, picked(@choices, picks).map(joint => joint.cost()).sum())
   })
 
   stacks.min_by(stack => (stack.score.excess, stack.score.cost)) else panic("a beam isn't empty")

@@ -3,6 +3,7 @@
 // Unlike a weld, a tack can be broken. So it limits the plan, but never shows that the rings can't
 // pass.
 
+import ./choices { picked }
 import ./joint { Joint }
 import ./lean { Lean }
 import ./search
@@ -48,6 +49,5 @@ fn fitting(choices: [Joint], tack: Int?) -> Joint? {
 
 fn choose(choices: [List<Joint>], lean: Lean, marks: Int, width: Int) -> Chosen {
   found = search.find(choices, lean, marks, width)
-  joints = List.filled_by(choices.size, at => choices[at][found.picks[at]])
-  Chosen { joints, is_lean_hopeless: found.is_hopeless }
+  Chosen { joints: picked(choices, found.picks), is_lean_hopeless: found.is_hopeless }
 }

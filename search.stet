@@ -1,24 +1,12 @@
 // Picks one choice for each joint, so that the rings' shares of the lean cancel.
 //
-// That's a kind of subset sum, so no quick method is exact. This is a beam search. A sweep goes up
-// the tower, where the shares get smaller, trying every choice at each joint on top of the most
-// promising partial stacks. It rates a partial stack by finishing it with the joints of the best
-// stack so far, and so each one that it keeps is also a candidate for the answer.
-//
-// A stack's bow allowance is slow to work out. So a partial stack is rated as if it had the
-// best stack's, and only gets its own when it may replace that stack.
-//
-// On a fine marking circle, near copies of one stack would crowd all the others out of the beam. So
-// the first sweeps only try choices that are far apart, and later ones fill in between.
-//
-// If the sweeps neither find a pass nor rule one out, they may be stuck on a stack that no small
-// change improves. They then start again from largest_first's best stack, if that's better.
-//
-// Loose joints on a fine circle have so many choices that the full width can take a minute, just to
-// shave micrometers from a lean that already passes. So a quick search with narrower beams goes
-// first, and the full one only runs if that doesn't pass.
+// That's a kind of subset sum, so no quick method is exact. This file decides which searches run,
+// and when. From the top down:
+// - `find` makes a quick attempt if there are very many choices, and a full one unless that passes.
+// - `attempt` improves the stack of cheapest joints. If that settles nothing, it starts afresh.
+// - `improve` runs sweeps (sweep.stet), from coarse to fine.
 
-part search_proofs
+part sweep, search_proofs
 
 import ./choices { picked }
 import ./joint { Joint, turns_from_bottom }
@@ -29,10 +17,115 @@ import ./lean { Lean, Shift, is_within }
 const refinement = 3
 
 // Each sweep of all the choices starts from a better stack, but few gain anything after these.
-const max_full_sweeps = 4
+const max_fine_sweeps = 4
 
-// A quick search narrows its beam by the number of times that a sweep has this many choices in all.
+// A quick sweep narrows its beam by the number of times that it has this many choices in all.
 const quick_choices = 2000
+
+pub data Found {
+  // For each joint, a position in its choices.
+  picks: List<Int>,
+  // These picks bring the lean within tolerance.
+  passes: Bool,
+  // No picks at all do that, even with no bow allowance.
+  is_hopeless: Bool,
+}
+
+type Search { choices: [List<Joint>], lean: read Lean, marks: Int, width: Int }
+
+// A full beam is as wide as the caller allows. A quick one is narrower if it has many choices.
+type Pace = quick | full
+
+// `width` is the most partial stacks to keep at each joint. Each joint's cheapest choice has to be
+// its first.
+pub fn find(choices: [List<Joint>], lean: Lean, marks: Int, width: Int) -> Found {
+  require lean.shares.size == choices.size + 1, width > 0
+  claim not (result.is_hopeless and can_pass(choices, lean, marks))
+
+  search = Search { choices, lean, marks, width }
+
+  // Loose joints on a fine circle have so many choices that a full attempt can take a minute, just
+  // to shave micrometers from a lean that already passes.
+  if search.is_quick_narrower() {
+    quick = search.attempt(:quick)
+    if quick.passes { return quick }
+  }
+
+  search.attempt(:full)
+}
+
+fn Search.attempt(self, pace: Pace) -> Found {
+  claim not (result.is_hopeless and can_pass(@choices, @lean, @marks))
+
+  var best = @cheapest_joints()
+  var is_hopeless = @improve(pace, edit best)
+
+  // The sweeps may be stuck on a stack that no small change improves.
+  if not best.passes() and not is_hopeless {
+    fresh = @fresh_start(pace)
+    if fresh.score.beats(best.score) {
+      best = fresh
+
+      // These sweeps are quick even in a full attempt. The fresh start has settled the large
+      // shares, and a second round at the full width would about double the longest searches.
+      is_hopeless = @improve(:quick, edit best)
+    }
+  }
+
+  passes = best.passes()
+  Found { picks: best.picks, passes, is_hopeless }
+}
+
+// Replaces `best` with any better stack that its sweeps find. Returns true if they show that no
+// stack passes.
+fn Search.improve(self, pace: Pace, edit best: Stack) -> Bool {
+  claim not (result and can_pass(@choices, @lean, @marks))
+
+  // On a fine marking circle, near copies of one stack would crowd all the others out of the beam.
+  // So the first sweeps only try choices that are far apart, and later ones fill in between.
+  var spacing = @marks / refinement, is_hopeless = false
+  while spacing > 1 {
+    _ = @sweep(spacing, @beam_width(pace, spacing), edit best)
+    spacing /= refinement
+  }
+
+  for _ in 0..max_fine_sweeps {
+    before = best.score
+    bound = @sweep(1, @beam_width(pace, 1), edit best)
+    if not best.passes() and bound.excess > 0 { is_hopeless = true }
+    if not best.score.beats(before) or not bound.beats(best.score) { break }
+  }
+
+  is_hopeless
+}
+
+// How many partial stacks to keep when the choices that are tried are `spacing` marks apart.
+fn Search.beam_width(self, pace: Pace, spacing: Int) -> Int {
+  if pace is :full { return @width }
+  tried = @choices.sum(joints => min(joints.size, @marks / spacing))
+  @width.ceil_div(max(tried / quick_choices, 1))
+}
+
+// If it isn't, a quick attempt would be just the same as a full one.
+fn Search.is_quick_narrower(self) -> Bool { @beam_width(:quick, 1) < @beam_width(:full, 1) }
+
+fn Search.cheapest_joints(self) -> Stack {
+  picks = List.filled(@choices.size, 0)
+  @stack(picks, @rests(picks)[0].cost)
+}
+
+// The best of the stacks that come from turning the largest shares first.
+fn Search.fresh_start(self, pace: Pace) -> Stack {
+  stacks = largest_first.stacks(@choices, @lean, @marks, @beam_width(pace, 1)).map(picks => {
+    @stack(picks, picked(@choices, picks).map(joint => joint.cost()).sum())
+  })
+
+  stacks.min_by(stack => (stack.score.excess, stack.score.cost)) else panic("a beam isn't empty")
+}
+
+data Stack { picks: List<Int>, bow_allowance: Int, score: Score }
+
+fn Stack.passes(self) -> Bool { @score.excess <= 0 }
 
 // Lower is better. No saving in cost makes up for a lean that's further over its tolerance.
 data Score { excess: Int, cost: F64 }
@@ -41,11 +134,26 @@ fn Score.beats(self, other: Score) -> Bool {
   @excess < other.excess or (@excess == other.excess and @cost < other.cost)
 }
 
-pub data Found {
-  // For each joint, a position in its choices.
-  picks: List<Int>,
-  // No picks at all bring the lean within tolerance, even with no bow allowance.
-  is_hopeless: Bool,
+// The bow allowance is left out of the cost. A bound can't count it, and so would never rule out a
+// stack that only ties with the best.
+fn Search.score(self, distance: Int, joints_cost: F64, bow_allowance: Int = 0) -> Score {
+  claim (result.excess <= 0) == (distance + bow_allowance <= @lean.tolerance - @lean.uncertainty)
+
+  Score {
+    excess: @lean.estimate(distance, bow_allowance).excess(),
+    cost: joints_cost + @lean.estimate(distance, 0).cost(),
+  }
+}
+
+// The stack that these picks make, with the lean that a plan of it would report.
+fn Search.stack(self, take picks: List<Int>, joints_cost: F64) -> Stack {
+  turns = turns_from_bottom(picked(@choices, picks), @marks)
+  bow_allowance = @lean.bow_allowance(turns)
+  Stack {
+    picks,
+    bow_allowance,
+    score: @score(@lean.top(turns).length(), joints_cost, bow_allowance),
+  }
 }
 
 // With ring `at` at this turn, and the shares up to its own adding up to (x, y), some choices for
@@ -77,334 +185,3 @@ pub spec fn next_turn(turn: Int, offset: Int, marks: Int) -> Int {
 pub spec fn can_pass(choices: [List<Joint>], lean: Lean, marks: Int) -> Bool {
   can_finish(choices, lean, marks, 0, 0, lean.share(0, 0).x, lean.share(0, 0).y)
 }
-
-// `width` is the most partial stacks to keep at each joint. Each joint's cheapest choice has to be
-// its first.
-pub fn find(choices: [List<Joint>], lean: Lean, marks: Int, width: Int) -> Found {
-  require lean.shares.size == choices.size + 1, width > 0
-  claim not (result.is_hopeless and can_pass(choices, lean, marks))
-
-  search = Search { choices, lean, marks, width }
-  quick = search.quick()
-  if quick.width_at(1) < width {
-    stack = quick.run().best
-    if stack.score.excess <= 0 { return Found { picks: stack.picks, is_hopeless: false } }
-  }
-
-  outcome = search.run()
-  Found { picks: outcome.best.picks, is_hopeless: outcome.is_hopeless }
-}
-
-type Search {
-  choices: [List<Joint>],
-  lean: read Lean,
-  marks: Int,
-  width: Int,
-  is_quick: Bool = false,
-}
-
-fn Search.quick(self) -> Search { Search { ..self, is_quick: true } }
-
-// How many partial stacks to keep when the choices that are tried are `spacing` marks apart.
-fn Search.width_at(self, spacing: Int) -> Int {
-  if not @is_quick { return @width }
-  tried = @choices.sum(joints => min(joints.size, @marks / spacing))
-  @width.ceil_div(max(tried / quick_choices, 1))
-}
-
-data Outcome { best: Stack, is_hopeless: Bool }
-
-fn Search.run(self) -> Outcome {
-  claim not (result.is_hopeless and can_pass(@choices, @lean, @marks))
-
-  var best = @cheapest_joints()
-  var is_hopeless = @improve(edit best)
-  if best.score.excess > 0 and not is_hopeless {
-    fresh = @fresh_start()
-    if fresh.score.beats(best.score) {
-      best = fresh
-      is_hopeless = @quick().improve(edit best)
-    }
-  }
-
-  Outcome { best, is_hopeless }
-}
-
-data Stack { picks: List<Int>, bow_allowance: Int, score: Score }
-
-// The lowest rings of a stack.
-data Partial {
-  // The turn of the highest of them.
-  turn: Int,
-  // The sum of their shares of the lean.
-  shift: Shift,
-  // The sum of their joints' costs.
-  cost: F64,
-}
-
-// How a partial stack was made: from which one in the beam below, and by which choice.
-data Link { parent: Int, pick: Int }
-
-data Candidate {
-  partial: Partial,
-  link: Link,
-  // What it scores when it's finished like the best stack, if it has the same bow allowance.
-  score: Score,
-  // No way of finishing it beats this.
-  bound: Score,
-}
-
-// What's known of the rings above some ring.
-data Rest {
-  // Their shares of the lean with the best stack's joints, for each turn of that ring.
-  shifts: List<Shift>,
-  // The cost of those joints.
-  cost: F64,
-  // The furthest that they could move the top, with any joints.
-  reach: Int,
-  // The least that any joints could cost.
-  least_cost: F64,
-}
-
-// The bow allowance is left out of the cost. A bound can't count it, and so would never rule out a
-// stack that only ties with the best.
-fn Search.score(self, distance: Int, joints_cost: F64, bow_allowance: Int = 0) -> Score {
-  claim (result.excess <= 0) == (distance + bow_allowance <= @lean.tolerance - @lean.uncertainty)
-
-  Score {
-    excess: @lean.estimate(distance, bow_allowance).excess(),
-    cost: joints_cost + @lean.estimate(distance, 0).cost(),
-  }
-}
-
-// The stack that these picks make, with the lean that a plan of it would report.
-fn Search.stack(self, take picks: List<Int>, joints_cost: F64) -> Stack {
-  turns = turns_from_bottom(picked(@choices, picks), @marks)
-  bow_allowance = @lean.bow_allowance(turns)
-  Stack {
-    picks,
-    bow_allowance,
-    score: @score(@lean.top(turns).length(), joints_cost, bow_allowance),
-  }
-}
-
-fn Search.cheapest_joints(self) -> Stack {
-  picks = List.filled(@choices.size, 0)
-  @stack(picks, @rests(picks)[0].cost)
-}
-
-// The best of the stacks that come from turning the largest shares first.
-fn Search.fresh_start(self) -> Stack {
-  stacks = largest_first.stacks(@choices, @lean, @marks, @width_at(1)).map(picks => {
-    @stack(picks, picked(@choices, picks).map(joint => joint.cost()).sum())
-  })
-
-  stacks.min_by(stack => (stack.score.excess, stack.score.cost)) else panic("a beam isn't empty")
-}
-
-// Sweeps from coarse to fine, and replaces `best` with any better stack. Returns true if that shows
-// that no stack passes.
-fn Search.improve(self, edit best: Stack) -> Bool {
-  claim not (result and can_pass(@choices, @lean, @marks))
-
-  var spacing = @marks / refinement, is_hopeless = false
-  while spacing > 1 {
-    _ = @sweep(spacing, edit best)
-    spacing /= refinement
-  }
-
-  for _ in 0..max_full_sweeps {
-    before = best.score
-    bound = @sweep(1, edit best)
-    if best.score.excess > 0 and bound.excess > 0 { is_hopeless = true }
-    if not best.score.beats(before) or not bound.beats(best.score) { break }
-  }
-
-  is_hopeless
-}
-
-// For each ring, what's above it if these picks are made.
-fn Search.rests(self, picks: [Int]) -> List<Rest> {
-  require picks.size == @choices.size
-  claim @are_rests(result)
-
-  nothing = Rest { shifts: List.filled(@marks, Shift {}), cost: 0.0, reach: 0, least_cost: 0.0 }
-  var rests = List.filled(picks.size + 1, nothing)
-  for at, pick in reverse picks {
-    joint = @choices[at][pick]
-    shares = @lean.shares[at + 1]
-    above = rests[at + 1]
-    longest = shares.map(share => share.length()).max() else panic("a circle has marks")
-    rests[at] = Rest {
-      shifts: List.filled_by(@marks, turn => {
-        next = joint.turn_above(turn, @marks)
-        shares[next].plus(above.shifts[next])
-      }),
-      cost: above.cost + joint.cost(),
-      reach: above.reach + longest,
-      least_cost: above.least_cost + @choices[at][0].cost(),
-    }
-  }
-
-  rests
-}
-
-// Goes up the tower once, and replaces `best` with any better stack that it finds. It tries
-// choices that are `spacing` marks apart, and returns a score that can't be beaten by any stack of
-// those which it didn't rule out, even with no bow allowance.
-fn Search.sweep(self, spacing: Int, edit best: Stack) -> Score {
-  claim if (old best).score.excess <= 0 { best.score.excess <= 0 }
-
-  // A stack that passes is never lost without a trace.
-  claim if spacing == 1 and can_pass(@choices, @lean, @marks) {
-    best.score.excess <= 0 or result.excess <= 0
-  }
-
-  guide = best.picks
-  rests = @rests(guide)
-  var partials: List<Partial> = [Partial { turn: 0, shift: @lean.shares[0][0], cost: 0.0 }]
-  var links = List<List<Link>>()
-  var beam = Beam { width: @width_at(spacing) }
-
-  // If a stack passes, then one has been found, or the beam holds its lower part or admits that it
-  // may have dropped it.
-  spec is_owed = spacing == 1 and can_pass(@choices, @lean, @marks)
-  for at, joints in @choices {
-    invariant if is_owed {
-      best.score.excess <= 0
-        or beam.dropped.excess <= 0
-        or any partial in partials { @has_hope(at, partial) }
-    }
-
-    spec was_settled = best.score.excess <= 0 or beam.dropped.excess <= 0
-    costs = joints.map(joint => joint.cost())
-    picks = @spaced_out(joints, spacing)
-    shares = @lean.shares[at + 1]
-    rest = rests[at + 1]
-    for parent, below in partials {
-      invariant if was_settled { best.score.excess <= 0 or beam.dropped.excess <= 0 }
-      invariant if spacing == 1 and any done in 0..parent { @has_hope(at, partials[done]) } {
-        best.score.excess <= 0 or @holds_hope(at + 1, beam)
-      }
-
-      spec had_hope = best.score.excess <= 0 or @holds_hope(at + 1, beam)
-      proof finish_is_near(self, rests, at, below.turn, below.shift.x, below.shift.y)
-      for tried, pick in picks {
-        invariant if had_hope
-            or any done in 0..tried { @leads_on(at, below, joints[picks[done]].offset) } {
-          best.score.excess <= 0 or @holds_hope(at + 1, beam)
-        }
-
-        cost = below.cost + costs[pick]
-
-        // The choices after this one cost even more.
-        if not @score(0, cost + rest.least_cost).beats(best.score) { break }
-
-        turn = joints[pick].turn_above(below.turn, @marks)
-        shift = below.shift.plus(shares[turn])
-        bound = @score(max(shift.length() - rest.reach, 0), cost + rest.least_cost)
-        spec is_hopeful = @leads_on(at, below, joints[pick].offset)
-        proof finish_is_near(self, rests, at + 1, turn, shift.x, shift.y)
-        prove if is_hopeful { bound.excess <= 0 }
-        if not bound.beats(best.score) { continue }
-
-        link = Link { parent, pick }
-        score = @score(shift.plus(rest.shifts[turn]).length(), cost + rest.cost, best.bow_allowance)
-        beam.offer(Candidate { partial: Partial { turn, shift, cost }, link, score, bound })
-      }
-    }
-
-    // A whole stack won't be seen again, so it's tried if it could win by a smaller allowance.
-    is_top = at == @choices.size - 1
-    for candidate in beam.kept.unordered() {
-      hoped_for = if is_top { candidate.bound } else { candidate.score }
-      if not hoped_for.beats(best.score) { continue }
-
-      finished = picks_up_to(candidate.link, links) + guide[at + 1..]
-      stack = @stack(finished, candidate.partial.cost + rest.cost)
-      if stack.score.beats(best.score) { best = stack }
-    }
-
-    partials = beam.kept.unordered().map(candidate => candidate.partial)
-    links.push(beam.kept.unordered().map(candidate => candidate.link))
-    beam.kept.clear()
-  }
-
-  @best_without_allowance(partials, beam.dropped)
-}
-
-// The best of `others` and of what these whole stacks would score with no bow allowance.
-fn Search.best_without_allowance(self, wholes: [Partial], others: Score) -> Score {
-  claim result.excess <= others.excess
-  claim every whole in wholes {
-    if @lean.allows(whole.shift.x, whole.shift.y) { result.excess <= 0 }
-  }
-
-  var best = others
-  for whole in wholes {
-    score = @score(whole.shift.length(), whole.cost)
-    if score.beats(best) { best = score }
-  }
-
-  best
-}
-
-// The positions of the cheapest choices whose offsets are at least `spacing` apart, in order.
-fn Search.spaced_out(self, joints: [Joint], spacing: Int) -> List<Int> {
-  claim every pick in result { 0 <= pick < joints.size }
-  claim if spacing == 1 {
-    every joint in joints {
-      any pick in result { joints[pick].offset == joint.offset }
-    }
-  }
-
-  var picks = List<Int>(), is_covered = List.filled(@marks, false)
-  for pick, joint in joints {
-    invariant if spacing == 1 {
-      every offset, covered in is_covered {
-        if covered {
-          any picked in picks { joints[picked].offset == offset }
-        }
-      }
-    }
-
-    if is_covered[joint.offset] { continue }
-    picks.push(pick)
-    for near in 1 - spacing..spacing { is_covered[(joint.offset + near).floor_mod(@marks)] = true }
-  }
-
-  picks
-}
-
-// Follows a link down to the bottom joint.
-fn picks_up_to(last: Link, links: [List<Link>]) -> List<Int> {
-  var picks: List<Int> = [last.pick], parent = last.parent
-  for level in reverse links {
-    picks.push(level[parent].pick)
-    parent = level[parent].parent
-  }
-
-  picks.reversed()
-}
-
-// The candidates with the best scores.
-type Beam {
-  width: Int,
-  kept: Heap<Candidate> = Heap(),
-  // The best bound of any that there was no room for.
-  dropped: Score = Score { excess: Int.max_value(), cost: 0.0 },
-}
-
-fn Beam.offer(edit self, candidate: Candidate) {
-  // Whatever isn't kept leaves its bound in `dropped`.
-  claim @dropped.excess <= old @dropped.excess
-  claim @accounts_for(candidate) and every kept in (old self).kept.items() { @accounts_for(kept) }
-
-  if @kept.size < @width { return @kept.push(candidate, is_worse) }
-
-  is_kept = @kept.peek() is some(worst) and is_worse(worst, candidate)
-  loser = if is_kept { @kept.replace_first(candidate, is_worse) } else { candidate }
-  if loser.bound.beats(@dropped) { @dropped = loser.bound }
-}
-
-fn is_worse(a: Candidate, b: Candidate) -> Bool { b.score.beats(a.score) }

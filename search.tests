@@ -19,6 +19,10 @@ fn job(edit rng: Rng, ring_count: Size, marks: Size, step_tolerance: i32) -> Job
 
 fn Job.solve(self, width: Int) -> Found { find(@choices, @stack_lean, @marks, width) }
 
+fn Job.search(self, width: Int) -> Search {
+  Search { choices: @choices, lean: @stack_lean, marks: @marks, width }
+}
+
 fn Job.turns(self, picks: [Int]) -> List<Int> {
   var turns: List<Int> = [0]
   for at, pick in picks { turns.push((turns[at] + @choices[at][pick].offset) % @marks) }
@@ -60,7 +64,7 @@ test "a search with room for everything finds the best stack" (seed: u32) {
   (excess, cost) = small.rate(found.picks)
   (least_excess, least_cost) = small.best_by_trying_all()
   expect excess == least_excess and cost <= least_cost * (1.0 + 1e-12)
-  expect found.is_hopeless == small.is_hopeless()
+  expect found.passes == (excess == 0) and found.is_hopeless == small.is_hopeless()
 }
 
 test "a narrow search only gives up hope when there's none" (seed: u32) {
@@ -90,11 +94,9 @@ test "near copies don't crowd out the stacks that pass" {
 test "a stack that the quick search doesn't pass gets the full one" {
   var rng = random.new(each(0..3))
   var tight = job(edit rng, 5, 1200, 9000)
-  search = Search { choices: tight.choices, lean: tight.stack_lean, marks: 1200, width: 4 }
-  expect search.quick().width_at(1) == 2
+  expect tight.search(4).beam_width(:quick, 1) == 2
 
   // No lean is within this, so the plan is whatever the full search makes.
   tight.stack_lean.tolerance = 1
-  full = Search { choices: tight.choices, lean: tight.stack_lean, marks: 1200, width: 4 }.run()
-  expect tight.solve(4) == Found { picks: full.best.picks, is_hopeless: full.is_hopeless }
+  expect tight.solve(4) == tight.search(4).attempt(:full)
 }

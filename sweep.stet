@@ -43,6 +43,44 @@ data Rest {
   least_cost: F64,
 }
 
+// Goes up the tower once, and replaces `best` with any better stack that it finds. It tries
+// choices that are `spacing` marks apart, and returns a score that can't be beaten by any stack of
+// those which it didn't rule out, even with no bow allowance.
+fn Search.sweep(self, spacing: Int, width: Int, edit best: Stack) -> Score {
+  claim if (old best).passes() { best.passes() }
+
+  // A stack that passes is never lost without a trace.
+  claim if spacing == 1 and can_pass(@choices, @lean, @marks) {
+    best.passes() or result.excess <= 0
+  }
+
+  guide = best.picks
+  rests = @rests(guide)
+  var partials: List<Partial> = [Partial { turn: 0, shift: @lean.shares[0][0], cost: 0.0 }]
+  var links = List<List<Link>>()
+  var beam = Beam { width }
+
+  for at in 0..@choices.size {
+    // If a stack passes, then one has been found, or the beam holds its lower part or admits that
+    // it may have dropped it.
+    invariant if spacing == 1 and can_pass(@choices, @lean, @marks) {
+      best.passes()
+        or beam.dropped.excess <= 0
+        or any partial in partials { @has_hope(at, partial) }
+    }
+
+    @fill_beam(edit beam, partials, at, spacing, rests, best)
+    kept = beam.kept.unordered()
+    @try_finishing(kept, links, guide[at + 1..], rests[at + 1].cost, edit best)
+
+    partials = kept.map(candidate => candidate.partial)
+    links.push(kept.map(candidate => candidate.link))
+    beam.kept.clear()
+  }
+
+  @best_without_allowance(partials, beam.dropped)
+}
+
 // For each ring, what's above it if these picks are made.
 fn Search.rests(self, picks: [Int]) -> List<Rest> {
   require picks.size == @choices.size
@@ -69,88 +107,82 @@ fn Search.rests(self, picks: [Int]) -> List<Rest> {
   rests
 }
 
-// Goes up the tower once, and replaces `best` with any better stack that it finds. It tries
-// choices that are `spacing` marks apart, and returns a score that can't be beaten by any stack of
-// those which it didn't rule out, even with no bow allowance.
-fn Search.sweep(self, spacing: Int, width: Int, edit best: Stack) -> Score {
-  claim if (old best).score.excess <= 0 { best.score.excess <= 0 }
-
-  // A stack that passes is never lost without a trace.
-  claim if spacing == 1 and can_pass(@choices, @lean, @marks) {
-    best.score.excess <= 0 or result.excess <= 0
+// Tries the choices for joint `at` on top of each partial stack, and offers the beam those that
+// might go on to beat `best`. It's inline because as a call it takes 8% more instructions.
+inline fn Search.fill_beam(
+  self,
+  edit beam: Beam,
+  partials: [Partial],
+  at: Int,
+  spacing: Int,
+  rests: [Rest],
+  best: Stack,
+) {
+  proved require @are_rests(rests) and 0 <= at < @choices.size
+  claim beam.dropped.excess <= old beam.dropped.excess
+  claim if spacing == 1 and any partial in partials { @has_hope(at, partial) } {
+    best.passes() or @holds_hope(at + 1, beam)
   }
 
-  guide = best.picks
-  rests = @rests(guide)
-  var partials: List<Partial> = [Partial { turn: 0, shift: @lean.shares[0][0], cost: 0.0 }]
-  var links = List<List<Link>>()
-  var beam = Beam { width }
-
-  // If a stack passes, then one has been found, or the beam holds its lower part or admits that it
-  // may have dropped it.
-  spec is_owed = spacing == 1 and can_pass(@choices, @lean, @marks)
-  for at, joints in @choices {
-    invariant if is_owed {
-      best.score.excess <= 0
-        or beam.dropped.excess <= 0
-        or any partial in partials { @has_hope(at, partial) }
+  joints = @choices[at]
+  costs = joints.map(joint => joint.cost())
+  picks = @spaced_out(joints, spacing)
+  shares = @lean.shares[at + 1]
+  rest = rests[at + 1]
+  for parent, below in partials {
+    invariant if spacing == 1 and any done in 0..parent { @has_hope(at, partials[done]) } {
+      best.passes() or @holds_hope(at + 1, beam)
     }
 
-    spec was_settled = best.score.excess <= 0 or beam.dropped.excess <= 0
-    costs = joints.map(joint => joint.cost())
-    picks = @spaced_out(joints, spacing)
-    shares = @lean.shares[at + 1]
-    rest = rests[at + 1]
-    for parent, below in partials {
-      invariant if was_settled { best.score.excess <= 0 or beam.dropped.excess <= 0 }
-      invariant if spacing == 1 and any done in 0..parent { @has_hope(at, partials[done]) } {
-        best.score.excess <= 0 or @holds_hope(at + 1, beam)
+    spec had_hope = best.passes() or @holds_hope(at + 1, beam)
+    proof finish_is_near(self, rests, at, below.turn, below.shift.x, below.shift.y)
+    for tried, pick in picks {
+      invariant if had_hope
+          or any done in 0..tried { @leads_on(at, below, joints[picks[done]].offset) } {
+        best.passes() or @holds_hope(at + 1, beam)
       }
 
-      spec had_hope = best.score.excess <= 0 or @holds_hope(at + 1, beam)
-      proof finish_is_near(self, rests, at, below.turn, below.shift.x, below.shift.y)
-      for tried, pick in picks {
-        invariant if had_hope
-            or any done in 0..tried { @leads_on(at, below, joints[picks[done]].offset) } {
-          best.score.excess <= 0 or @holds_hope(at + 1, beam)
-        }
+      cost = below.cost + costs[pick]
 
-        cost = below.cost + costs[pick]
+      // The choices after this one cost even more.
+      if not @score(0, cost + rest.least_cost).beats(best.score) { break }
 
-        // The choices after this one cost even more.
-        if not @score(0, cost + rest.least_cost).beats(best.score) { break }
+      turn = joints[pick].turn_above(below.turn, @marks)
+      shift = below.shift.plus(shares[turn])
+      bound = @score(max(shift.length() - rest.reach, 0), cost + rest.least_cost)
+      spec is_hopeful = @leads_on(at, below, joints[pick].offset)
+      proof finish_is_near(self, rests, at + 1, turn, shift.x, shift.y)
+      prove if is_hopeful { bound.excess <= 0 }
+      if not bound.beats(best.score) { continue }
 
-        turn = joints[pick].turn_above(below.turn, @marks)
-        shift = below.shift.plus(shares[turn])
-        bound = @score(max(shift.length() - rest.reach, 0), cost + rest.least_cost)
-        spec is_hopeful = @leads_on(at, below, joints[pick].offset)
-        proof finish_is_near(self, rests, at + 1, turn, shift.x, shift.y)
-        prove if is_hopeful { bound.excess <= 0 }
-        if not bound.beats(best.score) { continue }
-
-        link = Link { parent, pick }
-        score = @score(shift.plus(rest.shifts[turn]).length(), cost + rest.cost, best.bow_allowance)
-        beam.offer(Candidate { partial: Partial { turn, shift, cost }, link, score, bound })
-      }
+      link = Link { parent, pick }
+      score = @score(shift.plus(rest.shifts[turn]).length(), cost + rest.cost, best.bow_allowance)
+      beam.offer(Candidate { partial: Partial { turn, shift, cost }, link, score, bound })
     }
+  }
+}
 
+// Finishes the promising candidates with these picks for the joints above them, and replaces `best`
+// with any that's better.
+fn Search.try_finishing(
+  self,
+  candidates: [Candidate],
+  links: [List<Link>],
+  picks_above: [Int],
+  cost_above: F64,
+  edit best: Stack,
+) {
+  claim if (old best).passes() { best.passes() }
+
+  for candidate in candidates {
     // A whole stack won't be seen again, so it's tried if it could win by a smaller allowance.
-    is_top = at == @choices.size - 1
-    for candidate in beam.kept.unordered() {
-      hoped_for = if is_top { candidate.bound } else { candidate.score }
-      if not hoped_for.beats(best.score) { continue }
+    hoped_for = if picks_above.is_empty() { candidate.bound } else { candidate.score }
+    if not hoped_for.beats(best.score) { continue }
 
-      finished = picks_up_to(candidate.link, links) + guide[at + 1..]
-      stack = @stack(finished, candidate.partial.cost + rest.cost)
-      if stack.score.beats(best.score) { best = stack }
-    }
-
-    partials = beam.kept.unordered().map(candidate => candidate.partial)
-    links.push(beam.kept.unordered().map(candidate => candidate.link))
-    beam.kept.clear()
+    picks = picks_up_to(candidate.link, links) + picks_above
+    stack = @stack(picks, candidate.partial.cost + cost_above)
+    if stack.score.beats(best.score) { best = stack }
   }
-
-  @best_without_allowance(partials, beam.dropped)
 }
 
 // The best of `others` and of what these whole stacks would score with no bow allowance.

@@ -9,7 +9,7 @@ fn allowance_of(rings: [Ring], turns: [Int]) -> F64 {
 
 fn allowance_as(bodies: [Body], rings: [Ring], turns: [Int]) -> F64 {
   circle = shape.directions(12)
-  shapes = rings.map(ring => shape.fit(ring, 0, circle))
+  shapes = rings.map(ring => shape.fit(ring, :ring(0), circle))
   of_stack(bodies.map(body => wedge.of_body(body, shapes, circle)), circle, turns)
 }
 

@@ -4,7 +4,7 @@ import ./tower { Ring }
 
 fn offsets(lower: Ring, upper: Ring) -> List<Int> {
   tower = tower_of([lower, upper])
-  shapes = tower.rings.map(ring => shape.fit(ring, 0, shape.directions(12)))
+  shapes = tower.rings.map(ring => shape.fit(ring, :ring(0), shape.directions(12)))
   for_joint(tower, shapes, 0).map(joint => joint.offset)
 }
 

@@ -7,7 +7,7 @@ fn lean_of(rings: [Ring]) -> Lean { lean_as(List.filled_by(rings.size, alone), r
 
 fn lean_as(bodies: [Body], rings: [Ring]) -> Lean {
   circle = shape.directions(rings[0].top.size)
-  of_stack(rings.map(ring => shape.fit(ring, 0, circle)), bodies, circle, 10_000)
+  of_stack(rings.map(ring => shape.fit(ring, :ring(0), circle)), bodies, circle, 10_000)
 }
 
 // Its top is 1 mm high at mark 0, which is a slope of 1 in 2,000.

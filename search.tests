@@ -12,7 +12,7 @@ fn job(edit rng: Rng, ring_count: Size, marks: Size, step_tolerance: i32) -> Job
   var tower = samples.rolled_tower(edit rng, ring_count, marks)
   for edit tolerance in tower.drawing.joints { tolerance.step = step_tolerance }
   circle = shape.directions(marks)
-  shapes = tower.rings.map(ring => shape.fit(ring, 0, circle))
+  shapes = tower.rings.map(ring => shape.fit(ring, :ring(0), circle))
   stack_lean = lean.of_stack(shapes, body.of_tower(tower), circle, 1 + rng.below(8000))
   Job { choices: choices.for_tower(tower, shapes), stack_lean, marks }
 }

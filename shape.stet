@@ -5,7 +5,7 @@
 // least-squares fit is just their mean and their first harmonic.
 
 import math { tau }
-import ./tower { Fault, Part, Problem, Reading, Ring, Uncertainty }
+import ./tower { Fault, Part, Piece, Problem, Reading, Ring, Uncertainty }
 
 // The geometry here is that of small errors, so it could pass a grossly wrong ring that it had
 // misjudged. As a part of a rim's radius, `slight` limits its center, its rise and its uncertainty,
@@ -84,8 +84,8 @@ pub fn directions(marks: Size) -> List<Vector> {
 
 pub fn cosine_between_marks(circle: [Vector]) -> Cosine { nearest(circle[1].x * F64(cosine_scale)) }
 
-// `number` is the ring's place in the stack, for a refusal to name.
-pub fn fit(ring: Ring, number: Int, circle: [Vector]) -> Shape fails Problem {
+// `piece` is the ring or the part that has these readings, for a refusal to name.
+pub fn fit(ring: Ring, piece: Piece, circle: [Vector]) -> Shape fails Problem {
   require ring.bottom.size == circle.size, ring.top.size == circle.size
   claim if succeeds { ring.is_upright() }
   claim if succeeds {
@@ -93,17 +93,17 @@ pub fn fit(ring: Ring, number: Int, circle: [Vector]) -> Shape fails Problem {
   }
 
   claim if succeeds {
-    identical(result.bottom, fit_rim(ring.bottom, ring.uncertainty, number, circle))
-      and identical(result.top, fit_rim(ring.top, ring.uncertainty, number, circle))
+    identical(result.bottom, fit_rim(ring.bottom, ring.uncertainty, piece, circle))
+      and identical(result.top, fit_rim(ring.top, ring.uncertainty, piece, circle))
   }
 
   shape = Shape {
-    bottom: fit_rim(ring.bottom, ring.uncertainty, number, circle),
-    top: fit_rim(ring.top, ring.uncertainty, number, circle),
+    bottom: fit_rim(ring.bottom, ring.uncertainty, piece, circle),
+    top: fit_rim(ring.top, ring.uncertainty, piece, circle),
   }
 
   for mark, top in ring.top {
-    if top.height <= ring.bottom[mark].height { fail :upside_down(number) }
+    if top.height <= ring.bottom[mark].height { fail piece.refusal(:upside_down) }
   }
 
   shape
@@ -119,12 +119,11 @@ pub fn fit_part(part: Part, number: Int, circle: [Vector]) -> Shape fails Proble
       and result.top.edge.has_marks(circle.size)
   }
 
-  claim if succeeds { identical(result, fit(part.as_ring(), number, circle)) }
-
-  shape = fit(part.as_ring(), number, circle) catch problem {
-    fail fault_of(problem).in_part(number)
+  claim if succeeds {
+    identical(result, fit(part.as_ring(), :part(number), circle))
   }
 
+  shape = fit(part.as_ring(), :part(number), circle)
   limit = shape.height() / 100.0
   if shift_of(part).length() > limit { fail Fault.bad_shift.in_part(number) }
   if F64(part.shift.uncertainty) > limit { fail Fault.bad_shift_uncertainty.in_part(number) }
@@ -133,19 +132,7 @@ pub fn fit_part(part: Part, number: Int, circle: [Vector]) -> Shape fails Proble
 
 pub fn shift_of(part: Part) -> Vector { Vector { x: F64(part.shift.x), y: F64(part.shift.y) } }
 
-// Why `fit` refused a ring.
-fn fault_of(problem: Problem) -> Fault {
-  match problem {
-    :bad_uncertainty(_) => :bad_uncertainty
-    :off_center(_) => :off_center
-    :out_of_square(_) => :out_of_square
-    :misshapen(_) => :misshapen
-    :upside_down(_) => :upside_down
-    else => panic("a fit has no other refusal")
-  }
-}
-
-fn fit_rim(readings: [Reading], uncertainty: Uncertainty, number: Int, circle: [Vector]) -> Rim
+fn fit_rim(readings: [Reading], uncertainty: Uncertainty, piece: Piece, circle: [Vector]) -> Rim
     fails Problem {
   require readings.size == circle.size
   claim if succeeds { result.edge.has_marks(circle.size) }
@@ -156,13 +143,15 @@ fn fit_rim(readings: [Reading], uncertainty: Uncertainty, number: Int, circle: [
   (level, rise) = mean_and_harmonic(heights, circle)
 
   limit = slight * radius
-  if center.length() > limit { fail :off_center(number) }
-  if rise.length() > limit { fail :out_of_square(number) }
-  if F64(max(uncertainty.radius, uncertainty.height)) > limit { fail :bad_uncertainty(number) }
+  if center.length() > limit { fail piece.refusal(:off_center) }
+  if rise.length() > limit { fail piece.refusal(:out_of_square) }
+  if F64(max(uncertainty.radius, uncertainty.height)) > limit {
+    fail piece.refusal(:bad_uncertainty)
+  }
 
   out_of_round = furthest(radii, radius)
   out_of_level = furthest(heights, level)
-  if max(out_of_round, out_of_level) > gross * radius { fail :misshapen(number) }
+  if max(out_of_round, out_of_level) > gross * radius { fail piece.refusal(:misshapen) }
 
   // The fit treats radii and heights as unrelated, which is only nearly true. A round rim looks a
   // little oval from off its center or from a slant, and a flat rim that's oval and slopes looks a

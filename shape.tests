@@ -1,6 +1,6 @@
 import ./samples { bulge, perfect_ring, warp }
 
-fn shape_of(ring: Ring) -> Shape { fit(ring, 5, directions(ring.bottom.size)) }
+fn shape_of(ring: Ring) -> Shape { fit(ring, :ring(5), directions(ring.bottom.size)) }
 
 fn is_near(vector: Vector, x: F64, y: F64) -> Bool { (vector.x - x).hypot(vector.y - y) < 1.0 }
 

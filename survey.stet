@@ -86,7 +86,7 @@ pub fn of_tower(tower: Tower) -> Survey fails Problem {
 spec fn are_fitted(shapes: [Shape], tower: Tower, circle: [Vector]) -> Bool {
   shapes.size == tower.rings.size
     and (every at, ring in tower.rings {
-      shape.fit(ring, at, circle) returns fitted
+      shape.fit(ring, :ring(at), circle) returns fitted
         and (identical(shapes[at].bottom, fitted.bottom)
           or any part in tower.parts { part.first == at })
         and (identical(shapes[at].top, fitted.top) or any part in tower.parts { part.last == at })
@@ -104,7 +104,7 @@ spec fn has_rims_of_part(shapes: [Shape], tower: Tower, number: Int, circle: [Ve
 
 spec fn are_rings_own(shapes: [Shape], tower: Tower, circle: [Vector]) -> Bool {
   shapes.size == tower.rings.size and every at, ring in tower.rings {
-    shape.fit(ring, at, circle) returns fitted and identical(shapes[at], fitted)
+    shape.fit(ring, :ring(at), circle) returns fitted and identical(shapes[at], fitted)
   }
 }
 
@@ -117,7 +117,7 @@ fn fit_rings(tower: Tower, circle: [Vector]) -> List<Shape> fails Problem {
   }
 
   var shapes = List<Shape>()
-  for number, ring in tower.rings { shapes.push(shape.fit(ring, number, circle)) }
+  for number, ring in tower.rings { shapes.push(shape.fit(ring, :ring(number), circle)) }
   shapes
 }
 

@@ -51,7 +51,7 @@ pub data Part {
   shift: AxisShift,
 }
 
-// Its readings are checked and fitted just as a ring's are.
+// Its readings are fitted just as a ring's are.
 pub fn Part.as_ring(self) -> Ring {
   Ring { bottom: @bottom, top: @top, seams: [], uncertainty: @uncertainty }
 }
@@ -175,6 +175,39 @@ pub table Fault         | message: Str {
 
 pub fn Fault.in_part(self, number: Int) -> Problem { :bad_part(BadPart { number, fault: self }) }
 
+// What can be wrong with the readings of a ring or a part alike, and what that's called in a part.
+pub table Flaw        | fault: Fault {
+  wrong_reading_count | :wrong_reading_count
+  bad_radius          | :bad_radius
+  bad_uncertainty     | :bad_uncertainty
+  off_center          | :off_center
+  out_of_square       | :out_of_square
+  misshapen           | :misshapen
+  upside_down         | :upside_down
+}
+
+fn Flaw.in_ring(self, number: Int) -> Problem {
+  match self {
+    :wrong_reading_count => :wrong_reading_count(number)
+    :bad_radius => :bad_radius(number)
+    :bad_uncertainty => :bad_uncertainty(number)
+    :off_center => :off_center(number)
+    :out_of_square => :out_of_square(number)
+    :misshapen => :misshapen(number)
+    :upside_down => :upside_down(number)
+  }
+}
+
+// Whose readings are being checked, by its place in the tower's rings or parts.
+pub type Piece = ring(Int) | part(Int)
+
+pub fn Piece.refusal(self, flaw: Flaw) -> Problem {
+  match self {
+    :ring(number) => flaw.in_ring(number)
+    :part(number) => flaw.fault.in_part(number)
+  }
+}
+
 // Says what's wrong, for a person to read.
 export fn Problem.message(self) -> Text {
   match self {
@@ -222,10 +255,9 @@ pub fn Tower.validate(self) fails Problem {
   }
 
   for at, ring in @rings {
-    if ring.bottom.size != @marks or ring.top.size != @marks { fail :wrong_reading_count(at) }
-    if has_bad_radius(ring.bottom) or has_bad_radius(ring.top) { fail :bad_radius(at) }
+    @check_rims(:ring(at), ring.bottom, ring.top)
     if ring.seams.any(seam => not 0 <= seam < full_circle) { fail :bad_seam(at) }
-    if ring.uncertainty.radius < 0 or ring.uncertainty.height < 0 { fail :bad_uncertainty(at) }
+    check_uncertainty(:ring(at), ring.uncertainty)
   }
 
   if not @welds.is_empty() and @welds.size != @rings.size - 1 { fail :wrong_weld_count }
@@ -239,34 +271,39 @@ pub fn Tower.validate(self) fails Problem {
     if tack is not none and @weld(at) is not none { fail :tacked_and_welded(at) }
   }
 
-  for number in 0..@parts.size {
-    if @fault_in_part(number) is some(fault) { fail fault.in_part(number) }
-  }
+  for number in 0..@parts.size { @check_part(number) }
 }
 
-fn Tower.fault_in_part(self, number: Int) -> Fault? {
+fn Tower.check_part(self, number: Int) fails Problem {
   proved require 0 <= number < @parts.size
-  claim (result is none) == @has_valid_part(number)
+  claim succeeds == @has_valid_part(number)
 
   part = @parts[number]
-  if part.last <= part.first { return :too_few_rings }
-  if part.first < 0 or part.last >= @rings.size { return :missing_ring }
+  if part.last <= part.first { fail Fault.too_few_rings.in_part(number) }
+  if part.first < 0 or part.last >= @rings.size { fail Fault.missing_ring.in_part(number) }
   for at in part.first..part.last {
-    if @weld(at) is none { return :not_welded }
+    if @weld(at) is none { fail Fault.not_welded.in_part(number) }
   }
 
   if @parts[..number].any(earlier => earlier.first <= part.last and part.first <= earlier.last) {
-    return :shared_ring
+    fail Fault.shared_ring.in_part(number)
   }
 
-  if part.bottom.size != @marks or part.top.size != @marks { return :wrong_reading_count }
-  if has_bad_radius(part.bottom) or has_bad_radius(part.top) { return :bad_radius }
-  if part.uncertainty.radius < 0 or part.uncertainty.height < 0 { return :bad_uncertainty }
-  if part.shift.uncertainty < 0 { return :bad_shift_uncertainty }
-  none
+  @check_rims(:part(number), part.bottom, part.top)
+  check_uncertainty(:part(number), part.uncertainty)
+  if part.shift.uncertainty < 0 { fail Fault.bad_shift_uncertainty.in_part(number) }
+}
+
+fn Tower.check_rims(self, piece: Piece, bottom: [Reading], top: [Reading]) fails Problem {
+  if bottom.size != @marks or top.size != @marks { fail piece.refusal(:wrong_reading_count) }
+  if has_bad_radius(bottom) or has_bad_radius(top) { fail piece.refusal(:bad_radius) }
 }
 
 fn has_bad_radius(rim: [Reading]) -> Bool { rim.any(reading => reading.radius <= 0) }
+
+fn check_uncertainty(piece: Piece, uncertainty: Uncertainty) fails Problem {
+  if uncertainty.radius < 0 or uncertainty.height < 0 { fail piece.refusal(:bad_uncertainty) }
+}
 
 // Refuses a part that isn't about as tall as its rings, as when one rim was read from the wrong
 // level. That could hide most of the lean.

@@ -107,54 +107,77 @@ fn Built.bow_at(self, joint: Int) -> F64? {
   away.x.hypot(away.y)
 }
 
-fn build(rings: [Ring], turns: [Int], parts: [Part] = []) -> Built {
-  var base = frame(Point { x: 0.0, y: 0.0, z: 0.0 }, Point { x: 0.0, y: 0.0, z: 1.0 })
-  var steps = List<F64>(), gaps = List<F64>(), below = List<Point>()
-  var centers = Map<Int, Point>()
-  for at, ring in rings {
-    holder = parts.first_where(part => part.first <= at <= part.last)
-    bottom = turned(
-      if holder is some(part) and at == part.first { part.bottom } else { ring.bottom },
-      turns[at],
-    )
-    own = seat(bottom)
-    if at > 0 {
-      var step = 0.0, widest = -F64.infinity(), closest = F64.infinity()
-      for mark, lower in below {
-        upper = own.local(bottom[mark])
-        step = max(step, (upper.x.hypot(upper.y) - lower.x.hypot(lower.y)).abs())
-        (widest, closest) = (max(widest, upper.z - lower.z), min(closest, upper.z - lower.z))
-      }
+// A rim's seat, as its ring or its part stood to be measured, and its points as seen from there.
+// It's fitted before it's stacked, so that the stack's tilt can't affect the fit.
+data Rim { seat: Frame, points: List<Point> }
 
-      steps.push(step)
-      gaps.push(widest - closest)
-    }
+fn rim_of(points: [Point]) -> Rim {
+  own = seat(points)
+  Rim { seat: own, points: points.map(point => own.local(point)) }
+}
 
-    // The top is fitted as the ring was measured, so that the stack's tilt can't affect the fit.
-    top = if holder is some(part) and at == part.last {
-      highest_rim(part, turns)
-    } else {
-      turned(ring.top, turns[at])
-    }
+data Rims { bottom: Rim, top: Rim }
 
-    next = seat(top)
-    below = top.map(point => next.local(point))
+// Each ring's two rims once it's turned. Those at the two ends of a part are the part's.
+fn rims_of(rings: [Ring], turns: [Int], parts: [Part]) -> List<Rims> {
+  var rims = List.filled_by(rings.size, at => Rims {
+    bottom: rim_of(turned(rings[at].bottom, turns[at])),
+    top: rim_of(turned(rings[at].top, turns[at])),
+  })
 
-    // A part is stood on its lowest rim in one piece.
-    if holder is some(part) and at < part.last { continue }
-    foot = if holder is some(part) { seat(turned(part.bottom, turns[part.first])) } else { own }
-    center = base.world(foot.local(next.origin))
-
-    // The whole frame is carried up, so that no ring slips round on the one below.
-    [east, north, up] = [next.east, next.north, next.up].map(axis => {
-      unit(base.world(foot.local(next.origin + axis * 1e6)) - center)
-    }) else panic("there are three axes")
-
-    base = Frame { origin: center, east, north, up }
-    if at < rings.size - 1 { centers[at] = center }
+  for part in parts {
+    rims[part.first].bottom = rim_of(turned(part.bottom, turns[part.first]))
+    rims[part.last].top = rim_of(highest_rim(part, turns))
   }
 
-  Built { steps, gaps, centers, top: base.origin, up: base.up }
+  rims
+}
+
+// The step and the gap between two rims whose seats are put together.
+fn meet(lower: Rim, upper: Rim) -> (F64, F64) {
+  var step = 0.0, widest = -F64.infinity(), closest = F64.infinity()
+  for mark, below in lower.points {
+    above = upper.points[mark]
+    step = max(step, (above.x.hypot(above.y) - below.x.hypot(below.y)).abs())
+    (widest, closest) = (max(widest, above.z - below.z), min(closest, above.z - below.z))
+  }
+
+  (step, widest - closest)
+}
+
+// Where a solid's top seat comes to when its bottom seat is put on `base`. The whole frame is
+// carried up, so that no ring slips round on the one below.
+fn stand(base: Frame, bottom: Frame, top: Frame) -> Frame {
+  origin = base.world(bottom.local(top.origin))
+  [east, north, up] = [top.east, top.north, top.up].map(axis => {
+    unit(base.world(bottom.local(top.origin + axis * 1e6)) - origin)
+  }) else panic("there are three axes")
+
+  Frame { origin, east, north, up }
+}
+
+// Stacks the rings at these turns, with the lowest rim level at the origin.
+fn build(rings: [Ring], turns: [Int], parts: [Part] = []) -> Built {
+  rims = rims_of(rings, turns, parts)
+  joints = List.filled_by(rings.size - 1, at => meet(rims[at].top, rims[at + 1].bottom))
+
+  // Each solid is a whole part or a lone ring, and runs from ring `first` to ring `last`.
+  var base = frame(Point { x: 0.0, y: 0.0, z: 0.0 }, Point { x: 0.0, y: 0.0, z: 1.0 })
+  var centers = Map<Int, Point>(), first = 0
+  while first < rings.size {
+    last = parts.first_where(part => part.first == first)?.last else first
+    base = stand(base, rims[first].bottom.seat, rims[last].top.seat)
+    if last < joints.size { centers[last] = base.origin }
+    first = last + 1
+  }
+
+  Built {
+    steps: joints.map(((step, _)) => step),
+    gaps: joints.map(((_, gap)) => gap),
+    centers,
+    top: base.origin,
+    up: base.up,
+  }
 }
 
 // The share of a tolerance that a step or a gap may use at the marks. The rest is for between them.

@@ -1,4 +1,4 @@
-// The bow that a plan gives. model.tests also compares it with solid rings.
+// The bow that a plan gives. solid_rings.tests also compares it with the solid model.
 
 import ./report { Plan }
 import ./ringfit { plan }

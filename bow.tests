@@ -2,7 +2,7 @@
 
 import ./report { Plan }
 import ./ringfit { plan }
-import ./samples { cone, perfect_part, radius, warp, welded_tower }
+import ./samples { cone, perfect_part, plain_tower, radius, warp, welded_tower }
 import ./tower { Tower }
 
 fn is_near(length: Int, expected: Int) -> Bool { (length - expected).abs() <= 5 + expected / 1000 }
@@ -39,32 +39,33 @@ test "a joint inside a measured part is skipped" {
 }
 
 test "with no joint to count, there's no bow" {
-  expect plan(welded_tower([])).bow is none
+  expect plan(plain_tower(1)).bow is none
   expect plan(Tower { ..kinked(4000), parts: [perfect_part(0, 2)] }).bow is none
 }
 
 // 35 rings whose tops are all 2 mm high.
-fn wedges(welds: [Int?]) -> Tower {
-  var tower = welded_tower(welds)
+fn sloping_tops() -> Tower {
+  var tower = plain_tower(35)
   for edit ring in tower.rings { warp(edit ring.top, 1, 2000, 0) }
   tower.drawing.lean = 10_000
   tower
 }
 
 test "wedges that all face one way bow far, and ones that alternate hardly do" {
-  expect has_bow(plan(wedges(List.filled(34, 0))), 459_048, [16, 17])
+  expect has_bow(plan(Tower { ..sloping_tops(), welds: List.filled(34, 0) }), 459_048, [16, 17])
 
-  made = plan(wedges(List.filled_by(34, at => some(if at % 2 == 0 { 6 } else { 0 }))))
+  welds = List.filled_by(34, at => some(if at % 2 == 0 { 6 } else { 0 }))
+  made = plan(Tower { ..sloping_tops(), welds })
   expect is_near(made.lean.predicted, 3000) and made.verdict == :passes
   expect made.bow is some(bow) and is_near(bow.distance, 2829)
 }
 
 test "the bow is that of the stack as planned, whichever ring has the door" {
-  free = wedges(List.filled(34, none))
+  free = sloping_tops()
   made = plan(free)
   expect made.verdict == :passes and made.bow is not none
 
-  welded = wedges(made.joints.map(joint => some(joint.offset)))
+  welded = Tower { ..free, welds: made.joints.map(joint => some(joint.offset)) }
   door = each(0, 17, 34)
   expect plan(Tower { ..free, door }).bow == made.bow
   expect plan(Tower { ..welded, door }).bow == made.bow

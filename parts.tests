@@ -2,7 +2,7 @@
 
 import random
 import ./ringfit { plan }
-import ./samples { bulge, perfect_part, warp, welded_tower }
+import ./samples { bulge, perfect_part, plain_tower, warp, welded_tower }
 import ./tower { AxisShift, Fault, Part, Tower, Uncertainty }
 
 // The refusal's part and fault, or none if there's a plan.
@@ -176,13 +176,14 @@ test "a part's shift turns with its first ring" {
 
 test "a tall tower that's too uncertain ring by ring passes once its sections are measured" {
   uncertainty = Uncertainty { radius: 100, height: 100 }
-  var tower = welded_tower(List.filled(35, none))
+  var tower = plain_tower(36)
   for edit ring in tower.rings { ring.uncertainty = uncertainty }
   tower.drawing.lean = 100_000
   by_rings = plan(tower)
   expect (by_rings.lean.uncertainty - 285_000).abs() < 1000 and by_rings.verdict == :cannot_pass
 
   shift = AxisShift { x: 0, y: 0, uncertainty: 500 }
+  tower.welds = List.filled(35, none)
   for first in each([0, 9, 18, 27], [18, 27, 0, 9]) {
     for at in first..first + 8 { tower.welds[at] = 0 }
     tower.parts.push(Part { ..perfect_part(first, first + 8), uncertainty, shift })

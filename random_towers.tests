@@ -48,7 +48,7 @@ pub fn roughen(edit tower: Tower, roughness: Int, oval: Int, edit rng: Rng) {
 }
 
 // Round rings that are cut as wedges, each of which bends the stack toward its entry in `angles`.
-pub fn wedges(rings: [Ring], rise: Int, angles: [Int]) -> Tower {
+pub fn cut_to_bend(rings: [Ring], rise: Int, angles: [Int]) -> Tower {
   var tower = samples.tower_of(rings)
   for at, angle in angles {
     samples.warp(edit tower.rings[at].bottom, 1, rise, angle)
@@ -67,7 +67,7 @@ pub fn bent_tower(edit rng: Rng, steepest: Int) -> Tower {
     angles.push(if rng.below(15) == 0 { rng.below(360) } else { angles[at - 1] + spiral })
   }
 
-  var tower = wedges(rings, rng.below(steepest), angles)
+  var tower = cut_to_bend(rings, rng.below(steepest), angles)
   pin(edit tower)
   tower
 }

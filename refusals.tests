@@ -1,7 +1,7 @@
 // Which refusal is given, and in what words, when several things are wrong with a tower.
 
 import ./ringfit { plan }
-import ./samples { perfect_part, radius, warp, welded_tower }
+import ./samples { perfect_part, plain_tower, radius, warp, welded_tower }
 import ./tower { Tower }
 
 fn refusal(tower: Tower) -> Text? {
@@ -10,7 +10,7 @@ fn refusal(tower: Tower) -> Text? {
 }
 
 test "a ring's radius, seam and uncertainty are refused in that order, before any ring's slope" {
-  var tower = welded_tower([none, none])
+  var tower = plain_tower(3)
   warp(edit tower.rings[0].bottom, 1, 30_000, 0)
   tower.rings[1].top[4].radius = 0
   tower.rings[1].seams = [360_000]
@@ -39,7 +39,7 @@ test "a part's radius is refused before a ring's slope, and its own slope after"
 }
 
 test "a part's welds come before its readings, and those before its uncertainties" {
-  var tower = Tower { ..welded_tower([none]), parts: [perfect_part(0, 1)] }
+  var tower = Tower { ..plain_tower(2), parts: [perfect_part(0, 1)] }
   tower.parts[0].top.truncate(11)
   tower.parts[0].bottom[4].radius = 0
   tower.parts[0].uncertainty.radius = -1

@@ -98,11 +98,31 @@ pub fn tapered_tower(edit rng: Rng, ring_count: Size, marks: Size) -> Tower {
 }
 
 // Flawless rings on 12 marks with the door in ring 0, on a drawing that allows a step of 3 mm, a
-// gap of 2 mm and a lean of 1 mm. There's an entry in `welds` for each joint.
-pub fn welded_tower(welds: [Int?]) -> Tower {
-  var tower = Tower { ..perfect_tower(welds.size + 1, 12), door: 0, welds }
+// gap of 2 mm and a lean of 1 mm.
+pub fn plain_tower(ring_count: Size) -> Tower {
+  var tower = Tower { ..perfect_tower(ring_count, 12), door: 0 }
   for edit joint in tower.drawing.joints { joint.step = 3000 }
   tower.drawing.lean = 1000
+  tower
+}
+
+// A plain tower with an entry in `welds` for each joint.
+pub fn welded_tower(welds: [Int?]) -> Tower { Tower { ..plain_tower(welds.size + 1), welds } }
+
+// Two plain rings that meet in ovals of this size, which line up at offsets 0 and 6.
+pub fn oval_pair(size: Int) -> Tower {
+  var tower = plain_tower(2)
+  bulge(edit tower.rings[0].top, 2, size, 0)
+  bulge(edit tower.rings[1].bottom, 2, size, 0)
+  tower
+}
+
+// Three plain rings with two slopes, which each move the top by 3 mm, and cancel if joint 1 is at
+// offset 6.
+pub fn two_slopes() -> Tower {
+  var tower = plain_tower(3)
+  warp(edit tower.rings[1].bottom, 1, 1000, 0)
+  warp(edit tower.rings[2].bottom, 1, 2000, 0)
   tower
 }
 

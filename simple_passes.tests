@@ -2,11 +2,11 @@
 
 import random { Rng }
 import ./ringfit { plan }
-import ./samples { warp, welded_tower }
+import ./samples { plain_tower, warp, welded_tower }
 import ./tower { Tower }
 
 test "three rings that cancel with a half turn are passed, among perfect or nearly perfect ones" {
-  var tower = welded_tower(List.filled(19, none))
+  var tower = plain_tower(20)
   for (at, rise) in [(3, 2000), (10, 1000), (12, 3000)] {
     warp(edit tower.rings[at].bottom, 1, rise, 0)
   }

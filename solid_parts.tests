@@ -5,8 +5,8 @@ import random
 import ./model { build }
 import ./model_checks { agreement, build_at_worst, covers, expect_true_predictions, tighten }
 import ./random_towers {
-  Outline, any_marks, any_tower, flaw, mangle, partly_welded, shift_anywhere, toward_zero, wedges,
-  weld_parts, whole_tower,
+  Outline, any_marks, any_tower, cut_to_bend, flaw, mangle, partly_welded, shift_anywhere,
+  toward_zero, weld_parts, whole_tower,
 }
 import ./ringfit { plan }
 import ./samples
@@ -95,7 +95,7 @@ fn measure(rings: [Ring], first: Int, last: Int, turns: [Int]) -> Part {
 test "parts that are measured from solid rings lean as those rings do" (seed: u32) {
   var rng = random.new(seed)
   rings = samples.cones(edit rng, 4 + rng.below(20), any_marks(edit rng))
-  var tower = wedges(rings, rng.below(1000), rings.map(_ => rng.below(360)))
+  var tower = cut_to_bend(rings, rng.below(1000), rings.map(_ => rng.below(360)))
   weld_parts(edit tower, 5, edit rng)
   turns = plan(tower, 1).turns
   tower.parts = tower.parts.map(part => measure(tower.rings, part.first, part.last, turns))

@@ -8,7 +8,7 @@ import ./model_checks {
   tighten,
 }
 import ./random_towers {
-  Outline, any_marks, any_tower, bent_tower, flaw, mangle, pin, roughen, wedges, whole_tower,
+  Outline, any_marks, any_tower, bent_tower, cut_to_bend, flaw, mangle, pin, roughen, whole_tower,
 }
 import ./ringfit { plan }
 import ./samples
@@ -89,7 +89,8 @@ test "if any turning of a small stack clearly fits, the plan passes" (seed: u32)
 test "a stack that bows out and back isn't passed on the strength of small-angle geometry" {
   // It tips one way, and then curves back more steeply until its top is nearly over its base.
   angles = List.filled_by(60, at => if at < 18 { 0 } else { 180 })
-  var tower = wedges(List.filled(60, samples.perfect_ring(24)), each(5000, 10_000, 15_000), angles)
+  var tower =
+    cut_to_bend(List.filled(60, samples.perfect_ring(24)), each(5000, 10_000, 15_000), angles)
   pin(edit tower)
   made = plan(tower)
   tighten(edit tower, made)
@@ -121,7 +122,7 @@ test "however wedges bend a tower, its bow is that of solid rings" (seed: u32) {
 }
 
 test "wedges that are turned to cancel aren't given the bow allowance of ones that don't" {
-  var tower = wedges(List.filled(40, samples.perfect_ring(24)), 2000, [0; 40])
+  var tower = cut_to_bend(List.filled(40, samples.perfect_ring(24)), 2000, [0; 40])
   tower.drawing.lean = 2000
   made = plan(tower, 20)
   expect made.verdict == :passes and build(tower.rings, made.turns).fits(tower, 0.0)

@@ -3,13 +3,11 @@
 import random { Rng }
 import ./report { Plan }
 import ./ringfit { plan }
-import ./samples { bulge, perfect_part, warp, welded_tower }
+import ./samples { bulge, oval_pair, perfect_part, plain_tower, two_slopes, warp }
 import ./tower { BadPart, Problem, Uncertainty }
 
-// Flawless rings that aren't welded. There's an entry in `tacks` for each joint.
-fn tacked_tower(tacks: [Int?]) -> Tower {
-  Tower { ..welded_tower(List.filled(tacks.size, none)), welds: [], tacks }
-}
+// A plain tower with an entry in `tacks` for each joint.
+fn tacked_tower(tacks: [Int?]) -> Tower { Tower { ..plain_tower(tacks.size + 1), tacks } }
 
 test "a tack that isn't at a mark is refused" {
   expect plan(tacked_tower([none, each(12, -1)])) fails :bad_tack(1)
@@ -31,21 +29,14 @@ test "a tacked joint doesn't count as welded inside a part" {
   expect plan(tower) fails :bad_part(BadPart { number: 0, fault: :not_welded })
 }
 
-fn ovals(size: Int, tack: Int?) -> Tower {
-  var tower = tacked_tower([tack])
-  bulge(edit tower.rings[0].top, 2, size, 0)
-  bulge(edit tower.rings[1].bottom, 2, size, 0)
-  tower
-}
-
 test "a tack that fits is kept, though another offset would fit better" {
-  expect plan(ovals(1000, none)).joints[0].step.predicted == 0
-  made = plan(ovals(1000, 3))
+  expect plan(Tower { ..oval_pair(1000), tacks: [none] }).joints[0].step.predicted == 0
+  made = plan(Tower { ..oval_pair(1000), tacks: [3] })
   expect made.turns == [0, 3] and made.joints[0].step.predicted == 2000 and made.verdict == :passes
 }
 
 test "a tack whose step fails is broken" {
-  made = plan(ovals(2000, 3))
+  made = plan(Tower { ..oval_pair(2000), tacks: [3] })
   expect made.joints[0].offset is 0 | 6 and made.joints[0].step.predicted == 0
   expect made.verdict == :passes
 }
@@ -63,7 +54,7 @@ test "a tack whose gap fails is broken" {
 }
 
 test "a tack has to fit with its uncertainty, and may use all of its tolerance" {
-  var tower = ovals(1000, 3)
+  var tower = Tower { ..oval_pair(1000), tacks: [3] }
   tower.rings[0].uncertainty = Uncertainty { radius: 100, height: 0 }
   step = plan(tower).joints[0].step
   tower.drawing.joints[0].step = i32(step.predicted + step.uncertainty)
@@ -73,7 +64,7 @@ test "a tack has to fit with its uncertainty, and may use all of its tolerance" 
 }
 
 test "a tacked joint that fails everywhere is planned as though it weren't tacked" {
-  var tower = ovals(1000, each(3, 0, 6))
+  var tower = Tower { ..oval_pair(1000), tacks: [each(3, 0, 6)] }
   bulge(edit tower.rings[1].bottom, 0, 4000, 0)
   made = plan(tower)
   expect made.joints[0].offset is 0 | 6 and made.joints[0].step.predicted == 4000
@@ -94,22 +85,14 @@ test "a tack that leaves two seams too close is broken, though its step and gap 
   expect plan(tower) fails :seams_clash(0)
 }
 
-// The two slopes each move the top by 3 mm, and cancel if joint 1 is at offset 6.
-fn wedges(tacks: [Int?]) -> Tower {
-  var tower = tacked_tower(tacks)
-  warp(edit tower.rings[1].bottom, 1, 1000, 0)
-  warp(edit tower.rings[2].bottom, 1, 2000, 0)
-  tower
-}
-
 test "the other joints are chosen around a tack, and the door's ring stays put" {
   (door, turns) = each((0, [0, 2, 8]), (2, [4, 6, 0]))
-  made = plan(Tower { ..wedges([2, none]), door })
+  made = plan(Tower { ..two_slopes(), tacks: [2, none], door })
   expect made.turns == turns and made.lean.predicted <= 5 and made.verdict == :passes
 }
 
 test "a tack above a weld is kept, though the stack would lean less without it" {
-  var tower = Tower { ..wedges([none, 0]), welds: [2, none] }
+  var tower = Tower { ..two_slopes(), tacks: [none, 0], welds: [2, none] }
   tower.drawing.lean = 10_000
   made = plan(tower)
   expect made.turns == [0, 2, 2] and (made.lean.predicted - 6000).abs() <= 5 and made.lean_mark == 2
@@ -117,7 +100,7 @@ test "a tack above a weld is kept, though the stack would lean less without it" 
 }
 
 test "a tack that fails the lean is kept, but the rings aren't condemned for it" {
-  var tower = Tower { ..wedges([none, 0]), welds: [2, none] }
+  var tower = Tower { ..two_slopes(), tacks: [none, 0], welds: [2, none] }
   made = plan(tower)
   expect made.turns == [0, 2, 2] and made.failures == [:lean] and made.verdict == :no_pass_found
   expect plan(Tower { ..tower, tacks: [] }).verdict == :passes

@@ -15,7 +15,7 @@ test "numbers at the ends of their ranges are accepted" {
   expect problem_after((edit t) => { t.drawing.seam_separation = each(0, 180_000) }) is none
 }
 
-test "a tower whose parts don't fit together is refused" {
+test "a tower with too few marks, rings or tolerances, or a door in no ring, is refused" {
   expect samples.perfect_tower(2, each(0..8)).validate() fails :too_few_marks
   expect problem_after((edit t) => t.rings.clear()) == :no_rings
   expect problem_after((edit t) => { t.door = each(-1, 3) }) == :bad_door

@@ -2,55 +2,40 @@
 
 import random
 import ./ringfit { plan }
-import ./samples { bulge, warp, welded_tower }
+import ./samples { oval_pair, two_slopes, warp, welded_tower }
 import ./survey
 import ./tower { Problem, Tower }
 
-fn ovals(weld: Int) -> Tower {
-  var tower = welded_tower([weld])
-  bulge(edit tower.rings[0].top, 2, 2000, 0)
-  bulge(edit tower.rings[1].bottom, 2, 2000, 0)
-  tower
-}
-
 test "a welded joint is judged where it is, though another offset would pass" {
-  crossed = plan(ovals(3))
+  crossed = plan(Tower { ..oval_pair(2000), welds: [3] })
   expect crossed.turns == [0, 3] and crossed.joints[0].step.predicted == 4000
   expect crossed.verdict == :cannot_pass and crossed.failures == [:step(0)]
 
-  lined_up = plan(ovals(6))
+  lined_up = plan(Tower { ..oval_pair(2000), welds: [6] })
   expect lined_up.turns == [0, 6] and lined_up.joints[0].step.predicted == 0
   expect lined_up.verdict == :passes
 }
 
 test "a weld that isn't at a mark is refused" {
-  expect plan(ovals(each(12, -1))) fails :bad_weld(0)
+  expect plan(Tower { ..oval_pair(2000), welds: [each(12, -1)] }) fails :bad_weld(0)
   expect Problem.bad_weld(0).message() == "joint 0: its welded offset isn't a mark of the circle"
-}
-
-// The two slopes each move the top by 3 mm, and cancel if joint 1 is at offset 6.
-fn wedges(welds: [Int?]) -> Tower {
-  var tower = welded_tower(welds)
-  warp(edit tower.rings[1].bottom, 1, 1000, 0)
-  warp(edit tower.rings[2].bottom, 1, 2000, 0)
-  tower
 }
 
 test "the other joints are chosen around a weld, and the door's ring stays put" {
   (door, turns) = each((0, [0, 2, 8]), (1, [10, 0, 6]), (2, [4, 6, 0]))
-  made = plan(Tower { ..wedges([2, none]), door })
+  made = plan(Tower { ..two_slopes(), welds: [2, none], door })
   expect made.turns == turns and made.lean.predicted <= 5 and made.verdict == :passes
 }
 
 test "with every joint welded, the plan checks the shop's own turns" {
-  made = plan(wedges([2, 0]))
+  made = plan(Tower { ..two_slopes(), welds: [2, 0] })
   expect made.turns == [0, 2, 2] and (made.lean.predicted - 6000).abs() <= 5 and made.lean_mark == 2
   expect made.verdict == :cannot_pass and made.failures == [:lean]
 }
 
 test "rings can't pass if the only turnings that would do so break a weld" {
-  expect plan(wedges([none, 0])).verdict == :cannot_pass
-  expect plan(wedges([none, none])).verdict == :passes
+  expect plan(Tower { ..two_slopes(), welds: [none, 0] }).verdict == :cannot_pass
+  expect plan(Tower { ..two_slopes(), welds: [none, none] }).verdict == :passes
 }
 
 fn seamed(welds: [Int?]) -> Tower {

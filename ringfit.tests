@@ -1,4 +1,5 @@
 import random { Rng }
+import ./brute_force { all_turnings }
 import ./estimate { Estimate }
 import ./samples { bulge, perfect_ring, perfect_tower, tower_of, warp }
 import ./tower { Drawing, JointTolerance, Ring, Uncertainty }
@@ -155,11 +156,7 @@ test "no turning of a small stack is reported as less far over its lean than the
   var rng = random.new(seed)
   var tower = wedged_tower(edit rng, 1 + rng.below(5), 8 + rng.below(2))
   tower.drawing.seam_separation = 0
-
-  var all: List<List<Int>> = [[0]]
-  for _ in 1..tower.rings.size {
-    all = all.flat_map(turns => List.filled_by(tower.marks, turn => turns + [turn]))
-  }
+  all = all_turnings(tower.rings.size, tower.marks)
 
   // The search is most easily misled where a turning only just passes, or only just fails.
   leans = all.map(turns => sum(plan_when_pinned(tower, turns).lean)).sorted()

@@ -1,5 +1,6 @@
 import random { Rng }
 import ./body
+import ./brute_force { all_picks, turns_of }
 import ./choices
 import ./lean
 import ./samples
@@ -23,11 +24,7 @@ fn Job.search(self, width: Int) -> Search {
   Search { choices: @choices, lean: @stack_lean, marks: @marks, width }
 }
 
-fn Job.turns(self, picks: [Int]) -> List<Int> {
-  var turns: List<Int> = [0]
-  for at, pick in picks { turns.push((turns[at] + @choices[at][pick].offset) % @marks) }
-  turns
-}
+fn Job.turns(self, picks: [Int]) -> List<Int> { turns_of(picks, @choices, @marks) }
 
 fn Job.top(self, picks: [Int]) -> Shift { @stack_lean.top(@turns(picks)) }
 
@@ -39,22 +36,13 @@ fn Job.rate(self, picks: [Int]) -> (Int, F64) {
   (@stack_lean.estimate(distance, @stack_lean.bow_allowance(@turns(picks))).excess(), cost)
 }
 
-fn Job.all_picks(self) -> List<List<Int>> {
-  var all: List<List<Int>> = [[]]
-  for joints in @choices {
-    all = all.flat_map(picks => List.filled_by(joints.size, pick => picks + [pick]))
-  }
-
-  all
-}
-
 fn Job.best_by_trying_all(self) -> (Int, F64) {
-  @all_picks().map(picks => @rate(picks)).min() else panic("every joint has a choice")
+  all_picks(@choices).map(picks => @rate(picks)).min() else panic("every joint has a choice")
 }
 
 // No stack would pass, even with no bow allowance.
 fn Job.is_hopeless(self) -> Bool {
-  not @all_picks().any(picks => @stack_lean.estimate(@top(picks).length(), 0).passes())
+  not all_picks(@choices).any(picks => @stack_lean.estimate(@top(picks).length(), 0).passes())
 }
 
 test "a search with room for everything finds the best stack" (seed: u32) {

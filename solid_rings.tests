@@ -1,6 +1,7 @@
 // Checks the plans for towers of rings against the solid model.
 
 import random { Rng }
+import ./brute_force { all_turnings }
 import ./estimate { Estimate }
 import ./model { are_seams_apart, build, share_at_marks }
 import ./model_checks {
@@ -73,17 +74,11 @@ test "if any turning of a small stack clearly fits, the plan passes" (seed: u32)
     return
   }
 
-  var all: List<List<Int>> = [[0]]
-  for _ in 1..tower.rings.size {
-    all = all.flat_map(turns => List.filled_by(tower.marks, turn => turns + [turn]))
-  }
-
   // Even exact readings leave a little uncertainty, which a pass has to have room for.
   expect made.lean.uncertainty < 150
   margin = agreement + F64(made.lean.uncertainty)
-  expect not all.any(
-    turns => are_seams_apart(tower, turns) and build(tower.rings, turns).fits(tower, margin)
-  )
+  expect not all_turnings(tower.rings.size, tower.marks)
+    .any(turns => are_seams_apart(tower, turns) and build(tower.rings, turns).fits(tower, margin))
 }
 
 test "a stack that bows out and back isn't passed on the strength of small-angle geometry" {

@@ -1,6 +1,7 @@
 // Plans for towers that are partly welded.
 
 import random
+import ./brute_force { combinations }
 import ./ringfit { plan }
 import ./samples { oval_pair, two_slopes, warp, welded_tower }
 import ./survey
@@ -82,18 +83,8 @@ test "welding some joints as they were planned leaves a plan that's as good" (se
 
 // Every way to weld the joints that aren't welded yet.
 fn ways_to_finish(tower: Tower) -> List<List<Int?>> {
-  var all: List<List<Int?>> = [[]]
-  for weld in tower.welds {
-    offsets: List<Int?> = if weld is none {
-      List.filled_by(tower.marks, mark => some(mark))
-    } else {
-      [weld]
-    }
-
-    all = all.flat_map(below => offsets.map(offset => below + [offset]))
-  }
-
-  all
+  anywhere = List.filled_by(tower.marks, mark => some(mark))
+  combinations(tower.welds.map(weld => if weld is none { anywhere } else { [weld] }))
 }
 
 test "a small stack passes just when some way to finish welding it does" (seed: u32) {

@@ -167,62 +167,87 @@ static void print_estimate(const char *name, ringfit_Estimate estimate) {
          (double)estimate.uncertainty / 1000, (double)estimate.tolerance / 1000);
 }
 
-static void print_plan(const ringfit_Tower *tower, const ringfit_Plan *plan) {
-  for (size_t ring = 0; ring < plan->turns.size; ring++) {
-    printf("Ring %zu: turn to the shop's mark %" PRId64 "\n", ring, plan->turns.data[ring]);
-  }
+// What a plan does with a joint.
+typedef enum { ALREADY_WELDED, LEAVE_TACKS, BREAK_TACKS, SET } Action;
 
-  bool has_weld = false, leaves_tack = false, has_free_joint = false;
+static Action action_at(const ringfit_Tower *tower, const ringfit_Plan *plan, size_t at) {
+  if (tower->welds.data[at].is_some) return ALREADY_WELDED;
+  ringfit_IntOrNone tack = tower->tacks.data[at];
+  if (!tack.is_some) return SET;
+  return tack.value == plan->joints.data[at].offset ? LEAVE_TACKS : BREAK_TACKS;
+}
+
+static bool has_action(const ringfit_Tower *tower, const ringfit_Plan *plan, Action action) {
   for (size_t at = 0; at < plan->joints.size; at++) {
-    const ringfit_Joint *joint = &plan->joints.data[at];
-    bool is_welded = tower->welds.data[at].is_some;
-    ringfit_IntOrNone tack = tower->tacks.data[at];
-    bool is_left = tack.is_some && tack.value == joint->offset;
-    has_weld |= is_welded;
-    leaves_tack |= is_left;
-    has_free_joint |= !is_welded && !is_left;
-    const char *action = is_welded      ? "already welded, with"
-                         : is_left      ? "leave it as tacked, with"
-                         : tack.is_some ? "break the tacks, and set"
-                                        : "set";
-    printf("Joint %zu: %s ring %zu's mark 0 on ring %zu's mark %" PRId64 "\n", at, action, at + 1, at, joint->offset);
-    print_estimate("  step", joint->step);
-    printf(", at ring %zu's mark %" PRId64 "\n", at, joint->step_mark);
-    print_estimate("  gap ", joint->gap);
-    printf(", at ring %zu's mark %" PRId64 "\n", at, joint->gap_mark);
+    if (action_at(tower, plan, at) == action) return true;
   }
+  return false;
+}
 
-  print_estimate("Lean", plan->lean);
-  printf(", toward the shop's mark %" PRId64 "\n", plan->lean_mark);
-  if (plan->bow.is_some) {
-    printf("Bow %.3f mm, at joint %" PRId64 " (the bow isn't judged)\n", (double)plan->bow.value.distance / 1000,
-           plan->bow.value.joint);
+// What to try when the lean fails, and a pass wasn't ruled out.
+static const char *advice(const ringfit_Tower *tower, const ringfit_Plan *plan) {
+  bool can_turn = has_action(tower, plan, SET) || has_action(tower, plan, BREAK_TACKS);
+  bool leaves_tacks = has_action(tower, plan, LEAVE_TACKS);
+  if (can_turn && leaves_tacks) return "a wider search, or a plan without the tacks, might find a turning that passes";
+  if (can_turn) return "a wider search might find a turning that passes";
+  if (leaves_tacks) return "a plan without the tacks might find a turning that passes";
+  return "the lean fails only by the allowance for its bow";
+}
+
+static void print_turn(size_t ring, int64_t turn) {
+  printf("Ring %zu: turn to the shop's mark %" PRId64 "\n", ring, turn);
+}
+
+static void print_joint(size_t at, const ringfit_Joint *joint, Action action) {
+  static const char *const words[] = {
+    [ALREADY_WELDED] = "already welded, with",
+    [LEAVE_TACKS] = "leave it as tacked, with",
+    [BREAK_TACKS] = "break the tacks, and set",
+    [SET] = "set",
+  };
+  printf("Joint %zu: %s ring %zu's mark 0 on ring %zu's mark %" PRId64 "\n", at, words[action], at + 1, at,
+         joint->offset);
+  print_estimate("  step", joint->step);
+  printf(", at ring %zu's mark %" PRId64 "\n", at, joint->step_mark);
+  print_estimate("  gap ", joint->gap);
+  printf(", at ring %zu's mark %" PRId64 "\n", at, joint->gap_mark);
+}
+
+static void print_lean(ringfit_Estimate lean, int64_t mark) {
+  print_estimate("Lean", lean);
+  printf(", toward the shop's mark %" PRId64 "\n", mark);
+}
+
+static void print_bow(ringfit_Bow bow) {
+  printf("Bow %.3f mm, at joint %" PRId64 " (the bow isn't judged)\n", (double)bow.distance / 1000, bow.joint);
+}
+
+static void print_failure(ringfit_Failure failure) {
+  switch (failure.kind) {
+    case ringfit_Failure_step: printf("Failed: the step at joint %" PRId64 "\n", failure.step); break;
+    case ringfit_Failure_gap: printf("Failed: the gap at joint %" PRId64 "\n", failure.gap); break;
+    case ringfit_Failure_lean: puts("Failed: the lean"); break;
   }
+}
 
-  for (size_t at = 0; at < plan->failures.size; at++) {
-    ringfit_Failure failure = plan->failures.data[at];
-    switch (failure.kind) {
-      case ringfit_Failure_step: printf("Failed: the step at joint %" PRId64 "\n", failure.step); break;
-      case ringfit_Failure_gap: printf("Failed: the gap at joint %" PRId64 "\n", failure.gap); break;
-      case ringfit_Failure_lean: puts("Failed: the lean"); break;
-    }
-  }
-
+static void print_verdict(const ringfit_Tower *tower, const ringfit_Plan *plan) {
   switch (plan->verdict) {
     case ringfit_Verdict_passes: puts("PASS"); break;
     case ringfit_Verdict_cannot_pass:
-      puts(has_weld ? "FAIL: no turning that keeps the welds passes" : "FAIL: no turning of these rings passes");
+      puts(has_action(tower, plan, ALREADY_WELDED) ? "FAIL: no turning that keeps the welds passes"
+                                                   : "FAIL: no turning of these rings passes");
       break;
-    case ringfit_Verdict_no_pass_found:
-      if (has_free_joint) {
-        puts(leaves_tack ? "FAIL: a wider search, or a plan without the tacks, might find a turning that passes"
-                         : "FAIL: a wider search might find a turning that passes");
-      } else {
-        puts(leaves_tack ? "FAIL: a plan without the tacks might find a turning that passes"
-                         : "FAIL: the lean fails only by the allowance for its bow");
-      }
-      break;
+    case ringfit_Verdict_no_pass_found: printf("FAIL: %s\n", advice(tower, plan)); break;
   }
+}
+
+static void print_sheet(const ringfit_Tower *tower, const ringfit_Plan *plan) {
+  for (size_t ring = 0; ring < plan->turns.size; ring++) print_turn(ring, plan->turns.data[ring]);
+  for (size_t at = 0; at < plan->joints.size; at++) print_joint(at, &plan->joints.data[at], action_at(tower, plan, at));
+  print_lean(plan->lean, plan->lean_mark);
+  if (plan->bow.is_some) print_bow(plan->bow.value);
+  for (size_t at = 0; at < plan->failures.size; at++) print_failure(plan->failures.data[at]);
+  print_verdict(tower, plan);
 }
 
 int main(int argc, char **argv) {
@@ -243,7 +268,7 @@ int main(int argc, char **argv) {
 
   int status = NO_PLAN;
   if (answer.kind == ringfit_PlanOrProblem_ok) {
-    print_plan(&tower, &answer.ok);
+    print_sheet(&tower, &answer.ok);
     status = answer.ok.verdict == ringfit_Verdict_passes ? PASSES : DOES_NOT_PASS;
   } else {
     ringfit_Text message = ringfit_Problem_message(&answer.failed);

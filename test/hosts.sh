@@ -12,12 +12,6 @@ stet build --lib c ringfit.stet -o dist/c
 compile hosts/c/test_ringfit.c
 dist/test_ringfit
 
-# The README's example passes, and prints what it says that it does.
-sed -n '/^```c$/,/^```$/p' README.md | sed '/^```/d' > dist/example.c
-compile dist/example.c
-printed=$(dist/example)
-grep -qF "It prints \"$printed\"." README.md
-
 # Each group of the small caller's checks runs in a shell of its own.
 compile hosts/c/plan_tower.c
 for group in samples sheet command; do

@@ -87,7 +87,8 @@ done
 
 # With nothing left to turn, a wider search is no use. One ring has no joint to turn either.
 steep 'welded 0' 'welded 0' |
-  expect_lines 1 "Lean 80.999 +/- 0.714 of 81.705 mm, toward the shop's mark 6" "$only_the_allowance"
+  expect_lines 1 "Lean 80.999 +/- 0.714 of 81.705 mm, toward the shop's mark 6" \
+    "Bow 27.000 mm, at joint 0 (the bow isn't judged)" "$only_the_allowance"
 steep 'welded 0' 'tacked 0' | expect_lines 1 "$try_without_tacks"
 { drawing rings=1 lean=27235; ring bottom_rise=18000; } | expect_lines 1 "$only_the_allowance"
 

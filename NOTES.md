@@ -20,23 +20,19 @@ None.
 ### Choosing a plan
 - Among plans that keep the welds and the tacks that fit, the order of preference is: the fewest failures at joints; then the least excess at each joint; then the least lean over its tolerance; then the least sum of squares of the share of each tolerance that's used. So a joint that can pass may use all of its tolerance to help the lean, and one that can't is kept as near as it can be, even if the lean then fails.
 - A joint's excess is how far its step is over tolerance plus how far its gap is, in micrometers, with their uncertainties. One that's within tolerance counts as 0.
-- The lean's uncertainty includes an allowance for the planned stack's bow, which grows with how far it tips on its way up. That's about a millimeter on a tower of 40 rings whose rims each rise by 2 mm. It counts toward how far a plan's lean is over its tolerance, but not in the sum of squares.
+- The bow allowance counts toward how far a plan's lean is over its tolerance, but not in the sum of squares.
 - A tower that can pass, with a few rings out of square among perfect or nearly perfect ones, should pass at the default search width.
+- Seams may be exactly the separation apart.
 - The same input and search width always give the same plan.
 
 ### Figures
 - A step or a gap is reported at the mark where it's largest. The prediction plus its uncertainty is the most that it could be at any mark, divided by the cosine of the angle from one mark to the next, and rounded up to a micrometer. The choice of turns goes by that sum, as the verdict does.
-- The gap is the widest opening when the two edges just touch. It doesn't include a root gap that the welder sets.
-- The lean is the sideways distance from the lowest rim's center to the highest's. The lowest rim is taken to stand level.
 - The bow is measured level, so a joint that's below or above both ends of its line, in a stack that curls right over, is measured from the nearer end. If joints tie, any of them may be named. With no bow, the sheet has no line for it.
-- Uncertainties are hard limits on each reading's error, and add up in the worst way. Even exact readings get a little uncertainty, for rounding and for what small-angle geometry leaves out.
-- Sag, jacking, weld shrinkage and any error in lining up the marks aren't counted in the uncertainty. A measured part's figures show what welding did to it, and it's taken to be rigid from then on.
-- A size that's exactly at its tolerance passes, and seams may be exactly the separation apart.
+- Uncertainties add up in the worst way. Even exact readings get a little uncertainty, for rounding and for what small-angle geometry leaves out.
 
 ### Refusals
 - A tolerance of zero is refused, since it's most likely a field that wasn't filled in. An uncertainty or a seam separation of zero is accepted.
-- A ring or a part is refused if it's too far out for small-angle geometry: a rim that's off center by over 1% of its radius, slopes by over 1 in 100, is uncertain by over 1% of its radius, or has a reading over 5% of its radius from the mean. So is a stack over 2,147 m, the most that a length can hold.
-- A part is also refused for anything else that a ring's readings or their uncertainty would be, and if its shift's uncertainty is negative. It's named by its place in the list, from 0, and of two that share a ring, the later is named.
+- A part is refused for anything that a ring's readings or their uncertainty would be, and if its shift's uncertainty is negative. It's named by its place in the list, from 0, and of two that share a ring, the later is named.
 - A part's rings still need all of their own readings, and can be refused for them, even at the two rims that the part replaces.
 - A ring's or a part's height is the mean height of its own top rim less that of its own bottom rim. A part whose height doesn't match its rings' is reported after any other fault in the measurements, even in a later part, and before seams that are too close.
 - The refusal of a weld or a tack names its joint. A joint that's given as both is refused even at the same offset. A weld that leaves two seams too close is refused with the words that it must be cut, whether or not another offset would do.
